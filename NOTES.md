@@ -1,0 +1,12 @@
+# Notes
+## Open questions about the spec
+- In what order does deduplication return its values? The spec says that results always match a stable sort, so they come in the order of their keys, and not in input order.
+- How do two bags compare? The spec leaves that to the package. Each is sorted, and then they compare as lists. Repeats count, so two teas aren't one tea.
+
+## Rules that must always hold
+1. Sorting and grouping give what a stable sort by `compare` would, with equal neighbours gathered. No value of mine is lost or repeated, and values keep their input order within a group.
+2. Deduplication keeps the first value that I gave for each key, and only that one.
+3. Shuffling a bag's elements never changes where its value lands.
+4. Two values share a group only if their keys are the same, apart from what I asked to ignore.
+5. Time is linear in the total size of my keys, however they nest, and nothing is hashed.
+6. A key that doesn't fit its discriminator is refused, and never put in some group.
