@@ -1,0 +1,75 @@
+// Compares two keys directly, as trees. This defines the order, so it's kept apart from the code
+// that distributes keys into buckets. Nothing here recurses, since a key may be of any depth.
+
+import ../discrim { Key, Order }
+import ./plan { Link, Plan }
+
+// A part of a key. Two nodes compare by their numbers, and then by their children in turn.
+type Node { number: Int = 0, first_child: Size, child_count: Size = 0 }
+
+// A part of a key that hasn't been made into a node yet.
+type Part { key: read Key, link: Link }
+
+// Two nodes whose children are equal up to `next`.
+type Pair { left: Node, right: Node, next: Size }
+
+pub fn compare(plan: Plan, a: Key, b: Key) -> Order {
+  var nodes = List<Node>()
+  left = add_tree(edit nodes, plan, a, 0)
+  right = add_tree(edit nodes, plan, b, 1)
+  compare_trees(nodes, left, right)
+}
+
+// Appends a key's nodes breadth first, which keeps siblings together, and returns the root.
+fn add_tree(edit nodes: List<Node>, plan: Plan, root: Key, position: Int) -> Node {
+  start = nodes.size
+  var waiting = Deque<Part>()
+  waiting.push_back(Part { key: root, link: plan.root })
+  while waiting.pop_front() is some(part) {
+    shape = plan.shapes[part.link]
+    if not shape.fits(part.key) { fail shape.mismatch(part.key, position) }
+
+    ahead = waiting.size
+    var node = Node { first_child: nodes.size + 1 + ahead }
+    match (shape, part.key) {
+      (:small(_), :int(number)) => node.number = number
+      (:tuple(fields), :tuple(items)) => for at, item in items {
+        waiting.push_back(Part { key: item, link: fields[at] })
+      }
+      (:variant(cases), :case(tag, payload)) => {
+        node.number = tag
+        waiting.push_back(Part { key: payload, link: cases[tag] })
+      }
+      else => panic("a key that fits a shape is of that shape's kind")
+    }
+
+    node.child_count = waiting.size - ahead
+    nodes.push(node)
+  }
+
+  nodes[start]
+}
+
+fn compare_trees(nodes: [Node], left: Node, right: Node) -> Order {
+  var open: List<Pair> = [Pair { left, right, next: 0 }]
+  while open.pop() is some(pair) {
+    if pair.left.number != pair.right.number {
+      return order_of(pair.left.number < pair.right.number)
+    }
+
+    if pair.next < pair.left.child_count {
+      open.push(Pair { ..pair, next: pair.next + 1 })
+      open.push(Pair {
+        left: nodes[pair.left.first_child + pair.next],
+        right: nodes[pair.right.first_child + pair.next],
+        next: 0,
+      })
+    }
+  }
+
+  :equal
+}
+
+fn order_of(is_less: Bool) -> Order {
+  if is_less { :less } else { :greater }
+}
