@@ -1,0 +1,50 @@
+import random
+
+fn sorted_by_buckets(texts: [List<u8>]) -> List<Placed> {
+  var strings = Strings {}
+  for text in texts {
+    strings.bytes.extend(text)
+    strings.end_string()
+  }
+
+  sort(strings)
+}
+
+fn sorted_by_comparing(texts: [List<u8>]) -> List<Placed> {
+  order = texts.sorted_indexes((a, b) => a < b)
+  List.filled_by(order.size, at => {
+    Placed { index: order[at], is_first: at == 0 or texts[order[at - 1]] != texts[order[at]] }
+  })
+}
+
+test "any strings sort as they do by comparison" (texts: List<List<u8>>) {
+  expect sorted_by_buckets(texts) == sorted_by_comparing(texts)
+}
+
+test "a string comes before itself with zeros added, wherever a window ends" {
+  texts = List.filled_by(each(0, 1, 24, 25, 200), at => List.filled((at * 7) % 23, u8(0)))
+  expect sorted_by_buckets(texts) == sorted_by_comparing(texts)
+}
+
+test "strings that differ in any one bit are told apart" {
+  texts = List.filled_by(2 * 8 * 17, at => {
+    var text = List.filled(17, u8(0))
+    text[at % 17] = u8(1 << (at / 17 % 8))
+    text
+  })
+
+  expect sorted_by_buckets(texts) == sorted_by_comparing(texts)
+}
+
+// Generated lists are too short to need buckets, so this one makes its own.
+test "large batches with shared prefixes sort as they do by comparison" {
+  var rng = random.new(1)
+  count = each(25, 300, 5000)
+  alphabet = each(2, 256)
+  prefix = List.filled(each(0, 6, 15), u8(255))
+  texts = List.filled_by(count, _ => {
+    prefix + List.filled_by(rng.below(12), _ => u8(rng.below(alphabet)))
+  })
+
+  expect sorted_by_buckets(texts) == sorted_by_comparing(texts)
+}
