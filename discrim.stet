@@ -4,7 +4,9 @@
 pub module
 
 import ./core/comparison
+import ./core/encoder { Encoder }
 import ./core/plan { Plan }
+import ./core/radix { Placed }
 
 // Says what shape keys have, and so how they're ordered and which of them are equal.
 pub type Discriminator =
@@ -37,4 +39,34 @@ Mismatch is Shown {
 // The comparison that every other call agrees with. It checks all of both keys.
 pub fn Discriminator.compare(self, a: Key, b: Key) -> Order fails Mismatch {
   comparison.compare(Plan.of(self), a, b)
+}
+
+// Returns the values in the order of their keys. Values with equal keys keep their input order.
+pub fn Discriminator.sort<T: Owned, E>(
+  self,
+  take values: List<T>,
+  key_of: fn(T) -> Key fails E,
+) -> List<T> fails E | Mismatch {
+  places = @place(values, key_of)
+  var slots = into_slots(values)
+  places.map(place => take_slot(edit slots, place.index))
+}
+
+// Runs the discriminator. It calls `key_of` once for each value, in input order.
+fn Discriminator.place<T: Any, E>(self, values: [T], key_of: fn(T) -> Key fails E) -> List<Placed> {
+  var keys = Encoder(Plan.of(self))
+  for value in values { keys.add(key_of(value)) }
+  radix.sort(keys.finish())
+}
+
+// Slots let values be moved out in any order. Copying them could cost more than their keys do.
+fn into_slots<T: Owned>(take values: List<T>) -> List<T?> {
+  var slots = List<T?>()
+  slots.reserve(values.size)
+  for value in take values { slots.push(some(value)) }
+  slots
+}
+
+fn take_slot<T: Owned>(edit slots: List<T?>, index: Size) -> T {
+  slots[index].take() else panic("each value is placed once")
 }

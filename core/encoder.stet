@@ -1,0 +1,61 @@
+// Takes keys apart, and writes each as a string of bytes. The strings sort as the keys compare, and
+// are equal only if the keys are. Nothing here recurses, since a key may be of any depth.
+
+import ../discrim { Key }
+import ./codes
+import ./plan { Link, Plan }
+import ./radix { Strings }
+
+// A tuple that's partly written. `rest` has its remaining items in reverse, so that they pop off.
+type Open { link: Link, rest: List<Key> }
+
+pub type Encoder { plan: Plan, strings: Strings = Strings {}, open: List<Open> = [] }
+
+pub fn Encoder.new(take plan: Plan) -> Encoder { Encoder { plan } }
+
+// Adds the batch's next key. After a failure, the encoder is of no more use.
+pub fn Encoder.add(edit self, take key: Key) {
+  @begin(key, @plan.root)
+  while edit @open.last() is some(open) {
+    item = open.rest.pop() else {
+      @open.pop()
+      continue
+    }
+
+    :tuple(fields) = @plan.shapes[open.link] else panic("only a tuple is left open")
+    @begin(item, fields[fields.size - 1 - open.rest.size])
+  }
+
+  @strings.end_string()
+}
+
+// Returns a string for each key, in the order that they were added.
+pub fn Encoder.finish(take self) -> Strings { take @strings }
+
+// Writes a part of a key as far as its first tuple, which it leaves open.
+fn Encoder.begin(edit self, take part: Key, first_link: Link) {
+  var key = part, link = first_link
+  edit out = @strings.bytes
+  loop {
+    shape = @plan.shapes[link]
+    if not shape.fits(key) { fail shape.mismatch(key, @strings.ends.size) }
+
+    match take key {
+      :int(number) => {
+        :small(bound) = shape else panic("an int fits only a small integer")
+        return codes.put_fixed(edit out, u64(number), codes.width_of(u64(bound - 1)))
+      }
+      :tuple(items) => {
+        var rest = items
+        rest.reverse()
+        return @open.push(Open { link, rest })
+      }
+      :case(tag, payload) => {
+        :variant(cases) = shape else panic("a case fits only a variant")
+        codes.put_fixed(edit out, u64(tag), codes.width_of(u64(cases.size - 1)))
+        key = payload
+        link = cases[tag]
+      }
+    }
+  }
+}

@@ -1,0 +1,43 @@
+import discrim { Discriminator, Key, Mismatch }
+
+const digit: Discriminator = :small(10)
+
+unique type Ticket { seat: Int }
+type NoKey { value: Int }
+
+test "values with equal keys keep their input order" {
+  expect digit.sort([31, 20, 11, 40, 21], n => :int(n % 10)) == [20, 40, 31, 11, 21]
+}
+
+test "a variant may have more cases than a byte can count" {
+  many: Discriminator = :variant(List.filled(300, digit))
+  expect many.sort([299, 256, 1, 255, 0], n => :case(n, :int(0))) == [0, 1, 255, 256, 299]
+}
+
+test "values that can't be copied are moved" {
+  tickets: List<Ticket> = [Ticket { seat: 2 }, Ticket { seat: 1 }]
+  expect digit.sort(tickets, ticket => :int(ticket.seat)).map(ticket => ticket.seat) == [1, 2]
+}
+
+test "each value is presented once, in input order" {
+  var seen = List<Int>()
+  _ = digit.sort([3, 1, 2], n => {
+    seen.push(n)
+    :int(n)
+  })
+
+  expect seen == [3, 1, 2]
+}
+
+test "the first key that doesn't fit is named" {
+  expect digit.sort([1, 2, 10, 11], n => :int(n)) fails Mismatch { position: 2, .. }
+  expect digit.sort([-1], n => :int(n)) fails Mismatch { position: 0, .. }
+}
+
+test "a failure to present a key reaches the caller" {
+  expect digit.sort([1, 2], n => if n == 2 {
+    fail NoKey { value: n }
+  } else {
+    :int(n)
+  }) fails NoKey { value: 2 }
+}

@@ -1,0 +1,31 @@
+// A slow and plain version of the package, written from the spec. It calls none of its code.
+
+import discrim { Discriminator, Key, Order }
+
+// Compares two keys that fit the discriminator.
+pub fn compare(shape: Discriminator, a: Key, b: Key) -> Order {
+  match (shape, a, b) {
+    (:small(_), :int(x), :int(y)) => compare_ints(x, y)
+    (:tuple(fields), :tuple(xs), :tuple(ys)) => {
+      for at, field in fields {
+        order = compare(field, xs[at], ys[at])
+        if order != :equal { return order }
+      }
+
+      :equal
+    }
+    (:variant(cases), :case(i, x), :case(j, y)) => {
+      if i == j { compare(cases[i], x, y) } else { compare_ints(i, j) }
+    }
+    else => panic("the model was given a key that doesn't fit")
+  }
+}
+
+fn compare_ints(x: Int, y: Int) -> Order {
+  if x < y { :less } else if x == y { :equal } else { :greater }
+}
+
+// Returns the keys' positions after a stable sort.
+pub fn sort(shape: Discriminator, keys: [Key]) -> List<Int> {
+  keys.sorted_indexes((a, b) => compare(shape, a, b) == :less)
+}

@@ -1,0 +1,40 @@
+// Makes random discriminators, and keys that fit them. The keys draw on few values, so that many
+// are equal or nearly so, and those values lie where a code's size changes.
+
+import discrim { Discriminator, Key }
+import random { Rng }
+
+const bounds: List<Int> = [1, 2, 3, 256, 257, 65_537, Int.max_value()]
+
+pub data Sample { shape: Discriminator, keys: List<Key> }
+
+pub fn sample(seed: u32) -> Sample {
+  var rng = random.new(seed)
+  shape = random_shape(edit rng, 3)
+  count = pick(edit rng, [0, 1, 2, 10, 40, 100])
+  Sample { shape, keys: List.filled_by(count, _ => random_key(edit rng, shape)) }
+}
+
+pub fn positions(keys: [Key]) -> List<Int> { List.filled_by(keys.size, at => at) }
+
+fn pick<T: Copy + Owned>(edit rng: Rng, choices: [T]) -> T { choices[rng.below(choices.size)] }
+
+fn random_shape(edit rng: Rng, depth: Int) -> Discriminator {
+  if depth == 0 or rng.below(6) == 0 { return :small(pick(edit rng, bounds)) }
+
+  match rng.below(2) {
+    0 => :tuple(List.filled_by(rng.below(4), _ => random_shape(edit rng, depth - 1)))
+    else => :variant(List.filled_by(1 + rng.below(3), _ => random_shape(edit rng, depth - 1)))
+  }
+}
+
+fn random_key(edit rng: Rng, shape: Discriminator) -> Key {
+  match shape {
+    :small(bound) => :int(pick(edit rng, [0, 1 % bound, bound / 2, bound - 1]))
+    :tuple(fields) => :tuple(fields.map(field => random_key(edit rng, field)))
+    :variant(cases) => {
+      tag = rng.below(cases.size)
+      :case(tag, random_key(edit rng, cases[tag]))
+    }
+  }
+}
