@@ -52,6 +52,51 @@ pub fn Discriminator.sort<T: Owned, E>(
   places.map(place => take_slot(edit slots, place.index))
 }
 
+// Gathers the values that have equal keys. The groups are in the order of their keys, and the
+// values in each keep their input order.
+pub fn Discriminator.group<T: Owned, E>(
+  self,
+  take values: List<T>,
+  key_of: fn(T) -> Key fails E,
+) -> List<List<T>> fails E | Mismatch {
+  places = @place(values, key_of)
+  var slots = into_slots(values), groups = List<List<T>>()
+  for place in places {
+    value = take_slot(edit slots, place.index)
+    if place.is_first { groups.push([value]) } else { groups[groups.size - 1].push(value) }
+  }
+
+  groups
+}
+
+// Keeps the first value for each key, and returns those in the order of their keys.
+pub fn Discriminator.deduplicate<T: Owned, E>(
+  self,
+  take values: List<T>,
+  key_of: fn(T) -> Key fails E,
+) -> List<T> fails E | Mismatch {
+  places = @place(values, key_of)
+  var slots = into_slots(values), firsts = List<T>()
+  for place in places {
+    if place.is_first { firsts.push(take_slot(edit slots, place.index)) }
+  }
+
+  firsts
+}
+
+// Returns the number of each value's group, counting from 0, and leaves the values where they are.
+// Two values get the same number exactly when their keys are equal.
+pub fn Discriminator.ranks<T: Any, E>(self, values: [T], key_of: fn(T) -> Key fails E) -> List<Int>
+    fails E | Mismatch {
+  var ranks = List.filled(values.size, 0), rank = -1
+  for place in @place(values, key_of) {
+    if place.is_first { rank += 1 }
+    ranks[place.index] = rank
+  }
+
+  ranks
+}
+
 // Runs the discriminator. It calls `key_of` once for each value, in input order.
 fn Discriminator.place<T: Any, E>(self, values: [T], key_of: fn(T) -> Key fails E) -> List<Placed> {
   var keys = Encoder(Plan.of(self))

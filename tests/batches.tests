@@ -7,7 +7,18 @@ type NoKey { value: Int }
 
 test "values with equal keys keep their input order" {
   expect digit.sort([31, 20, 11, 40, 21], n => :int(n % 10)) == [20, 40, 31, 11, 21]
+  expect digit.group([31, 20, 11, 40, 21], n => :int(n % 10)) == [[20, 40], [31, 11, 21]]
 }
+
+test "deduplication keeps the first value, and returns values in the order of their keys" {
+  expect digit.deduplicate([31, 20, 11, 40, 21], n => :int(n % 10)) == [20, 31]
+}
+
+test "ranks have no gaps" {
+  expect digit.ranks([9, 2, 9, 5], n => :int(n)) == [2, 0, 2, 1]
+}
+
+test "an empty batch has no groups" { expect digit.group(List<Int>(), n => :int(n)).is_empty() }
 
 test "a variant may have more cases than a byte can count" {
   many: Discriminator = :variant(List.filled(300, digit))

@@ -29,3 +29,17 @@ fn compare_ints(x: Int, y: Int) -> Order {
 pub fn sort(shape: Discriminator, keys: [Key]) -> List<Int> {
   keys.sorted_indexes((a, b) => compare(shape, a, b) == :less)
 }
+
+// Sorts, and then gathers equal neighbours.
+pub fn group(shape: Discriminator, keys: [Key]) -> List<List<Int>> {
+  var groups = List<List<Int>>()
+  for at in sort(shape, keys) {
+    if edit groups.last() is some(last) and compare(shape, keys[last[0]], keys[at]) == :equal {
+      last.push(at)
+    } else {
+      groups.push([at])
+    }
+  }
+
+  groups
+}
