@@ -12,6 +12,10 @@ import ./core/radix { Placed }
 pub type Discriminator =
   // An int from 0 up to this bound, and not including it.
   | small(Int)
+  // Any int.
+  | int
+  // A text, ordered by its bytes, which is the order of its code points.
+  | text
   // A tuple with these fields. The first field that differs decides.
   | tuple(List<Discriminator>)
   // One of these cases. An earlier case comes first, and then the payload decides.
@@ -20,6 +24,7 @@ pub type Discriminator =
 // A user's key, presented in the shapes that a discriminator takes apart.
 pub type Key =
   | int(Int)
+  | text(Text)
   | tuple(List<Key>)
   // A case's position in its variant, counting from 0, and its payload.
   | case(Int, Key)

@@ -8,3 +8,19 @@ pub fn width_of(largest: u64) -> Size { largest.bit_width().ceil_div(8) }
 pub fn put_fixed(edit out: List<u8>, number: u64, width: Size) {
   for at in reverse 0..width { out.push(u8.wrap(number >> (8 * at))) }
 }
+
+// Appends any Int, in as few bytes as it needs. The first byte gives its sign and its width.
+pub fn put_int(edit out: List<u8>, number: Int) {
+  width = width_of(u64(if number < 0 { ~number } else { number }))
+  out.push(u8(if number < 0 { 0x7f - width } else { 0x80 + width }))
+  put_fixed(edit out, u64.wrap(number), width)
+}
+
+// Appends a text and a zero to end it. Adding 1 to each byte keeps zero free for that, and can't
+// overflow, because UTF-8 never uses 0xff.
+pub fn put_text(edit out: List<u8>, text: Str) {
+  start = out.size
+  out.extend(text)
+  for edit byte in out[start..] { byte += 1 }
+  out.push(0)
+}

@@ -4,8 +4,9 @@
 import ../discrim { Key, Order }
 import ./plan { Link, Plan }
 
-// A part of a key. Two nodes compare by their numbers, and then by their children in turn.
-type Node { number: Int = 0, first_child: Size, child_count: Size = 0 }
+// A part of a key. Two nodes compare by their numbers, their texts, and then their children in
+// turn.
+type Node { number: Int = 0, text: Str = "", first_child: Size, child_count: Size = 0 }
 
 // A part of a key that hasn't been made into a node yet.
 type Part { key: read Key, link: Link }
@@ -14,16 +15,14 @@ type Part { key: read Key, link: Link }
 type Pair { left: Node, right: Node, next: Size }
 
 pub fn compare(plan: Plan, a: Key, b: Key) -> Order {
-  var nodes = List<Node>()
-  left = add_tree(edit nodes, plan, a, 0)
-  right = add_tree(edit nodes, plan, b, 1)
-  compare_trees(nodes, left, right)
+  lefts = nodes_of(plan, a, 0)
+  rights = nodes_of(plan, b, 1)
+  compare_trees(lefts, lefts[0], rights, rights[0])
 }
 
-// Appends a key's nodes breadth first, which keeps siblings together, and returns the root.
-fn add_tree(edit nodes: List<Node>, plan: Plan, root: Key, position: Int) -> Node {
-  start = nodes.size
-  var waiting = Deque<Part>()
+// Lists a key's nodes breadth first, which puts the root first and keeps siblings together.
+fn nodes_of(plan: Plan, root: Key, position: Int) -> List<Node> {
+  var nodes = List<Node>(), waiting = Deque<Part>()
   waiting.push_back(Part { key: root, link: plan.root })
   while waiting.pop_front() is some(part) {
     shape = plan.shapes[part.link]
@@ -32,7 +31,8 @@ fn add_tree(edit nodes: List<Node>, plan: Plan, root: Key, position: Int) -> Nod
     ahead = waiting.size
     var node = Node { first_child: nodes.size + 1 + ahead }
     match (shape, part.key) {
-      (:small(_), :int(number)) => node.number = number
+      (_, :int(number)) => node.number = number
+      (_, :text(text)) => node.text = text
       (:tuple(fields), :tuple(items)) => for at, item in items {
         waiting.push_back(Part { key: item, link: fields[at] })
       }
@@ -47,21 +47,23 @@ fn add_tree(edit nodes: List<Node>, plan: Plan, root: Key, position: Int) -> Nod
     nodes.push(node)
   }
 
-  nodes[start]
+  nodes
 }
 
-fn compare_trees(nodes: [Node], left: Node, right: Node) -> Order {
+fn compare_trees(lefts: [Node], left: Node, rights: [Node], right: Node) -> Order {
   var open: List<Pair> = [Pair { left, right, next: 0 }]
   while open.pop() is some(pair) {
     if pair.left.number != pair.right.number {
       return order_of(pair.left.number < pair.right.number)
     }
 
+    if pair.left.text != pair.right.text { return order_of(pair.left.text < pair.right.text) }
+
     if pair.next < pair.left.child_count {
       open.push(Pair { ..pair, next: pair.next + 1 })
       open.push(Pair {
-        left: nodes[pair.left.first_child + pair.next],
-        right: nodes[pair.right.first_child + pair.next],
+        left: lefts[pair.left.first_child + pair.next],
+        right: rights[pair.right.first_child + pair.next],
         next: 0,
       })
     }

@@ -42,9 +42,10 @@ fn Encoder.begin(edit self, take part: Key, first_link: Link) {
 
     match take key {
       :int(number) => {
-        :small(bound) = shape else panic("an int fits only a small integer")
+        :small(bound) = shape else return codes.put_int(edit out, number)
         return codes.put_fixed(edit out, u64(number), codes.width_of(u64(bound - 1)))
       }
+      :text(text) => return codes.put_text(edit out, text)
       :tuple(items) => {
         var rest = items
         rest.reverse()

@@ -5,7 +5,7 @@ import ../discrim { Discriminator, Key, Mismatch }
 // The index of a shape in its plan.
 pub type Link = Size
 
-pub type Shape = small(Int) | tuple(List<Link>) | variant(List<Link>)
+pub type Shape = small(Int) | int | text | tuple(List<Link>) | variant(List<Link>)
 
 pub type Plan { pub readonly shapes: List<Shape>, pub readonly root: Link }
 
@@ -18,6 +18,8 @@ pub fn Plan.of(discriminator: Discriminator) -> Plan {
 fn Plan.add(edit self, discriminator: Discriminator) -> Link {
   shape: Shape = match discriminator {
     :small(bound) => :small(bound)
+    :int => :int
+    :text => :text
     :tuple(fields) => :tuple(fields.map(field => @add(field)))
     :variant(cases) => :variant(cases.map(payload => @add(payload)))
   }
@@ -30,6 +32,8 @@ fn Plan.add(edit self, discriminator: Discriminator) -> Link {
 pub fn Shape.fits(self, key: Key) -> Bool {
   match self {
     :small(bound) => key is :int(number) and 0 <= number < bound
+    :int => key is :int(_)
+    :text => key is :text(_)
     :tuple(fields) => key is :tuple(items) and items.size == fields.size
     :variant(cases) => key is :case(tag, _) and 0 <= tag < cases.size
   }
@@ -39,12 +43,15 @@ pub fn Shape.fits(self, key: Key) -> Bool {
 pub fn Shape.mismatch(self, key: Key, position: Int) -> Mismatch {
   expected: Text = match self {
     :small(bound) => "an int in 0..{bound}"
+    :int => "an int"
+    :text => "a text"
     :tuple(fields) => "a tuple of {fields.size}"
     :variant(cases) => "a case in 0..{cases.size}"
   }
 
   found: Text = match key {
     :int(number) => "the int {number}"
+    :text(_) => "a text"
     :tuple(items) => "a tuple of {items.size}"
     :case(tag, _) => "case {tag}"
   }

@@ -5,7 +5,8 @@ import discrim { Discriminator, Key, Order }
 // Compares two keys that fit the discriminator.
 pub fn compare(shape: Discriminator, a: Key, b: Key) -> Order {
   match (shape, a, b) {
-    (:small(_), :int(x), :int(y)) => compare_ints(x, y)
+    (:small(_) | :int, :int(x), :int(y)) => compare_plain(x, y)
+    (:text, :text(x), :text(y)) => compare_plain(x, y)
     (:tuple(fields), :tuple(xs), :tuple(ys)) => {
       for at, field in fields {
         order = compare(field, xs[at], ys[at])
@@ -15,13 +16,13 @@ pub fn compare(shape: Discriminator, a: Key, b: Key) -> Order {
       :equal
     }
     (:variant(cases), :case(i, x), :case(j, y)) => {
-      if i == j { compare(cases[i], x, y) } else { compare_ints(i, j) }
+      if i == j { compare(cases[i], x, y) } else { compare_plain(i, j) }
     }
     else => panic("the model was given a key that doesn't fit")
   }
 }
 
-fn compare_ints(x: Int, y: Int) -> Order {
+fn compare_plain<T: Ordered>(x: T, y: T) -> Order {
   if x < y { :less } else if x == y { :equal } else { :greater }
 }
 

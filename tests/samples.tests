@@ -5,6 +5,8 @@ import discrim { Discriminator, Key }
 import random { Rng }
 
 const bounds: List<Int> = [1, 2, 3, 256, 257, 65_537, Int.max_value()]
+const ints: List<Int> = [Int.min_value(), -257, -256, -2, -1, 0, 1, 255, 256, Int.max_value()]
+const texts: List<Text> = ["", "\u{0}", "\u{1}", "a", "a\u{0}", "ab", "sevenths", "é", "\u{10ffff}"]
 
 pub data Sample { shape: Discriminator, keys: List<Key> }
 
@@ -20,7 +22,10 @@ pub fn positions(keys: [Key]) -> List<Int> { List.filled_by(keys.size, at => at)
 fn pick<T: Copy + Owned>(edit rng: Rng, choices: [T]) -> T { choices[rng.below(choices.size)] }
 
 fn random_shape(edit rng: Rng, depth: Int) -> Discriminator {
-  if depth == 0 or rng.below(6) == 0 { return :small(pick(edit rng, bounds)) }
+  if depth == 0 or rng.below(6) == 0 {
+    small: Discriminator = :small(pick(edit rng, bounds))
+    return pick(edit rng, [small, small, :int, :text])
+  }
 
   match rng.below(2) {
     0 => :tuple(List.filled_by(rng.below(4), _ => random_shape(edit rng, depth - 1)))
@@ -31,6 +36,8 @@ fn random_shape(edit rng: Rng, depth: Int) -> Discriminator {
 fn random_key(edit rng: Rng, shape: Discriminator) -> Key {
   match shape {
     :small(bound) => :int(pick(edit rng, [0, 1 % bound, bound / 2, bound - 1]))
+    :int => :int(pick(edit rng, ints))
+    :text => :text(pick(edit rng, texts))
     :tuple(fields) => :tuple(fields.map(field => random_key(edit rng, field)))
     :variant(cases) => {
       tag = rng.below(cases.size)

@@ -1,0 +1,26 @@
+import discrim { Discriminator, Mismatch }
+
+test "any ints sort by value" (numbers: List<Int>) {
+  expect Discriminator.int.sort(numbers, n => :int(n)) == numbers.sorted()
+}
+
+test "ints on both sides of each power of two sort by value" {
+  var numbers: List<Int> = [Int.max_value(), Int.min_value()]
+  for bit in 0..63 {
+    power = 1 << bit
+    numbers.extend([power + 1, power, power - 1, 1 - power, -power, -1 - power])
+  }
+
+  expect Discriminator.int.sort(numbers, n => :int(n)) == numbers.sorted()
+}
+
+test "a text never runs into the field after it" (pairs: List<(Text, Text)>) {
+  two_texts: Discriminator = :tuple([:text, :text])
+  all = pairs + [("ab", "c"), ("a", "bc"), ("a\u{0}", ""), ("a", "\u{0}")]
+  expect two_texts.sort(all, ((a, b)) => :tuple([:text(a), :text(b)])) == all.sorted()
+}
+
+test "an int isn't a text" {
+  expect Discriminator.text.ranks([1], n => :int(n)) fails Mismatch { expected: "a text", .. }
+  expect Discriminator.int.ranks(["1"], s => :text(s)) fails Mismatch { expected: "an int", .. }
+}
