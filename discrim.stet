@@ -20,6 +20,8 @@ pub type Discriminator =
   | tuple(List<Discriminator>)
   // One of these cases. An earlier case comes first, and then the payload decides.
   | variant(List<Discriminator>)
+  // A list of these. The first element that differs decides, and else the shorter list is first.
+  | list(Discriminator)
 
 // A user's key, presented in the shapes that a discriminator takes apart.
 pub type Key =
@@ -28,6 +30,7 @@ pub type Key =
   | tuple(List<Key>)
   // A case's position in its variant, counting from 0, and its payload.
   | case(Int, Key)
+  | list(List<Key>)
 
 pub type Order = less | equal | greater
 
@@ -47,11 +50,8 @@ pub fn Discriminator.compare(self, a: Key, b: Key) -> Order fails Mismatch {
 }
 
 // Returns the values in the order of their keys. Values with equal keys keep their input order.
-pub fn Discriminator.sort<T: Owned, E>(
-  self,
-  take values: List<T>,
-  key_of: fn(T) -> Key fails E,
-) -> List<T> fails E | Mismatch {
+pub fn Discriminator.sort<T, E>(self, take values: List<T>, key_of: fn(T) -> Key fails E) -> List<T>
+    fails E | Mismatch {
   places = @place(values, key_of)
   var slots = into_slots(values)
   places.map(place => take_slot(edit slots, place.index))
@@ -59,7 +59,7 @@ pub fn Discriminator.sort<T: Owned, E>(
 
 // Gathers the values that have equal keys. The groups are in the order of their keys, and the
 // values in each keep their input order.
-pub fn Discriminator.group<T: Owned, E>(
+pub fn Discriminator.group<T, E>(
   self,
   take values: List<T>,
   key_of: fn(T) -> Key fails E,
@@ -75,7 +75,7 @@ pub fn Discriminator.group<T: Owned, E>(
 }
 
 // Keeps the first value for each key, and returns those in the order of their keys.
-pub fn Discriminator.deduplicate<T: Owned, E>(
+pub fn Discriminator.deduplicate<T, E>(
   self,
   take values: List<T>,
   key_of: fn(T) -> Key fails E,
@@ -91,7 +91,7 @@ pub fn Discriminator.deduplicate<T: Owned, E>(
 
 // Returns the number of each value's group, counting from 0, and leaves the values where they are.
 // Two values get the same number exactly when their keys are equal.
-pub fn Discriminator.ranks<T: Any, E>(self, values: [T], key_of: fn(T) -> Key fails E) -> List<Int>
+pub fn Discriminator.ranks<T, E>(self, values: [T], key_of: fn(T) -> Key fails E) -> List<Int>
     fails E | Mismatch {
   var ranks = List.filled(values.size, 0), rank = -1
   for place in @place(values, key_of) {
@@ -103,20 +103,20 @@ pub fn Discriminator.ranks<T: Any, E>(self, values: [T], key_of: fn(T) -> Key fa
 }
 
 // Runs the discriminator. It calls `key_of` once for each value, in input order.
-fn Discriminator.place<T: Any, E>(self, values: [T], key_of: fn(T) -> Key fails E) -> List<Placed> {
+fn Discriminator.place<T, E>(self, values: [T], key_of: fn(T) -> Key fails E) -> List<Placed> {
   var keys = Encoder(Plan.of(self))
   for value in values { keys.add(key_of(value)) }
   radix.sort(keys.finish())
 }
 
 // Slots let values be moved out in any order. Copying them could cost more than their keys do.
-fn into_slots<T: Owned>(take values: List<T>) -> List<T?> {
+fn into_slots<T>(take values: List<T>) -> List<T?> {
   var slots = List<T?>()
   slots.reserve(values.size)
   for value in take values { slots.push(some(value)) }
   slots
 }
 
-fn take_slot<T: Owned>(edit slots: List<T?>, index: Size) -> T {
+fn take_slot<T>(edit slots: List<T?>, index: Size) -> T {
   slots[index].take() else panic("each value is placed once")
 }

@@ -40,6 +40,9 @@ fn nodes_of(plan: Plan, root: Key, position: Int) -> List<Node> {
         node.number = tag
         waiting.push_back(Part { key: payload, link: cases[tag] })
       }
+      (:list(element), :list(items)) => for item in items {
+        waiting.push_back(Part { key: item, link: element })
+      }
       else => panic("a key that fits a shape is of that shape's kind")
     }
 
@@ -59,13 +62,15 @@ fn compare_trees(lefts: [Node], left: Node, rights: [Node], right: Node) -> Orde
 
     if pair.left.text != pair.right.text { return order_of(pair.left.text < pair.right.text) }
 
-    if pair.next < pair.left.child_count {
+    if pair.next < min(pair.left.child_count, pair.right.child_count) {
       open.push(Pair { ..pair, next: pair.next + 1 })
       open.push(Pair {
         left: lefts[pair.left.first_child + pair.next],
         right: rights[pair.right.first_child + pair.next],
         next: 0,
       })
+    } else if pair.left.child_count != pair.right.child_count {
+      return order_of(pair.left.child_count < pair.right.child_count)
     }
   }
 

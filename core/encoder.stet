@@ -6,7 +6,11 @@ import ./codes
 import ./plan { Link, Plan }
 import ./radix { Strings }
 
-// A tuple that's partly written. `rest` has its remaining items in reverse, so that they pop off.
+// One of these comes before each element of a list, and the other after its last.
+const another_element: u8 = 1
+const end_of_list: u8 = 0
+
+// A tuple or a list that's partly written. `rest` has its remaining items, last first.
 type Open { link: Link, rest: List<Key> }
 
 pub type Encoder { plan: Plan, strings: Strings = Strings {}, open: List<Open> = [] }
@@ -17,13 +21,23 @@ pub fn Encoder.new(take plan: Plan) -> Encoder { Encoder { plan } }
 pub fn Encoder.add(edit self, take key: Key) {
   @begin(key, @plan.root)
   while edit @open.last() is some(open) {
+    shape = @plan.shapes[open.link]
     item = open.rest.pop() else {
+      if shape is :list(_) { @strings.bytes.push(end_of_list) }
       @open.pop()
       continue
     }
 
-    :tuple(fields) = @plan.shapes[open.link] else panic("only a tuple is left open")
-    @begin(item, fields[fields.size - 1 - open.rest.size])
+    link = match shape {
+      :tuple(fields) => fields[fields.size - 1 - open.rest.size]
+      :list(element) => {
+        @strings.bytes.push(another_element)
+        element
+      }
+      else => panic("only a tuple or a list is left open")
+    }
+
+    @begin(item, link)
   }
 
   @strings.end_string()
@@ -32,7 +46,7 @@ pub fn Encoder.add(edit self, take key: Key) {
 // Returns a string for each key, in the order that they were added.
 pub fn Encoder.finish(take self) -> Strings { take @strings }
 
-// Writes a part of a key as far as its first tuple, which it leaves open.
+// Writes a part of a key as far as its first tuple or list, which it leaves open.
 fn Encoder.begin(edit self, take part: Key, first_link: Link) {
   var key = part, link = first_link
   edit out = @strings.bytes
@@ -46,7 +60,7 @@ fn Encoder.begin(edit self, take part: Key, first_link: Link) {
         return codes.put_fixed(edit out, u64(number), codes.width_of(u64(bound - 1)))
       }
       :text(text) => return codes.put_text(edit out, text)
-      :tuple(items) => {
+      :tuple(items) | :list(items) => {
         var rest = items
         rest.reverse()
         return @open.push(Open { link, rest })

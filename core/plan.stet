@@ -5,7 +5,7 @@ import ../discrim { Discriminator, Key, Mismatch }
 // The index of a shape in its plan.
 pub type Link = Size
 
-pub type Shape = small(Int) | int | text | tuple(List<Link>) | variant(List<Link>)
+pub type Shape = small(Int) | int | text | tuple(List<Link>) | variant(List<Link>) | list(Link)
 
 pub type Plan { pub readonly shapes: List<Shape>, pub readonly root: Link }
 
@@ -22,6 +22,7 @@ fn Plan.add(edit self, discriminator: Discriminator) -> Link {
     :text => :text
     :tuple(fields) => :tuple(fields.map(field => @add(field)))
     :variant(cases) => :variant(cases.map(payload => @add(payload)))
+    :list(element) => :list(@add(element))
   }
 
   @shapes.push(shape)
@@ -36,6 +37,7 @@ pub fn Shape.fits(self, key: Key) -> Bool {
     :text => key is :text(_)
     :tuple(fields) => key is :tuple(items) and items.size == fields.size
     :variant(cases) => key is :case(tag, _) and 0 <= tag < cases.size
+    :list(_) => key is :list(_)
   }
 }
 
@@ -47,6 +49,7 @@ pub fn Shape.mismatch(self, key: Key, position: Int) -> Mismatch {
     :text => "a text"
     :tuple(fields) => "a tuple of {fields.size}"
     :variant(cases) => "a case in 0..{cases.size}"
+    :list(_) => "a list"
   }
 
   found: Text = match key {
@@ -54,6 +57,7 @@ pub fn Shape.mismatch(self, key: Key, position: Int) -> Mismatch {
     :text(_) => "a text"
     :tuple(items) => "a tuple of {items.size}"
     :case(tag, _) => "case {tag}"
+    :list(_) => "a list"
   }
 
   Mismatch { position, expected, found }

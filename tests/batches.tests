@@ -52,3 +52,8 @@ test "a failure to present a key reaches the caller" {
     :int(n)
   }) fails NoKey { value: 2 }
 }
+
+test "values may be borrowed" {
+  words = "to be or not to be".words().list()
+  expect Discriminator.text.deduplicate(words, word => :text(word)) == ["be", "not", "or", "to"]
+}

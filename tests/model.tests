@@ -18,8 +18,18 @@ pub fn compare(shape: Discriminator, a: Key, b: Key) -> Order {
     (:variant(cases), :case(i, x), :case(j, y)) => {
       if i == j { compare(cases[i], x, y) } else { compare_plain(i, j) }
     }
+    (:list(element), :list(xs), :list(ys)) => compare_lists(element, xs, ys)
     else => panic("the model was given a key that doesn't fit")
   }
+}
+
+fn compare_lists(element: Discriminator, xs: [Key], ys: [Key]) -> Order {
+  for at in 0..min(xs.size, ys.size) {
+    order = compare(element, xs[at], ys[at])
+    if order != :equal { return order }
+  }
+
+  compare_plain(xs.size, ys.size)
 }
 
 fn compare_plain<T: Ordered>(x: T, y: T) -> Order {

@@ -27,8 +27,9 @@ fn random_shape(edit rng: Rng, depth: Int) -> Discriminator {
     return pick(edit rng, [small, small, :int, :text])
   }
 
-  match rng.below(2) {
+  match rng.below(3) {
     0 => :tuple(List.filled_by(rng.below(4), _ => random_shape(edit rng, depth - 1)))
+    1 => :list(random_shape(edit rng, depth - 1))
     else => :variant(List.filled_by(1 + rng.below(3), _ => random_shape(edit rng, depth - 1)))
   }
 }
@@ -39,6 +40,7 @@ fn random_key(edit rng: Rng, shape: Discriminator) -> Key {
     :int => :int(pick(edit rng, ints))
     :text => :text(pick(edit rng, texts))
     :tuple(fields) => :tuple(fields.map(field => random_key(edit rng, field)))
+    :list(element) => :list(List.filled_by(rng.below(4), _ => random_key(edit rng, element)))
     :variant(cases) => {
       tag = rng.below(cases.size)
       :case(tag, random_key(edit rng, cases[tag]))
