@@ -5,6 +5,7 @@ pub module
 
 import ./core/comparison
 import ./core/encoder { Encoder }
+import ./core/layers
 import ./core/plan { Plan }
 import ./core/radix { Placed }
 
@@ -22,6 +23,8 @@ pub type Discriminator =
   | variant(List<Discriminator>)
   // A list of these. The first element that differs decides, and else the shorter list is first.
   | list(Discriminator)
+  // A list of these whose order is ignored, though repeats count. Bags compare as sorted lists do.
+  | bag(Discriminator)
 
 // A user's key, presented in the shapes that a discriminator takes apart.
 pub type Key =
@@ -30,6 +33,7 @@ pub type Key =
   | tuple(List<Key>)
   // A case's position in its variant, counting from 0, and its payload.
   | case(Int, Key)
+  // The elements of a list or of a bag. The discriminator says whether their order matters.
   | list(List<Key>)
 
 pub type Order = less | equal | greater
@@ -106,7 +110,7 @@ pub fn Discriminator.ranks<T, E>(self, values: [T], key_of: fn(T) -> Key fails E
 fn Discriminator.place<T, E>(self, values: [T], key_of: fn(T) -> Key fails E) -> List<Placed> {
   var keys = Encoder(Plan.of(self))
   for value in values { keys.add(key_of(value)) }
-  radix.sort(keys.finish())
+  layers.sort(keys.finish())
 }
 
 // Slots let values be moved out in any order. Copying them could cost more than their keys do.

@@ -9,6 +9,11 @@ pub fn put_fixed(edit out: List<u8>, number: u64, width: Size) {
   for at in reverse 0..width { out.push(u8.wrap(number >> (8 * at))) }
 }
 
+// Overwrites `out` with the same code that `put_fixed` gives for its width.
+pub fn store_fixed(edit out: [u8], number: u64) {
+  for at in 0..out.size { out[at] = u8.wrap(number >> (8 * (out.size - 1 - at))) }
+}
+
 // Appends any Int, in as few bytes as it needs. The first byte gives its sign and its width.
 pub fn put_int(edit out: List<u8>, number: Int) {
   width = width_of(u64(if number < 0 { ~number } else { number }))

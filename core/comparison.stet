@@ -6,7 +6,13 @@ import ./plan { Link, Plan }
 
 // A part of a key. Two nodes compare by their numbers, their texts, and then their children in
 // turn.
-type Node { number: Int = 0, text: Str = "", first_child: Size, child_count: Size = 0 }
+type Node {
+  number: Int = 0,
+  text: Str = "",
+  first_child: Size,
+  child_count: Size = 0,
+  is_bag: Bool,
+}
 
 // A part of a key that hasn't been made into a node yet.
 type Part { key: read Key, link: Link }
@@ -29,7 +35,7 @@ fn nodes_of(plan: Plan, root: Key, position: Int) -> List<Node> {
     if not shape.fits(part.key) { fail shape.mismatch(part.key, position) }
 
     ahead = waiting.size
-    var node = Node { first_child: nodes.size + 1 + ahead }
+    var node = Node { first_child: nodes.size + 1 + ahead, is_bag: shape is :bag(_) }
     match (shape, part.key) {
       (_, :int(number)) => node.number = number
       (_, :text(text)) => node.text = text
@@ -40,7 +46,7 @@ fn nodes_of(plan: Plan, root: Key, position: Int) -> List<Node> {
         node.number = tag
         waiting.push_back(Part { key: payload, link: cases[tag] })
       }
-      (:list(element), :list(items)) => for item in items {
+      (:list(element) | :bag(element), :list(items)) => for item in items {
         waiting.push_back(Part { key: item, link: element })
       }
       else => panic("a key that fits a shape is of that shape's kind")
@@ -50,7 +56,20 @@ fn nodes_of(plan: Plan, root: Key, position: Int) -> List<Node> {
     nodes.push(node)
   }
 
+  sort_bags(edit nodes)
   nodes
+}
+
+// Goes backward, so that the bags inside an element are in order before the element is compared.
+fn sort_bags(edit nodes: [Node]) {
+  for at in reverse 0..nodes.size {
+    bag = nodes[at]
+    if not bag.is_bag { continue }
+
+    var elements = copy nodes[bag.first_child..bag.first_child + bag.child_count]
+    elements.sort_with((a, b) => compare_trees(nodes, a, nodes, b) == :less)
+    for offset, element in elements { nodes[bag.first_child + offset] = element }
+  }
 }
 
 fn compare_trees(lefts: [Node], left: Node, rights: [Node], right: Node) -> Order {

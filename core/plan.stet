@@ -5,7 +5,14 @@ import ../discrim { Discriminator, Key, Mismatch }
 // The index of a shape in its plan.
 pub type Link = Size
 
-pub type Shape = small(Int) | int | text | tuple(List<Link>) | variant(List<Link>) | list(Link)
+pub type Shape =
+  | small(Int)
+  | int
+  | text
+  | tuple(List<Link>)
+  | variant(List<Link>)
+  | list(Link)
+  | bag(Link)
 
 pub type Plan { pub readonly shapes: List<Shape>, pub readonly root: Link }
 
@@ -23,6 +30,7 @@ fn Plan.add(edit self, discriminator: Discriminator) -> Link {
     :tuple(fields) => :tuple(fields.map(field => @add(field)))
     :variant(cases) => :variant(cases.map(payload => @add(payload)))
     :list(element) => :list(@add(element))
+    :bag(element) => :bag(@add(element))
   }
 
   @shapes.push(shape)
@@ -37,7 +45,7 @@ pub fn Shape.fits(self, key: Key) -> Bool {
     :text => key is :text(_)
     :tuple(fields) => key is :tuple(items) and items.size == fields.size
     :variant(cases) => key is :case(tag, _) and 0 <= tag < cases.size
-    :list(_) => key is :list(_)
+    :list(_) | :bag(_) => key is :list(_)
   }
 }
 
@@ -49,7 +57,7 @@ pub fn Shape.mismatch(self, key: Key, position: Int) -> Mismatch {
     :text => "a text"
     :tuple(fields) => "a tuple of {fields.size}"
     :variant(cases) => "a case in 0..{cases.size}"
-    :list(_) => "a list"
+    :list(_) | :bag(_) => "a list"
   }
 
   found: Text = match key {

@@ -19,6 +19,13 @@ pub fn compare(shape: Discriminator, a: Key, b: Key) -> Order {
       if i == j { compare(cases[i], x, y) } else { compare_plain(i, j) }
     }
     (:list(element), :list(xs), :list(ys)) => compare_lists(element, xs, ys)
+    (:bag(element), :list(xs), :list(ys)) => {
+      compare_lists(
+        element,
+        sort(element, xs).map(at => xs[at]),
+        sort(element, ys).map(at => ys[at]),
+      )
+    }
     else => panic("the model was given a key that doesn't fit")
   }
 }

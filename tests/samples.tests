@@ -19,6 +19,22 @@ pub fn sample(seed: u32) -> Sample {
 
 pub fn positions(keys: [Key]) -> List<Int> { List.filled_by(keys.size, at => at) }
 
+// Returns the key with the elements of each of its bags in a random order.
+pub fn shuffled(edit rng: Rng, shape: Discriminator, key: Key) -> Key {
+  match (shape, key) {
+    (:tuple(fields), :tuple(items)) => {
+      :tuple(List.filled_by(items.size, at => shuffled(edit rng, fields[at], items[at])))
+    }
+    (:variant(cases), :case(tag, payload)) => :case(tag, shuffled(edit rng, cases[tag], payload))
+    (:list(element) | :bag(element), :list(items)) => {
+      var elements = items.map(item => shuffled(edit rng, element, item))
+      if shape is :bag(_) { rng.shuffle(edit elements) }
+      :list(elements)
+    }
+    else => key
+  }
+}
+
 fn pick<T: Copy + Owned>(edit rng: Rng, choices: [T]) -> T { choices[rng.below(choices.size)] }
 
 fn random_shape(edit rng: Rng, depth: Int) -> Discriminator {
@@ -27,9 +43,10 @@ fn random_shape(edit rng: Rng, depth: Int) -> Discriminator {
     return pick(edit rng, [small, small, :int, :text])
   }
 
-  match rng.below(3) {
+  match rng.below(5) {
     0 => :tuple(List.filled_by(rng.below(4), _ => random_shape(edit rng, depth - 1)))
     1 => :list(random_shape(edit rng, depth - 1))
+    2 | 3 => :bag(random_shape(edit rng, depth - 1))
     else => :variant(List.filled_by(1 + rng.below(3), _ => random_shape(edit rng, depth - 1)))
   }
 }
@@ -40,7 +57,8 @@ fn random_key(edit rng: Rng, shape: Discriminator) -> Key {
     :int => :int(pick(edit rng, ints))
     :text => :text(pick(edit rng, texts))
     :tuple(fields) => :tuple(fields.map(field => random_key(edit rng, field)))
-    :list(element) => :list(List.filled_by(rng.below(4), _ => random_key(edit rng, element)))
+    :list(element) | :bag(element) =>
+      :list(List.filled_by(rng.below(4), _ => random_key(edit rng, element)))
     :variant(cases) => {
       tag = rng.below(cases.size)
       :case(tag, random_key(edit rng, cases[tag]))
