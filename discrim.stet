@@ -25,6 +25,10 @@ pub type Discriminator =
   | list(Discriminator)
   // A list of these whose order is ignored, though repeats count. Bags compare as sorted lists do.
   | bag(Discriminator)
+  // Gives a discriminator a name, by which its own parts can refer to it, as a tree's children do.
+  | recursive(Text, Discriminator)
+  // Stands for the nearest `recursive` around it that has this name.
+  | again(Text)
 
 // A user's key, presented in the shapes that a discriminator takes apart.
 pub type Key =
@@ -48,14 +52,30 @@ Mismatch is Shown {
   }
 }
 
+// An `again` that stands for nothing. Every call refuses one, even on an empty batch.
+pub type BadReference =
+  // No `recursive` around it has this name.
+  | unknown(Text)
+  // It's all that its `recursive` holds, so the name is defined as itself.
+  | circular(Text)
+
+BadReference is Shown {
+  fn text(self) -> Text {
+    match self {
+      :unknown(name) => "the discriminator refers to {name} outside any definition of it"
+      :circular(name) => "the discriminator defines {name} as itself"
+    }
+  }
+}
+
 // The comparison that every other call agrees with. It checks all of both keys.
-pub fn Discriminator.compare(self, a: Key, b: Key) -> Order fails Mismatch {
+pub fn Discriminator.compare(self, a: Key, b: Key) -> Order fails Mismatch | BadReference {
   comparison.compare(Plan.of(self), a, b)
 }
 
 // Returns the values in the order of their keys. Values with equal keys keep their input order.
 pub fn Discriminator.sort<T, E>(self, take values: List<T>, key_of: fn(T) -> Key fails E) -> List<T>
-    fails E | Mismatch {
+    fails E | Mismatch | BadReference {
   places = @place(values, key_of)
   var slots = into_slots(values)
   places.map(place => take_slot(edit slots, place.index))
@@ -67,7 +87,7 @@ pub fn Discriminator.group<T, E>(
   self,
   take values: List<T>,
   key_of: fn(T) -> Key fails E,
-) -> List<List<T>> fails E | Mismatch {
+) -> List<List<T>> fails E | Mismatch | BadReference {
   places = @place(values, key_of)
   var slots = into_slots(values), groups = List<List<T>>()
   for place in places {
@@ -83,7 +103,7 @@ pub fn Discriminator.deduplicate<T, E>(
   self,
   take values: List<T>,
   key_of: fn(T) -> Key fails E,
-) -> List<T> fails E | Mismatch {
+) -> List<T> fails E | Mismatch | BadReference {
   places = @place(values, key_of)
   var slots = into_slots(values), firsts = List<T>()
   for place in places {
@@ -96,7 +116,7 @@ pub fn Discriminator.deduplicate<T, E>(
 // Returns the number of each value's group, counting from 0, and leaves the values where they are.
 // Two values get the same number exactly when their keys are equal.
 pub fn Discriminator.ranks<T, E>(self, values: [T], key_of: fn(T) -> Key fails E) -> List<Int>
-    fails E | Mismatch {
+    fails E | Mismatch | BadReference {
   var ranks = List.filled(values.size, 0), rank = -1
   for place in @place(values, key_of) {
     if place.is_first { rank += 1 }

@@ -1,6 +1,6 @@
 // A discriminator, laid out as a table, so that a walk over a key can keep its place by an index.
 
-import ../discrim { Discriminator, Key, Mismatch }
+import ../discrim { BadReference, Discriminator, Key, Mismatch }
 
 // The index of a shape in its plan.
 pub type Link = Size
@@ -16,25 +16,48 @@ pub type Shape =
 
 pub type Plan { pub readonly shapes: List<Shape>, pub readonly root: Link }
 
+// The name of a `recursive`, and what it stands for.
+type Definition { name: Text, link: Link }
+
 pub fn Plan.of(discriminator: Discriminator) -> Plan {
-  var plan = Plan { shapes: [], root: 0 }
-  plan.root = plan.add(discriminator)
+  var plan = Plan { shapes: [], root: 0 }, scope = List<Definition>()
+  plan.root = plan.add(discriminator, edit scope)
   plan
 }
 
-fn Plan.add(edit self, discriminator: Discriminator) -> Link {
+// Names are resolved here and get no shape, so each step of a walk uses up a part of the key.
+fn Plan.add(edit self, discriminator: Discriminator, edit scope: List<Definition>) -> Link {
+  next = @shapes.size
+  match discriminator {
+    :recursive(name, body) => {
+      scope.push(Definition { name, link: next })
+      link = @add(body, edit scope)
+      scope.pop()
+      return link
+    }
+    :again(name) => {
+      definition = scope.last_where(each => each.name == name) else fail BadReference.unknown(name)
+      if definition.link == next { fail BadReference.circular(name) }
+      return definition.link
+    }
+    else => {}
+  }
+
+  // The shape takes its index before its parts are added, since they may refer to it.
+  @shapes.push(:tuple([]))
   shape: Shape = match discriminator {
     :small(bound) => :small(bound)
     :int => :int
     :text => :text
-    :tuple(fields) => :tuple(fields.map(field => @add(field)))
-    :variant(cases) => :variant(cases.map(payload => @add(payload)))
-    :list(element) => :list(@add(element))
-    :bag(element) => :bag(@add(element))
+    :tuple(fields) => :tuple(fields.map(field => @add(field, edit scope)))
+    :variant(cases) => :variant(cases.map(payload => @add(payload, edit scope)))
+    :list(element) => :list(@add(element, edit scope))
+    :bag(element) => :bag(@add(element, edit scope))
+    :recursive(_, _) | :again(_) => panic("a name has no shape of its own")
   }
 
-  @shapes.push(shape)
-  @shapes.size - 1
+  @shapes[next] = shape
+  next
 }
 
 // Whether the outermost part of a key has this shape. The parts inside it aren't looked at.

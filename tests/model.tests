@@ -26,7 +26,30 @@ pub fn compare(shape: Discriminator, a: Key, b: Key) -> Order {
         sort(element, ys).map(at => ys[at]),
       )
     }
+    (:recursive(_, _), _, _) => compare(unrolled(shape), a, b)
     else => panic("the model was given a key that doesn't fit")
+  }
+}
+
+// Replaces a `recursive` with its body, in which its name is replaced with the whole.
+pub fn unrolled(shape: Discriminator) -> Discriminator {
+  :recursive(name, body) = shape else return shape
+  unrolled(substituted(body, name, shape))
+}
+
+fn substituted(shape: Discriminator, name: Str, whole: Discriminator) -> Discriminator {
+  match shape {
+    :small(_) | :int | :text => shape
+    :tuple(fields) => :tuple(fields.map(field => substituted(field, name, whole)))
+    :variant(cases) => :variant(cases.map(payload => substituted(payload, name, whole)))
+    :list(element) => :list(substituted(element, name, whole))
+    :bag(element) => :bag(substituted(element, name, whole))
+    :recursive(other, body) => if other == name {
+      shape
+    } else {
+      :recursive(other, substituted(body, name, whole))
+    }
+    :again(other) => if other == name { whole } else { shape }
   }
 }
 
