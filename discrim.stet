@@ -11,6 +11,8 @@ import ./core/radix { Placed }
 
 // Says what shape keys have, and so how they're ordered and which of them are equal.
 pub type Discriminator =
+  // Any key at all, and all are equal. It suits a case with no payload, or a field to leave out.
+  | ignored
   // An int from 0 up to this bound, and not including it.
   | small(Int)
   // Any int.
@@ -32,6 +34,8 @@ pub type Discriminator =
 
 // A user's key, presented in the shapes that a discriminator takes apart.
 pub type Key =
+  // What to present where the discriminator is `ignored`.
+  | nothing
   | int(Int)
   | text(Text)
   | tuple(List<Key>)

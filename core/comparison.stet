@@ -37,6 +37,7 @@ fn nodes_of(plan: Plan, root: Key, position: Int) -> List<Node> {
     ahead = waiting.size
     var node = Node { first_child: nodes.size + 1 + ahead, is_bag: shape is :bag(_) }
     match (shape, part.key) {
+      (:ignored, _) => {}
       (_, :int(number)) => node.number = number
       (_, :text(text)) => node.text = text
       (:tuple(fields), :tuple(items)) => for at, item in items {

@@ -58,10 +58,12 @@ fn Encoder.begin(edit self, take part: Key, first_link: Link) {
   var key = part, link = first_link
   loop {
     shape = @plan.shapes[link]
+    if shape is :ignored { return }
     if not shape.fits(key) { fail shape.mismatch(key, @layers[0].strings.ends.size) }
 
     edit out = @layers[@depth].strings.bytes
     match take key {
+      :nothing => panic("nothing fits only where the key is ignored")
       :int(number) => {
         :small(bound) = shape else return codes.put_int(edit out, number)
         return codes.put_fixed(edit out, u64(number), codes.width_of(u64(bound - 1)))

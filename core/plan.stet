@@ -6,6 +6,7 @@ import ../discrim { BadReference, Discriminator, Key, Mismatch }
 pub type Link = Size
 
 pub type Shape =
+  | ignored
   | small(Int)
   | int
   | text
@@ -46,6 +47,7 @@ fn Plan.add(edit self, discriminator: Discriminator, edit scope: List<Definition
   // The shape takes its index before its parts are added, since they may refer to it.
   @shapes.push(:tuple([]))
   shape: Shape = match discriminator {
+    :ignored => :ignored
     :small(bound) => :small(bound)
     :int => :int
     :text => :text
@@ -63,6 +65,7 @@ fn Plan.add(edit self, discriminator: Discriminator, edit scope: List<Definition
 // Whether the outermost part of a key has this shape. The parts inside it aren't looked at.
 pub fn Shape.fits(self, key: Key) -> Bool {
   match self {
+    :ignored => true
     :small(bound) => key is :int(number) and 0 <= number < bound
     :int => key is :int(_)
     :text => key is :text(_)
@@ -75,6 +78,7 @@ pub fn Shape.fits(self, key: Key) -> Bool {
 // Describes a part of the key at `position` that doesn't have this shape.
 pub fn Shape.mismatch(self, key: Key, position: Int) -> Mismatch {
   expected: Text = match self {
+    :ignored => "any key"
     :small(bound) => "an int in 0..{bound}"
     :int => "an int"
     :text => "a text"
@@ -84,6 +88,7 @@ pub fn Shape.mismatch(self, key: Key, position: Int) -> Mismatch {
   }
 
   found: Text = match key {
+    :nothing => "nothing"
     :int(number) => "the int {number}"
     :text(_) => "a text"
     :tuple(items) => "a tuple of {items.size}"

@@ -1,4 +1,4 @@
-import discrim { Discriminator, Mismatch }
+import discrim { Discriminator, Key, Mismatch }
 
 test "any ints sort by value" (numbers: List<Int>) {
   expect Discriminator.int.sort(numbers, n => :int(n)) == numbers.sorted()
@@ -23,4 +23,23 @@ test "a text never runs into the field after it" (pairs: List<(Text, Text)>) {
 test "an int isn't a text" {
   expect Discriminator.text.ranks([1], n => :int(n)) fails Mismatch { expected: "a text", .. }
   expect Discriminator.int.ranks(["1"], s => :text(s)) fails Mismatch { expected: "an int", .. }
+}
+
+test "an ignored field makes no difference, whatever it holds" (a: Key, b: Key) {
+  shape: Discriminator = :tuple([:ignored, :int])
+  keys: List<Key> = [:tuple([a, :int(1)]), :tuple([b, :int(0)]), :tuple([b, :int(1)])]
+  expect shape.ranks(keys, key => key) == [1, 0, 1]
+  expect shape.compare(keys[0], keys[2]) == :equal
+}
+
+test "an optional is a variant whose first case holds nothing" {
+  shape: Discriminator = :variant([:ignored, :int])
+  ages: List<Int?> = [3, none, -1, none]
+  expect shape.ranks(ages, age => if age is some(n) {
+    :case(1, :int(n))
+  } else {
+    :case(0, :nothing)
+  }) == [2, 0, 1, 0]
+
+  expect shape.ranks([1], tag => :case(tag, :nothing)) fails Mismatch { found: "nothing", .. }
 }

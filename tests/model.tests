@@ -5,6 +5,7 @@ import discrim { Discriminator, Key, Order }
 // Compares two keys that fit the discriminator.
 pub fn compare(shape: Discriminator, a: Key, b: Key) -> Order {
   match (shape, a, b) {
+    (:ignored, _, _) => :equal
     (:small(_) | :int, :int(x), :int(y)) => compare_plain(x, y)
     (:text, :text(x), :text(y)) => compare_plain(x, y)
     (:tuple(fields), :tuple(xs), :tuple(ys)) => {
@@ -39,7 +40,7 @@ pub fn unrolled(shape: Discriminator) -> Discriminator {
 
 fn substituted(shape: Discriminator, name: Str, whole: Discriminator) -> Discriminator {
   match shape {
-    :small(_) | :int | :text => shape
+    :ignored | :small(_) | :int | :text => shape
     :tuple(fields) => :tuple(fields.map(field => substituted(field, name, whole)))
     :variant(cases) => :variant(cases.map(payload => substituted(payload, name, whole)))
     :list(element) => :list(substituted(element, name, whole))

@@ -44,7 +44,7 @@ fn pick<T: Copy + Owned>(edit rng: Rng, choices: [T]) -> T { choices[rng.below(c
 fn random_shape(edit rng: Rng, depth: Int, names: [Text]) -> Discriminator {
   if depth == 0 or rng.below(6) == 0 {
     small: Discriminator = :small(pick(edit rng, bounds))
-    return pick(edit rng, [small, small, :int, :text])
+    return pick(edit rng, [small, small, small, :int, :text, :ignored])
   }
 
   match rng.below(7) {
@@ -68,6 +68,7 @@ fn random_element(edit rng: Rng, depth: Int, names: [Text]) -> Discriminator {
 // `depth` is how many more lists and bags may have elements, one inside another.
 fn random_key(edit rng: Rng, shape: Discriminator, depth: Int) -> Key {
   match unrolled(shape) {
+    :ignored => pick(edit rng, [:nothing, :int(7), :text("a"), :list([:nothing])])
     :small(bound) => :int(pick(edit rng, [0, 1 % bound, bound / 2, bound - 1]))
     :int => :int(pick(edit rng, ints))
     :text => :text(pick(edit rng, texts))
