@@ -27,6 +27,8 @@ pub type Discriminator =
   | list(Discriminator)
   // A list of these whose order is ignored, though repeats count. Bags compare as sorted lists do.
   | bag(Discriminator)
+  // The same keys in the opposite order. Values with equal keys still keep their input order.
+  | descending(Discriminator)
   // Gives a discriminator a name, by which its own parts can refer to it, as a tree's children do.
   | recursive(Text, Discriminator)
   // Stands for the nearest `recursive` around it that has this name.

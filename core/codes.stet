@@ -5,13 +5,25 @@
 pub fn width_of(largest: u64) -> Size { largest.bit_width().ceil_div(8) }
 
 // Appends the low `width` bytes of a number, highest first.
-pub fn put_fixed(edit out: List<u8>, number: u64, width: Size) {
+fn put_fixed(edit out: List<u8>, number: u64, width: Size) {
   for at in reverse 0..width { out.push(u8.wrap(number >> (8 * at))) }
 }
 
 // Overwrites `out` with the same code that `put_fixed` gives for its width.
 pub fn store_fixed(edit out: [u8], number: u64) {
   for at in 0..out.size { out[at] = u8.wrap(number >> (8 * (out.size - 1 - at))) }
+}
+
+// Reverses the order of codes. That works because no code is the start of another.
+pub fn invert(edit out: [u8]) {
+  for edit byte in out { byte = ~byte }
+}
+
+// Appends a number in `0..bound`. Every number under one bound takes the same width.
+pub fn put_below(edit out: List<u8>, number: Int, bound: Int) {
+  require 0 <= number < bound
+
+  put_fixed(edit out, u64(number), width_of(u64(bound - 1)))
 }
 
 // Appends any Int, in as few bytes as it needs. The first byte gives its sign and its width.

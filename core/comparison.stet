@@ -12,13 +12,15 @@ type Node {
   first_child: Size,
   child_count: Size = 0,
   is_bag: Bool,
+  is_reversed: Bool,
 }
 
 // A part of a key that hasn't been made into a node yet.
 type Part { key: read Key, link: Link }
 
-// Two nodes whose children are equal up to `next`.
-type Pair { left: Node, right: Node, next: Size }
+// Two nodes whose children are equal up to `next`. `is_reversed` takes in the reversals of the
+// nodes around them too.
+type Pair { left: Node, right: Node, next: Size = 0, is_reversed: Bool }
 
 pub fn compare(plan: Plan, a: Key, b: Key) -> Order {
   lefts = nodes_of(plan, a, 0)
@@ -31,11 +33,16 @@ fn nodes_of(plan: Plan, root: Key, position: Int) -> List<Node> {
   var nodes = List<Node>(), waiting = Deque<Part>()
   waiting.push_back(Part { key: root, link: plan.root })
   while waiting.pop_front() is some(part) {
-    shape = plan.shapes[part.link]
+    shape = plan.shapes[part.link.index]
     if not shape.fits(part.key) { fail shape.mismatch(part.key, position) }
 
     ahead = waiting.size
-    var node = Node { first_child: nodes.size + 1 + ahead, is_bag: shape is :bag(_) }
+    var node = Node {
+      first_child: nodes.size + 1 + ahead,
+      is_bag: shape is :bag(_),
+      is_reversed: part.link.is_reversed,
+    }
+
     match (shape, part.key) {
       (:ignored, _) => {}
       (_, :int(number)) => node.number = number
@@ -73,30 +80,30 @@ fn sort_bags(edit nodes: [Node]) {
   }
 }
 
-fn compare_trees(lefts: [Node], left: Node, rights: [Node], right: Node) -> Order {
-  var open: List<Pair> = [Pair { left, right, next: 0 }]
+fn compare_trees(lefts: [Node], left_root: Node, rights: [Node], right_root: Node) -> Order {
+  var open: List<Pair> = [pair_of(left_root, right_root, false)]
   while open.pop() is some(pair) {
-    if pair.left.number != pair.right.number {
-      return order_of(pair.left.number < pair.right.number)
-    }
+    Pair { left, right, next, is_reversed } = pair
+    if left.number != right.number { return order_of(left.number < right.number, is_reversed) }
+    if left.text != right.text { return order_of(left.text < right.text, is_reversed) }
 
-    if pair.left.text != pair.right.text { return order_of(pair.left.text < pair.right.text) }
-
-    if pair.next < min(pair.left.child_count, pair.right.child_count) {
-      open.push(Pair { ..pair, next: pair.next + 1 })
-      open.push(Pair {
-        left: lefts[pair.left.first_child + pair.next],
-        right: rights[pair.right.first_child + pair.next],
-        next: 0,
-      })
-    } else if pair.left.child_count != pair.right.child_count {
-      return order_of(pair.left.child_count < pair.right.child_count)
+    if next < min(left.child_count, right.child_count) {
+      open.push(Pair { ..pair, next: next + 1 })
+      open.push(
+        pair_of(lefts[left.first_child + next], rights[right.first_child + next], is_reversed)
+      )
+    } else if left.child_count != right.child_count {
+      return order_of(left.child_count < right.child_count, is_reversed)
     }
   }
 
   :equal
 }
 
-fn order_of(is_less: Bool) -> Order {
-  if is_less { :less } else { :greater }
+fn pair_of(left: Node, right: Node, is_parent_reversed: Bool) -> Pair {
+  Pair { left, right, is_reversed: left.is_reversed != is_parent_reversed }
+}
+
+fn order_of(is_less: Bool, is_reversed: Bool) -> Order {
+  if is_less != is_reversed { :less } else { :greater }
 }

@@ -5,7 +5,7 @@
 import ../discrim { Key }
 import ./codes
 import ./layers { Layer }
-import ./plan { Link, Plan }
+import ./plan { Link, Plan, Shape }
 
 // One of these comes before each element of a list, and the other after its last.
 const another_element: u8 = 1
@@ -25,12 +25,15 @@ pub fn Encoder.add(edit self, take key: Key) {
   while edit @open.last() is some(open) {
     edit strings = @layers[@depth].strings
     is_done = open.rest.is_empty()
-    link = match @plan.shapes[open.link] {
-      :tuple(fields) => fields.get(open.begun)
+    is_reversed = open.link.is_reversed
+    link = match @plan.shapes[open.link.index] {
+      :tuple(fields) => fields.get(open.begun).map(field => field.within(is_reversed))
       :list(element) => {
-        strings.bytes.push(if is_done { end_of_list } else { another_element })
-        some(element)
+        marker = if is_done { end_of_list } else { another_element }
+        strings.bytes.push(if is_reversed { ~marker } else { marker })
+        some(element.within(is_reversed))
       }
+      // A reversed bag's elements are ranked in their own order, and then its gap is inverted.
       :bag(element) => {
         if open.begun > 0 { strings.end_string() }
         if is_done { @depth -= 1 }
@@ -57,36 +60,45 @@ pub fn Encoder.finish(take self) -> List<Layer> { take @layers }
 fn Encoder.begin(edit self, take part: Key, first_link: Link) {
   var key = part, link = first_link
   loop {
-    shape = @plan.shapes[link]
+    shape = @plan.shapes[link.index]
     if shape is :ignored { return }
     if not shape.fits(key) { fail shape.mismatch(key, @layers[0].strings.ends.size) }
 
     edit out = @layers[@depth].strings.bytes
+    start = out.size
+    put_outermost(edit out, shape, key)
+    if link.is_reversed { codes.invert(edit out[start..]) }
+
     match take key {
-      :nothing => panic("nothing fits only where the key is ignored")
-      :int(number) => {
-        :small(bound) = shape else return codes.put_int(edit out, number)
-        return codes.put_fixed(edit out, u64(number), codes.width_of(u64(bound - 1)))
-      }
-      :text(text) => return codes.put_text(edit out, text)
+      :nothing | :int(_) | :text(_) => return
       :tuple(items) | :list(items) => {
-        if shape is :bag(_) { @open_bag(items.size) }
+        if shape is :bag(_) { @open_bag(items.size, link.is_reversed) }
         var rest = items
         rest.reverse()
         return @open.push(Open { link, rest })
       }
       :case(tag, payload) => {
         :variant(cases) = shape else panic("a case fits only a variant")
-        codes.put_fixed(edit out, u64(tag), codes.width_of(u64(cases.size - 1)))
         key = payload
-        link = cases[tag]
+        link = cases[tag].within(link.is_reversed)
       }
     }
   }
 }
 
-fn Encoder.open_bag(edit self, size: Size) {
-  @layers[@depth].leave_gap(size)
+// Writes what a key that fits its shape says by itself, without the parts inside it.
+fn put_outermost(edit out: List<u8>, shape: Shape, key: Key) {
+  match (shape, key) {
+    (:small(bound), :int(number)) => codes.put_below(edit out, number, bound)
+    (:variant(cases), :case(tag, _)) => codes.put_below(edit out, tag, cases.size)
+    (:int, :int(number)) => codes.put_int(edit out, number)
+    (:text, :text(text)) => codes.put_text(edit out, text)
+    else => {}
+  }
+}
+
+fn Encoder.open_bag(edit self, size: Size, is_reversed: Bool) {
+  @layers[@depth].leave_gap(size, is_reversed)
   @depth += 1
   if @depth == @layers.size { @layers.push(Layer()) }
 }

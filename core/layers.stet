@@ -13,7 +13,7 @@ import ./codes
 import ./radix { Placed, Strings }
 
 // Where a bag of `size` elements belongs: in this string, before byte `at` of the layer.
-type Gap { string: Size, at: Size, size: Size }
+type Gap { string: Size, at: Size, size: Size, is_reversed: Bool }
 
 // The next layer has the elements of the first gap, then those of the second, and so on.
 pub type Layer { pub strings: Strings = Strings {}, gaps: List<Gap> = [] }
@@ -21,8 +21,8 @@ pub type Layer { pub strings: Strings = Strings {}, gaps: List<Gap> = [] }
 pub fn Layer.new() -> Layer { Layer {} }
 
 // Leaves a gap for a bag in the string that's being written.
-pub fn Layer.leave_gap(edit self, size: Size) {
-  @gaps.push(Gap { string: @strings.ends.size, at: @strings.bytes.size, size })
+pub fn Layer.leave_gap(edit self, size: Size, is_reversed: Bool) {
+  @gaps.push(Gap { string: @strings.ends.size, at: @strings.bytes.size, size, is_reversed })
 }
 
 // Returns the first layer's strings in order.
@@ -51,6 +51,14 @@ fn Layer.filled(self, elements: [Placed]) -> Strings {
     edit cursor = cursors[owners[place.index]]
     codes.store_fixed(edit strings.bytes[cursor..cursor + width], rank)
     cursor += width
+  }
+
+  // Each cursor has stopped just before the 0 that ends its bag.
+  for number, gap in @gaps {
+    end = cursors[number]
+    if gap.is_reversed {
+      codes.invert(edit strings.bytes[end - gap.size * width..end + width])
+    }
   }
 
   strings

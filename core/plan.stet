@@ -2,8 +2,13 @@
 
 import ../discrim { BadReference, Discriminator, Key, Mismatch }
 
-// The index of a shape in its plan.
-pub type Link = Size
+// A shape's index in its plan, and whether its order is reversed from that of the part around it.
+pub data Link { index: Size, is_reversed: Bool = false }
+
+// Returns the link as it's seen from outside a part, which may be reversed itself.
+pub fn Link.within(self, is_reversed: Bool) -> Link {
+  Link { index: @index, is_reversed: @is_reversed != is_reversed }
+}
 
 pub type Shape =
   | ignored
@@ -21,24 +26,26 @@ pub type Plan { pub readonly shapes: List<Shape>, pub readonly root: Link }
 type Definition { name: Text, link: Link }
 
 pub fn Plan.of(discriminator: Discriminator) -> Plan {
-  var plan = Plan { shapes: [], root: 0 }, scope = List<Definition>()
+  var plan = Plan { shapes: [], root: Link { index: 0 } }, scope = List<Definition>()
   plan.root = plan.add(discriminator, edit scope)
   plan
 }
 
-// Names are resolved here and get no shape, so each step of a walk uses up a part of the key.
+// Names and reversals become links, and get no shape. So however many of them there are, each step
+// of a walk uses up a part of the key.
 fn Plan.add(edit self, discriminator: Discriminator, edit scope: List<Definition>) -> Link {
   next = @shapes.size
   match discriminator {
+    :descending(inner) => return @add(inner, edit scope).within(true)
     :recursive(name, body) => {
-      scope.push(Definition { name, link: next })
+      scope.push(Definition { name, link: Link { index: next, is_reversed: is_reversed(body) } })
       link = @add(body, edit scope)
       scope.pop()
       return link
     }
     :again(name) => {
       definition = scope.last_where(each => each.name == name) else fail BadReference.unknown(name)
-      if definition.link == next { fail BadReference.circular(name) }
+      if definition.link.index == next { fail BadReference.circular(name) }
       return definition.link
     }
     else => {}
@@ -55,11 +62,20 @@ fn Plan.add(edit self, discriminator: Discriminator, edit scope: List<Definition
     :variant(cases) => :variant(cases.map(payload => @add(payload, edit scope)))
     :list(element) => :list(@add(element, edit scope))
     :bag(element) => :bag(@add(element, edit scope))
-    :recursive(_, _) | :again(_) => panic("a name has no shape of its own")
+    :descending(_) | :recursive(_, _) | :again(_) => panic("these have no shape of their own")
   }
 
   @shapes[next] = shape
-  next
+  Link { index: next }
+}
+
+// Whether an odd number of reversals lie around the outermost shape.
+fn is_reversed(discriminator: Discriminator) -> Bool {
+  match discriminator {
+    :descending(inner) => not is_reversed(inner)
+    :recursive(_, body) => is_reversed(body)
+    else => false
+  }
 }
 
 // Whether the outermost part of a key has this shape. The parts inside it aren't looked at.

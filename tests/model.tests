@@ -27,6 +27,7 @@ pub fn compare(shape: Discriminator, a: Key, b: Key) -> Order {
         sort(element, ys).map(at => ys[at]),
       )
     }
+    (:descending(inner), _, _) => compare(inner, b, a)
     (:recursive(_, _), _, _) => compare(unrolled(shape), a, b)
     else => panic("the model was given a key that doesn't fit")
   }
@@ -45,6 +46,7 @@ fn substituted(shape: Discriminator, name: Str, whole: Discriminator) -> Discrim
     :variant(cases) => :variant(cases.map(payload => substituted(payload, name, whole)))
     :list(element) => :list(substituted(element, name, whole))
     :bag(element) => :bag(substituted(element, name, whole))
+    :descending(inner) => :descending(substituted(inner, name, whole))
     :recursive(other, body) => if other == name {
       shape
     } else {

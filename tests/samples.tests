@@ -27,6 +27,7 @@ pub fn shuffled(edit rng: Rng, shape: Discriminator, key: Key) -> Key {
     (:tuple(fields), :tuple(items)) => {
       :tuple(List.filled_by(items.size, at => shuffled(edit rng, fields[at], items[at])))
     }
+    (:descending(inner), _) => shuffled(edit rng, inner, key)
     (:variant(cases), :case(tag, payload)) => :case(tag, shuffled(edit rng, cases[tag], payload))
     (:list(element) | :bag(element), :list(items)) => {
       var elements = items.map(item => shuffled(edit rng, element, item))
@@ -42,6 +43,7 @@ fn pick<T: Copy + Owned>(edit rng: Rng, choices: [T]) -> T { choices[rng.below(c
 // `names` are the definitions that are in scope. One is only used as the element of a list or a
 // bag, which can be empty, so that every discriminator has finite keys.
 fn random_shape(edit rng: Rng, depth: Int, names: [Text]) -> Discriminator {
+  if rng.below(5) == 0 { return :descending(random_shape(edit rng, depth, names)) }
   if depth == 0 or rng.below(6) == 0 {
     small: Discriminator = :small(pick(edit rng, bounds))
     return pick(edit rng, [small, small, small, :int, :text, :ignored])
@@ -61,6 +63,7 @@ fn random_shape(edit rng: Rng, depth: Int, names: [Text]) -> Discriminator {
 }
 
 fn random_element(edit rng: Rng, depth: Int, names: [Text]) -> Discriminator {
+  if rng.below(8) == 0 { return :descending(random_element(edit rng, depth, names)) }
   if not names.is_empty() and rng.below(2) == 0 { return :again(pick(edit rng, names)) }
   random_shape(edit rng, depth, names)
 }
@@ -81,6 +84,7 @@ fn random_key(edit rng: Rng, shape: Discriminator, depth: Int) -> Key {
       tag = rng.below(cases.size)
       :case(tag, random_key(edit rng, cases[tag], depth))
     }
+    :descending(inner) => random_key(edit rng, inner, depth)
     :recursive(_, _) | :again(_) => panic("unrolling leaves no name outermost")
   }
 }
