@@ -1,12 +1,18 @@
 // The byte codes of a key's leaves. Two codes of one kind compare as their values do, and neither
 // is the start of the other, so codes can be joined with nothing between them.
 
-// Returns how many bytes it takes to write every number up to `largest`.
-pub fn width_of(largest: u64) -> Size { largest.bit_width().ceil_div(8) }
+pub type Width = Int where 0 <= it <= 8
 
-// Appends the low `width` bytes of a number, highest first.
-fn put_fixed(edit out: List<u8>, number: u64, width: Size) {
-  for at in reverse 0..width { out.push(u8.wrap(number >> (8 * at))) }
+// Returns how many bytes it takes to write every number up to `largest`.
+pub fn width_of(largest: u64) -> Width { largest.bit_width().ceil_div(8) }
+
+// Appends the low `width` bytes of a number, highest first. Writing a whole word and cutting it
+// back is faster than a loop over the bytes.
+fn put_fixed(edit out: List<u8>, number: u64, width: Width) {
+  if width == 0 { return }
+  end = out.size + width
+  out.put_be64(number <<% (64 - 8 * width))
+  out.truncate(end)
 }
 
 // Overwrites `out` with the same code that `put_fixed` gives for its width.

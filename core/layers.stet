@@ -12,6 +12,8 @@
 import ./codes
 import ./radix { Placed, Strings }
 
+const lookahead = 16
+
 // Where a bag of `size` elements belongs: in this string, before byte `at` of the layer.
 type Gap { string: Size, at: Size, size: Size, is_reversed: Bool }
 
@@ -46,7 +48,11 @@ fn Layer.filled(self, elements: [Placed]) -> Strings {
   for number, gap in @gaps { owners.grow_by(gap.size, number) }
 
   var rank: u64 = 0
-  for place in elements {
+  for at, place in elements {
+    // Sorted elements come from all over the layer, so this loop would mostly wait for memory.
+    if elements.get(at + 2 * lookahead) is some(far) { owners.prefetch(far.index) }
+    if elements.get(at + lookahead) is some(near) { cursors.prefetch(owners[near.index]) }
+
     if place.is_first { rank += 1 }
     edit cursor = cursors[owners[place.index]]
     codes.store_fixed(edit strings.bytes[cursor..cursor + width], rank)
