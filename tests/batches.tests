@@ -1,4 +1,4 @@
-import discrim { Discriminator, Key, Mismatch }
+import discrim { BadReference, Discriminator, Key, Mismatch }
 
 const digit: Discriminator = :small(10)
 
@@ -56,4 +56,20 @@ test "a failure to present a key reaches the caller" {
 test "values may be borrowed" {
   words = "to be or not to be".words().list()
   expect Discriminator.text.deduplicate(words, word => :text(word)) == ["be", "not", "or", "to"]
+}
+
+test "failures say what's wrong" {
+  mismatch = Mismatch { position: 2, expected: "a text", found: "a list" }
+  expect Discriminator.text.ranks([0], _ => :list([])) fails Mismatch { found: "a list", .. }
+  expect "{mismatch}" == "key 2 doesn't fit its discriminator: expected a text, but found a list"
+  expect "{BadReference.unknown("t")}"
+    == "the discriminator refers to t outside any definition of it"
+  expect "{BadReference.circular("t")}" == "the discriminator defines t as itself"
+}
+
+// Generated discriminators and keys seldom fit each other, and their bounds may be 0 or negative.
+test "sorting and comparing refuse the same input" (shape: Discriminator, key: Key) {
+  is_ranked = (shape.ranks([key], each => each) == [0]) catch _ { false }
+  is_compared = (shape.compare(key, key) == :equal) catch _ { false }
+  expect is_ranked == is_compared
 }
