@@ -34,6 +34,7 @@ fn rank_made(shape: Discriminator, count: Size, next_key: fn() -> Key) -> List<I
   shape.ranks(List.filled(count, false), _ => next_key())
 }
 
+// allow(deep-input): the size halves at each level.
 fn bushy_tree(size: Int) -> Key {
   claim terminates
 

@@ -7,7 +7,7 @@ import random
 const million = 1_000_000
 const tree: Discriminator = :recursive("tree", :bag(:again("tree")))
 
-type WrongAnswer { name: Text }
+data WrongAnswer { name: Text }
 
 fn verify<E>(name: Str, is_right: fn() -> Bool fails E) fails E | WrongAnswer {
   start = Clock.monotonic()
