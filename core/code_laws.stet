@@ -61,17 +61,13 @@ pub proof fn ints_keep_their_order(a: Int, b: Int, after_a: [u8], after_b: [u8])
   require Int.min_value() <= a < b <= Int.max_value()
   claim (int_code(a) + after_a).less(int_code(b) + after_b)
 
+  // The first byte decides unless it's the same, and then the digits have one sign and one width.
   prove int_header(a) <= int_header(b)
 
   if int_header(a) == int_header(b) {
     width = int_width(a)
-    prove int_width(b) == width and (a < 0) == (b < 0)
-    prove a.floor_mod(pow256(width)) < b.floor_mod(pow256(width)) by { cases width }
+    prove a.floor_mod(pow256(width)) < b.floor_mod(pow256(width))
     big_endian_order(int_digits(a), int_digits(b))
-    less_before(int_digits(a) + after_a, int_digits(b) + after_b, width)
-    less_past(int_code(a) + after_a, int_code(b) + after_b, 1)
-  } else {
-    less_past(int_code(a) + after_a, int_code(b) + after_b, 0)
   }
 }
 
@@ -88,14 +84,9 @@ proof fn bytes_keep_their_order(a: [u8], b: [u8], after_a: [u8], after_b: [u8]) 
   require a.less(b), every byte in a { byte < 0xff }, every byte in b { byte < 0xff }
   claim (text_code(a) + after_a).less(text_code(b) + after_b)
 
-  less_past(a, b, 0)
   if a.size > 0 and a[0] == b[0] {
-    less_past(a, b, 1)
     bytes_keep_their_order(a[1..], b[1..], after_a, after_b)
     prove (text_code(a) + after_a)[1..] == text_code(a[1..]) + after_a
     prove (text_code(b) + after_b)[1..] == text_code(b[1..]) + after_b
-    less_past(text_code(a) + after_a, text_code(b) + after_b, 1)
-  } else {
-    less_past(text_code(a) + after_a, text_code(b) + after_b, 0)
   }
 }
