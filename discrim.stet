@@ -46,7 +46,7 @@ pub type Key =
   // The elements of a list or of a bag. The discriminator says whether their order matters.
   | list(List<Key>)
 
-pub type Order = less | equal | greater
+pub type Ordering = less | equal | greater
 
 // A key doesn't fit its discriminator. `position` is the value's index in the batch. For `compare`,
 // it's 0 for the first key and 1 for the second. The rest describes the part that doesn't fit.
@@ -75,7 +75,7 @@ BadReference is Shown {
 }
 
 // The comparison that every other call agrees with. It checks all of both keys.
-pub fn Discriminator.compare(self, a: Key, b: Key) -> Order fails Mismatch | BadReference {
+pub fn Discriminator.compare(self, a: Key, b: Key) -> Ordering fails Mismatch | BadReference {
   comparison.compare(Plan.of(self), a, b)
 }
 

@@ -1,7 +1,7 @@
 // Compares two keys directly, as trees. This defines the order, so it's kept apart from the code
 // that distributes keys into buckets. Nothing here recurses, since a key may be of any depth.
 
-import ../discrim { Key, Order }
+import ../discrim { Key, Ordering }
 import ./plan { Link, Plan }
 
 // A part of a key. Two nodes compare by their numbers, their texts, and then their children in
@@ -22,7 +22,7 @@ type Part { key: read Key, link: Link }
 // nodes around them too.
 type Pair { left: Node, right: Node, next: Size = 0, is_reversed: Bool }
 
-pub fn compare(plan: Plan, a: Key, b: Key) -> Order {
+pub fn compare(plan: Plan, a: Key, b: Key) -> Ordering {
   lefts = nodes_of(plan, a, 0)
   rights = nodes_of(plan, b, 1)
   compare_trees(lefts, lefts[0], rights, rights[0])
@@ -80,7 +80,7 @@ fn sort_bags(edit nodes: [Node]) {
   }
 }
 
-fn compare_trees(lefts: [Node], left_root: Node, rights: [Node], right_root: Node) -> Order {
+fn compare_trees(lefts: [Node], left_root: Node, rights: [Node], right_root: Node) -> Ordering {
   var open: List<Pair> = [pair_of(left_root, right_root, false)]
   while open.pop() is some(pair) {
     Pair { left, right, next, is_reversed } = pair
@@ -104,6 +104,6 @@ fn pair_of(left: Node, right: Node, is_parent_reversed: Bool) -> Pair {
   Pair { left, right, is_reversed: left.is_reversed != is_parent_reversed }
 }
 
-fn order_of(is_less: Bool, is_reversed: Bool) -> Order {
+fn order_of(is_less: Bool, is_reversed: Bool) -> Ordering {
   if is_less != is_reversed { :less } else { :greater }
 }

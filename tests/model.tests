@@ -1,9 +1,9 @@
 // A slow and plain version of the package, written from the spec. It calls none of its code.
 
-import discrim { Discriminator, Key, Order }
+import discrim { Discriminator, Key, Ordering }
 
 // Compares two keys that fit the discriminator.
-pub fn compare(shape: Discriminator, a: Key, b: Key) -> Order {
+pub fn compare(shape: Discriminator, a: Key, b: Key) -> Ordering {
   match (shape, a, b) {
     (:ignored, _, _) => :equal
     (:small(_) | :int, :int(x), :int(y)) => compare_plain(x, y)
@@ -56,7 +56,7 @@ fn substituted(shape: Discriminator, name: Str, whole: Discriminator) -> Discrim
   }
 }
 
-fn compare_lists(element: Discriminator, xs: [Key], ys: [Key]) -> Order {
+fn compare_lists(element: Discriminator, xs: [Key], ys: [Key]) -> Ordering {
   for at in 0..min(xs.size, ys.size) {
     order = compare(element, xs[at], ys[at])
     if order != :equal { return order }
@@ -65,7 +65,7 @@ fn compare_lists(element: Discriminator, xs: [Key], ys: [Key]) -> Order {
   compare_plain(xs.size, ys.size)
 }
 
-fn compare_plain<T: Ordered>(x: T, y: T) -> Order {
+fn compare_plain<T: Ordered>(x: T, y: T) -> Ordering {
   if x < y { :less } else if x == y { :equal } else { :greater }
 }
 
