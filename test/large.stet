@@ -66,6 +66,12 @@ fn main() {
     ranks == [2, 1] + List.filled(million / 10, 0)
   })
 
+  verify("a variant with a million cases", () => {
+    shape: Discriminator = :variant(List.filled(million, Discriminator.ignored))
+    tags = List.filled_by(million, at => million - 1 - at)
+    shape.ranks(tags, tag => :case(tag, :nothing)) == tags
+  })
+
   verify("bags nested half a million deep", () => {
     tree.ranks(
       [(true, 1), (true, 0), (false, 1)],
