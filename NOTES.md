@@ -10,3 +10,11 @@
 4. Two values share a group only if their keys are the same, apart from what I asked to ignore.
 5. Time is linear in the total size of my keys, however they nest, and nothing is hashed.
 6. A key that doesn't fit its discriminator is refused, and never put in some group.
+
+## Other rules that a user would notice
+- `key_of` is called once for each value, in input order, and a batch stops at the first key that doesn't fit.
+- `compare` refuses a key that doesn't fit even where an earlier part has already decided the order. What lies under `:ignored` is never checked.
+- A bad reference is refused even if the batch is empty, or no key reaches it.
+- `:small` takes any bound. With a bound of 0 or less no key fits, as with a variant that has no cases.
+- An `:again` stands for the nearest `:recursive` around it that has its name.
+- Ranks only mean something within the batch that they came from.
