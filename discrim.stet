@@ -6,8 +6,8 @@ pub module
 import ./core/comparison
 import ./core/encoder { Encoder }
 import ./core/layers
+import ./core/places { Place, index_of, is_first }
 import ./core/plan { Plan }
-import ./core/radix { Placed }
 
 // Says what shape keys have, and so how they're ordered and which of them are equal.
 pub type Discriminator =
@@ -84,7 +84,7 @@ pub fn Discriminator.sort<T, E>(self, take values: List<T>, key_of: fn(T) -> Key
     fails E | Mismatch | BadReference {
   places = @place(values, key_of)
   var slots = into_slots(values)
-  places.map(place => take_slot(edit slots, place.index))
+  places.map(place => take_slot(edit slots, index_of(place)))
 }
 
 // Gathers the values that have equal keys. The groups are in the order of their keys, and the
@@ -97,8 +97,8 @@ pub fn Discriminator.group<T, E>(
   places = @place(values, key_of)
   var slots = into_slots(values), groups = List<List<T>>()
   for place in places {
-    value = take_slot(edit slots, place.index)
-    if place.is_first { groups.push([value]) } else { groups[groups.size - 1].push(value) }
+    value = take_slot(edit slots, index_of(place))
+    if is_first(place) { groups.push([value]) } else { groups[groups.size - 1].push(value) }
   }
 
   groups
@@ -113,7 +113,7 @@ pub fn Discriminator.deduplicate<T, E>(
   places = @place(values, key_of)
   var slots = into_slots(values), firsts = List<T>()
   for place in places {
-    if place.is_first { firsts.push(take_slot(edit slots, place.index)) }
+    if is_first(place) { firsts.push(take_slot(edit slots, index_of(place))) }
   }
 
   firsts
@@ -125,15 +125,15 @@ pub fn Discriminator.ranks<T, E>(self, values: [T], key_of: fn(T) -> Key fails E
     fails E | Mismatch | BadReference {
   var ranks = List.filled(values.size, 0), rank = -1
   for place in @place(values, key_of) {
-    if place.is_first { rank += 1 }
-    ranks[place.index] = rank
+    if is_first(place) { rank += 1 }
+    ranks[index_of(place)] = rank
   }
 
   ranks
 }
 
 // Runs the discriminator. It calls `key_of` once for each value, in input order.
-fn Discriminator.place<T, E>(self, values: [T], key_of: fn(T) -> Key fails E) -> List<Placed> {
+fn Discriminator.place<T, E>(self, values: [T], key_of: fn(T) -> Key fails E) -> List<Place> {
   var keys = Encoder(Plan.of(self))
   for value in values { keys.add(key_of(value)) }
   layers.sort(keys.finish())

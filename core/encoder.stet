@@ -62,7 +62,7 @@ fn Encoder.begin(edit self, take part: Key, first_link: Link) {
   loop {
     shape = @plan.shapes[link.index]
     if shape is :ignored { return }
-    if not shape.fits(key) { fail shape.mismatch(key, @layers[0].strings.ends.size) }
+    if not shape.fits(key) { fail shape.mismatch(key, @layers[0].strings.count()) }
 
     edit out = @layers[@depth].strings.bytes
     start = out.size

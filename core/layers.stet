@@ -10,7 +10,8 @@
 // of bag there, and their elements are in the same layer.
 
 import ./codes
-import ./radix { Placed, Strings }
+import ./places { Place, index_of, is_first }
+import ./radix { Strings }
 
 const lookahead = 16
 
@@ -24,15 +25,15 @@ pub fn Layer.new() -> Layer { Layer {} }
 
 // Leaves a gap for a bag in the string that's being written.
 pub fn Layer.leave_gap(edit self, size: Size, is_reversed: Bool) {
-  @gaps.push(Gap { string: @strings.ends.size, at: @strings.bytes.size, size, is_reversed })
+  @gaps.push(Gap { string: @strings.count(), at: @strings.bytes.size, size, is_reversed })
 }
 
 // Returns the first layer's strings in order.
-pub fn sort(take layers: List<Layer>) -> List<Placed> {
-  var rest = layers, places = List<Placed>()
+pub fn sort(take layers: List<Layer>) -> List<Place> {
+  var rest = layers, places = List<Place>()
   while rest.pop() is some(layer) {
-    places =
-      radix.sort(if layer.gaps.is_empty() { take layer.strings } else { layer.filled(places) })
+    var strings = if layer.gaps.is_empty() { take layer.strings } else { layer.filled(places) }
+    places = radix.sort(edit strings)
   }
 
   places
@@ -40,8 +41,8 @@ pub fn sort(take layers: List<Layer>) -> List<Placed> {
 
 // Returns the strings with their bags written in. `elements` is the next layer, in order. Ranks
 // start at 1, so that a rank of 0 can end a bag.
-fn Layer.filled(self, elements: [Placed]) -> Strings {
-  width = codes.width_of(u64(elements.count(place => place.is_first)))
+fn Layer.filled(self, elements: [Place]) -> Strings {
+  width = codes.width_of(u64(elements.count(place => is_first(place))))
   var (strings, cursors) = @with_room(width)
 
   var owners = List<Size>()
@@ -50,11 +51,11 @@ fn Layer.filled(self, elements: [Placed]) -> Strings {
   var rank: u64 = 0
   for at, place in elements {
     // Sorted elements come from all over the layer, so this loop would mostly wait for memory.
-    if elements.get(at + 2 * lookahead) is some(far) { owners.prefetch(far.index) }
-    if elements.get(at + lookahead) is some(near) { cursors.prefetch(owners[near.index]) }
+    if elements.get(at + 2 * lookahead) is some(far) { owners.prefetch(index_of(far)) }
+    if elements.get(at + lookahead) is some(near) { cursors.prefetch(owners[index_of(near)]) }
 
-    if place.is_first { rank += 1 }
-    edit cursor = cursors[owners[place.index]]
+    if is_first(place) { rank += 1 }
+    edit cursor = cursors[owners[index_of(place)]]
     codes.store_fixed(edit strings.bytes[cursor..cursor + width], rank)
     cursor += width
   }
@@ -74,7 +75,7 @@ fn Layer.filled(self, elements: [Placed]) -> Strings {
 // where each gap now begins.
 fn Layer.with_room(self, width: Size) -> (Strings, List<Size>) {
   var wide = Strings {}, starts = List<Size>(), copied = 0
-  for string, end in @strings.ends {
+  for string, end in @strings.bounds[1..] {
     while @gaps.get(starts.size) is some(gap) and gap.string == string {
       wide.bytes.extend(@strings.bytes[copied..gap.at])
       copied = gap.at

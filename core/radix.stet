@@ -1,141 +1,149 @@
 // Sorts byte strings by distributing them into buckets, first bytes first.
 //
-// The time is linear in the number of strings plus their total size. There's no setup to pay for on
-// each call, because a run never gets more buckets than it has strings.
+// The strings of a run each become one word, the words are sorted, and those that tie become a
+// shorter run that's further along. A word says how far its string follows the run's first string,
+// which is called the pivot, and has the few bytes after that. So a long shared beginning costs one
+// step, even if only some of the strings have it. Each step uses up all but a fixed number of the
+// bytes that it reads, so the time is linear in the number of strings plus their total size.
 
-// Strings that are stored end to end. To add one, append to `bytes` and call `end_string`.
-pub data Strings { bytes: List<u8> = [], ends: List<Size> = [] }
+import ./places { Place, place_of }
+import ./words { Scratch, Shift }
 
-pub fn Strings.end_string(edit self) { @ends.push(@bytes.size) }
+// Strings that are stored end to end. To add one, append to `bytes` and call `end_string`. String i
+// is between `bounds[i]` and `bounds[i + 1]`.
+pub data Strings { bytes: List<u8> = [], bounds: List<Size> = [0] }
 
-pub fn Strings.at(self, index: Size) -> [u8] {
-  @bytes[(if index == 0 { 0 } else { @ends[index - 1] })..@ends[index]]
-}
+pub inline fn Strings.end_string(edit self) { @bounds.push(@bytes.size) }
 
-// A string's place in sorted order. `is_first` says that no equal string comes before it.
-pub data Placed { index: Size, is_first: Bool }
+pub inline fn Strings.count(self) -> Size { @bounds.size - 1 }
 
-// A run this short is sorted by insertion. That's a fixed cost for each string, so it's linear too.
-const short_run = 24
+// A word's fields are these, from the top:
+// - Its distance, which is how many bytes it shares with the pivot, up to `max_shared`. For a
+//   string that's after the pivot it's counted down from `2 * max_shared`, so that it sorts as they
+//   do.
+// - Its window, which is the bytes after those, padded with zeros.
+// - How many bytes were left for the window, counting at most one beyond it. That puts a string
+//   before its own extensions, and says whether there's more to read.
+// - The string's index.
+const max_shared = 31
+const distance_shift = 58
+const left_bits = 3
 
-// More buckets than 2^11 would no longer stay in the processor's cache.
-const max_digit_bits = 11
+// Strings are read in blocks, which may go this far past the last one's end.
+const padding = max_shared + 8
 
-const window_size = 7
+const lookahead = 16
 
-// A string, with a few of its bytes kept at hand so that most passes read memory in order.
-type Entry { window: u64, index: Size }
+// The widths that depend on the size of the batch. A window has 1 to 6 bytes.
+type Layout { index_bits: Shift, window_size: Int }
 
-// The entries in `start..end`. Their strings agree before `offset`, which is where their windows
-// begin, and differ from the strings of all other entries.
+// The words in `start..end`. Their strings agree before `offset`, and differ from all other
+// strings.
 type Run { start: Size, end: Size, offset: Size }
 
-type Sorter { entries: List<Entry>, runs: List<Run>, spare: List<Entry>, counts: List<Size> }
+// Returns the strings' places. Equal strings stay in the order that they were written in.
+pub fn sort(edit strings: Strings) -> List<Place> {
+  count = strings.count()
+  index_bits = words.index_bits(count)
+  layout = Layout { index_bits, window_size: (distance_shift - left_bits - index_bits) / 8 }
+  size = strings.bytes.size
+  strings.bytes.grow_by(padding, 0)
 
-// Returns the strings in order. Equal ones stay in the order that they were written in.
-pub fn sort(strings: Strings) -> List<Placed> {
-  count = strings.ends.size
-  var entries = List.filled_by(count, index => Entry { window: window(strings.at(index)), index })
-  var sorter = Sorter { entries, runs: [], spare: [], counts: [] }
-  var placed = List<Placed>()
-  placed.reserve(count)
+  var all = List.filled_by(count, index => u64(index))
+  if count > 0 { sort_run(strings.bytes, strings.bounds, layout, edit all) }
+  strings.bytes.truncate(size)
+  all
+}
 
-  // The leftmost run is always on top of the stack, so the runs finish in sorted order.
-  if count > 0 { sorter.runs.push(Run { start: 0, end: count, offset: 0 }) }
-  while sorter.runs.pop() is some(run) {
-    edit members = sorter.entries[run.start..run.end]
-    differing = differing_bits(members)
-    if differing != 0 {
-      if members.size <= short_run {
-        sorter.split_short(run)
+// Turns words that hold indexes into places.
+simd fn sort_run(bytes: [u8], bounds: [Size], layout: Layout, edit all: [u64]) {
+  index_mask = (u64(1) << layout.index_bits) - 1
+  var runs: List<Run> = [Run { start: 0, end: all.size, offset: 0 }], scratch = Scratch()
+  while runs.pop() is some(run) {
+    edit members = all[run.start..run.end]
+    if load(bytes, bounds, layout, edit members, run.offset) {
+      words.sort(edit members, layout.index_bits, edit scratch)
+    }
+
+    var start = 0
+    while start < members.size {
+      word = members[start]
+      var end = start + 1
+      while end < members.size and (members[end] ^ word) <= index_mask { end += 1 }
+      if end - start > 1 and layout.has_more(word) {
+        offset = run.offset + layout.used_by(word)
+        runs.push(Run { start: run.start + start, end: run.start + end, offset })
       } else {
-        sorter.distribute(run, differing)
+        members[start] = place_of(word & index_mask, true)
+        for edit tied in members[start + 1..end] { tied = place_of(tied & index_mask, false) }
       }
-    } else if members.size == 1 or is_last_window(members[0].window) {
-      for at, entry in members {
-        placed.push(Placed { index: entry.index, is_first: at == 0 })
-      }
-    } else {
-      offset = run.offset + window_size
-      for edit entry in members { entry.window = window(strings.at(entry.index)[offset..]) }
-      sorter.runs.push(Run { ..run, offset })
-    }
-  }
 
-  placed
-}
-
-// Packs the first seven bytes, padded with zeros, above a count of the bytes that stops at eight.
-// The count puts a string before its own extensions, and says whether there's more to read.
-fn window(bytes: [u8]) -> u64 {
-  first_eight = bytes.be64(0) else bytes.load_le64_padded().swap_bytes()
-  (first_eight & ~u64(0xff)) | u64(min(bytes.size, window_size + 1))
-}
-
-fn is_last_window(packed: u64) -> Bool { (packed & 0xff) <= window_size }
-
-// Returns the bits that aren't the same in all of the windows.
-fn differing_bits(entries: [Entry]) -> u64 {
-  first = entries[0].window
-  var differing: u64 = 0
-  for entry in entries { differing |= entry.window ^ first }
-  differing
-}
-
-// Sorts a short run by its windows, and replaces it with a run for each window.
-fn Sorter.split_short(edit self, run: Run) {
-  edit members = @entries[run.start..run.end]
-  for next in 1..members.size {
-    entry = members[next]
-    var at = next
-    while at > 0 and members[at - 1].window > entry.window {
-      members[at] = members[at - 1]
-      at -= 1
-    }
-
-    members[at] = entry
-  }
-
-  var end = run.end
-  for at in reverse 0..members.size {
-    if at == 0 or members[at - 1].window != members[at].window {
-      @runs.push(Run { start: run.start + at, end, offset: run.offset })
-      end = run.start + at
+      start = end
     }
   }
 }
 
-// Distributes a run by the digit that begins at the highest bit where its windows differ, and
-// replaces it with a run for each bucket. A digit has at least four bits, so an entry is
-// distributed at most 16 times for each window.
-fn Sorter.distribute(edit self, run: Run, differing: u64) {
-  edit members = @entries[run.start..run.end]
-  width = min(u64(members.size).bit_width() - 1, max_digit_bits)
-  shift = max(differing.bit_width() - width, 0)
-  bucket_count = 1 << width
-  mask = u64(bucket_count - 1)
+inline fn Layout.has_more(self, word: u64) -> Bool {
+  Int((word >> @index_bits) & ((1 << left_bits) - 1)) > @window_size
+}
 
-  @counts.clear()
-  @counts.grow_by(bucket_count, 0)
-  for entry in members { @counts[Int((entry.window >> shift) & mask)] += 1 }
+// Returns how many of its string's bytes a word accounts for.
+inline fn Layout.used_by(self, word: u64) -> Int {
+  distance = Int(word >> distance_shift)
+  min(distance, 2 * max_shared - distance) + @window_size
+}
 
-  // Each count becomes the position of its bucket.
-  var end = members.size
-  for edit count in reverse @counts {
-    start = end - count
-    if start < end {
-      @runs.push(Run { start: run.start + start, end: run.start + end, offset: run.offset })
+// Fills in a run's words from its strings, and returns whether they're out of order.
+inline fn load(bytes: [u8], bounds: [Size], layout: Layout, edit run: [u64], offset: Size) -> Bool {
+  Layout { index_bits, window_size } = layout
+  index_mask = (u64(1) << index_bits) - 1
+  first = Int(run[0] & index_mask)
+  pivot_start = bounds[first] + offset
+  pivot_size = bounds[first + 1] - pivot_start
+  pivot = bytes[pivot_start..pivot_start + padding]
+  most = min(pivot_size, max_shared)
+
+  var previous: u64 = 0, is_unsorted = false
+  for at in 0..run.size {
+    // A run's strings come from all over the batch, so this loop would mostly wait for memory.
+    if at + 2 * lookahead < run.size {
+      bounds.prefetch(Int(run[at + 2 * lookahead] & index_mask))
+      near = bounds[Int(run[at + lookahead] & index_mask)] + offset
+      bytes.prefetch(near)
+      bytes.prefetch(near + max_shared)
     }
 
-    count = start
-    end = start
+    index = run[at] & index_mask
+    start = bounds[Int(index)] + offset
+    size = bounds[Int(index) + 1] - start
+    own = bytes[start..start + padding]
+    shared = min(shared_bytes(own, pivot), min(size, most))
+    left = size - shared
+
+    is_after = (left > 0) & ((shared == pivot_size) | (own[shared] > pivot[shared]))
+    distance = shared + Int(is_after) * 2 * (max_shared - shared)
+    window = own.load_be64(shared) & ~(u64.max_value() >> (8 * min(left, window_size)))
+    word = (u64(distance) <<% distance_shift)
+      | (window >> (64 - distance_shift))
+      | (u64(min(left, window_size + 1)) <<% index_bits)
+      | index
+
+    run[at] = word
+    is_unsorted |= word < previous
+    previous = word
   }
 
-  @spare.clear()
-  @spare.extend(members)
-  for entry in @spare {
-    edit next = @counts[Int((entry.window >> shift) & mask)]
-    members[next] = entry
-    next += 1
+  is_unsorted
+}
+
+// Returns how many of their first 32 bytes two blocks share.
+inline fn shared_bytes(a: [u8], b: [u8]) -> Int {
+  require a.size >= 32, b.size >= 32
+
+  var differing: u32 = 0
+  for k in 0..32 {
+    differing |= if a[k] != b[k] { u32(1) << k } else { 0 }
   }
+
+  differing.trailing_zeros()
 }

@@ -1,19 +1,19 @@
 import random
 
-fn sorted_by_buckets(texts: [List<u8>]) -> List<Placed> {
+fn sorted_by_buckets(texts: [List<u8>]) -> List<Place> {
   var strings = Strings {}
   for text in texts {
     strings.bytes.extend(text)
     strings.end_string()
   }
 
-  sort(strings)
+  sort(edit strings)
 }
 
-fn sorted_by_comparing(texts: [List<u8>]) -> List<Placed> {
+fn sorted_by_comparing(texts: [List<u8>]) -> List<Place> {
   order = texts.sorted_indexes((a, b) => a < b)
   List.filled_by(order.size, at => {
-    Placed { index: order[at], is_first: at == 0 or texts[order[at - 1]] != texts[order[at]] }
+    place_of(u64(order[at]), at == 0 or texts[order[at - 1]] != texts[order[at]])
   })
 }
 
@@ -41,9 +41,18 @@ test "large batches with shared prefixes sort as they do by comparison" {
   var rng = random.new(1)
   count = each(25, 300, 5000)
   alphabet = each(2, 256)
-  prefix = List.filled(each(0, 6, 15), u8(255))
+  prefix = List.filled(each(0, 6, 15, 28, 70), u8(255))
   texts = List.filled_by(count, _ => {
     prefix + List.filled_by(rng.below(12), _ => u8(rng.below(alphabet)))
+  })
+
+  expect sorted_by_buckets(texts) == sorted_by_comparing(texts)
+}
+
+test "strings that leave a long one at any point, on either side, are told apart" {
+  var rng = random.new(each(u64(1), 2, 3))
+  texts = [List.filled(80, u8(1))] + List.filled_by(600, _ => {
+    List.filled(rng.below(90), u8(1)) + List.filled_by(rng.below(3), _ => u8(rng.below(3)))
   })
 
   expect sorted_by_buckets(texts) == sorted_by_comparing(texts)

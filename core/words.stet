@@ -1,0 +1,124 @@
+// Sorts 64-bit words by distributing them into buckets, highest bits first.
+//
+// A word has a key in its high bits and an index in its low ones. The indexes rise, so no two words
+// are equal, and putting them in order is a stable sort by their keys.
+//
+// The time is linear in the number of words. There's no setup to pay for on each call, because a
+// run never gets more buckets than it has words.
+
+// A run this short is sorted by comparing. That's a fixed cost for each word, so it's linear too.
+const short_run = 64
+
+// How many words are compared at once.
+const lanes = 16
+
+// More buckets than 2^11 would no longer stay in the processor's cache.
+const max_digit_bits = 11
+
+pub type Shift = Int where 0 <= it < 64
+
+// Returns how many bits the indexes of a batch take.
+pub fn index_bits(count: Size) -> Shift { u64(max(count - 1, 0)).bit_width() }
+
+// Memory that one sort leaves for the next. `counts` is a stack, with a table for each open run.
+pub type Scratch { spare: List<u64> = [], counts: List<Int> = [] }
+
+pub fn Scratch.new() -> Scratch { Scratch {} }
+
+// Sorts words whose low `key_shift` bits are their rising indexes.
+pub fn sort(edit words: [u64], key_shift: Shift, edit scratch: Scratch) {
+  if words.size <= short_run { return sort_short(edit words) }
+  scratch.spare.grow_to(words.size + lanes, 0)
+  sort_long(edit words, key_shift, edit scratch.spare, edit scratch.counts)
+}
+
+simd fn sort_short(edit words: [u64]) {
+  require words.size <= short_run
+
+  var padded = [u64(0); short_run + lanes]
+  for at, word in words { padded[at] = word }
+  place_by_rank(padded, edit words)
+}
+
+// Writes the first words of `from` in order, by counting the smaller words for each. That takes no
+// branch that depends on them. It reads, and ignores, some words past those that it sorts.
+inline fn place_by_rank(from: [u64], edit to: [u64]) {
+  require to.size + lanes <= from.size
+
+  for start in 0..to.size by lanes {
+    var row = [0; lanes], ranks = [0; lanes]
+    for k in 0..lanes { row[k] = signed(from[start + k]) }
+    for at in 0..to.size {
+      other = signed(from[at])
+      for k in 0..lanes { ranks[k] = ranks[k] +% Int(other < row[k]) }
+    }
+
+    found = ranks
+    for k in 0..min(lanes, to.size - start) { to[found[k]] = from[start + k] }
+  }
+}
+
+// Keeps the words' order. Most vector instructions can only compare signed numbers.
+inline fn signed(word: u64) -> Int { Int.wrap(word ^ (1 << 63)) }
+
+// Distributes a run by the digit that begins at the highest bit where its keys differ, and then
+// sorts each bucket.
+// allow(deep-input): each level uses up at least five of a word's 64 bits.
+simd fn sort_long(edit words: [u64], key_shift: Shift, edit spare: [u64], edit counts: List<Int>) {
+  require short_run < words.size <= spare.size - lanes
+
+  differing = differing_bits(words)
+  if differing >> key_shift == 0 { return }
+
+  width = min(u64(words.size).bit_width() - 1, max_digit_bits)
+  shift = max(differing.bit_width() - width, key_shift)
+  bucket_count = 1 << (differing.bit_width() - shift)
+  table = counts.size
+  counts.grow_by(bucket_count, 0)
+  distribute(words, edit spare[..words.size], shift, edit counts[table..])
+
+  // Neighbouring buckets are sorted together while they fit in the lanes. The words before `done`
+  // are sorted, so a long bucket is free to use the start of `spare`.
+  var done = 0, start = 0
+  for bucket in table..table + bucket_count {
+    end = counts[bucket]
+    if end - done > lanes {
+      place_by_rank(spare[done..], edit words[done..start])
+      done = start
+      if end - start > short_run {
+        words[start..end].copy_from(spare[start..end])
+        sort_long(edit words[start..end], key_shift, edit spare, edit counts)
+        done = end
+      }
+    }
+
+    start = end
+  }
+
+  place_by_rank(spare[done..], edit words[done..])
+  counts.truncate(table)
+}
+
+// Returns the bits that aren't the same in all of the words.
+inline fn differing_bits(words: [u64]) -> u64 {
+  first = words[0]
+  var differing: u64 = 0
+  for word in words { differing |= word ^ first }
+  differing
+}
+
+// Copies words into buckets by their digit at `shift`. `ends` starts as a zero for each bucket, of
+// which there are a power of two, and is left with where each bucket ends.
+inline fn distribute(from: [u64], edit to: [u64], shift: Shift, edit ends: [Int]) {
+  mask = u64(ends.size - 1)
+  for word in from { ends[Int((word >> shift) & mask)] += 1 }
+
+  var total = 0
+  for edit count in ends { total += replace(edit count, total) }
+
+  for word in from {
+    edit next = ends[Int((word >> shift) & mask)]
+    to[next] = word
+    next += 1
+  }
+}
