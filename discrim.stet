@@ -3,10 +3,11 @@
 
 pub module
 
+import ./core/arrange
 import ./core/comparison
 import ./core/encoder { Encoder }
 import ./core/layers
-import ./core/places { Place, index_of, is_first }
+import ./core/places { Place }
 import ./core/plan { Plan }
 
 // Says what shape keys have, and so how they're ordered and which of them are equal.
@@ -82,9 +83,9 @@ pub fn Discriminator.compare(self, a: Key, b: Key) -> Ordering fails Mismatch | 
 // Returns the values in the order of their keys. Values with equal keys keep their input order.
 pub fn Discriminator.sort<T, E>(self, take values: List<T>, key_of: fn(T) -> Key fails E) -> List<T>
     fails E | Mismatch | BadReference {
-  places = @place(values, key_of)
-  var slots = into_slots(values)
-  places.map(place => take_slot(edit slots, index_of(place)))
+  var places = @place(values, key_of), sorted = values
+  arrange.in_order(edit sorted, edit places)
+  sorted
 }
 
 // Gathers the values that have equal keys. The groups are in the order of their keys, and the
@@ -95,13 +96,7 @@ pub fn Discriminator.group<T, E>(
   key_of: fn(T) -> Key fails E,
 ) -> List<List<T>> fails E | Mismatch | BadReference {
   places = @place(values, key_of)
-  var slots = into_slots(values), groups = List<List<T>>()
-  for place in places {
-    value = take_slot(edit slots, index_of(place))
-    if is_first(place) { groups.push([value]) } else { groups[groups.size - 1].push(value) }
-  }
-
-  groups
+  arrange.in_groups(values, places)
 }
 
 // Keeps the first value for each key, and returns those in the order of their keys.
@@ -111,25 +106,14 @@ pub fn Discriminator.deduplicate<T, E>(
   key_of: fn(T) -> Key fails E,
 ) -> List<T> fails E | Mismatch | BadReference {
   places = @place(values, key_of)
-  var slots = into_slots(values), firsts = List<T>()
-  for place in places {
-    if is_first(place) { firsts.push(take_slot(edit slots, index_of(place))) }
-  }
-
-  firsts
+  arrange.firsts(values, places)
 }
 
 // Returns the number of each value's group, counting from 0, and leaves the values where they are.
 // Two values get the same number exactly when their keys are equal.
 pub fn Discriminator.ranks<T, E>(self, values: [T], key_of: fn(T) -> Key fails E) -> List<Int>
     fails E | Mismatch | BadReference {
-  var ranks = List.filled(values.size, 0), rank = -1
-  for place in @place(values, key_of) {
-    if is_first(place) { rank += 1 }
-    ranks[index_of(place)] = rank
-  }
-
-  ranks
+  arrange.ranks(@place(values, key_of))
 }
 
 // Runs the discriminator. It calls `key_of` once for each value, in input order.
@@ -137,16 +121,4 @@ fn Discriminator.place<T, E>(self, values: [T], key_of: fn(T) -> Key fails E) ->
   var keys = Encoder(Plan.of(self))
   for value in values { keys.add(key_of(value)) }
   layers.sort(keys.finish())
-}
-
-// Slots let values be moved out in any order. Copying them could cost more than their keys do.
-fn into_slots<T>(take values: List<T>) -> List<T?> {
-  var slots = List<T?>()
-  slots.reserve(values.size)
-  for value in take values { slots.push(some(value)) }
-  slots
-}
-
-fn take_slot<T>(edit slots: List<T?>, index: Size) -> T {
-  slots[index].take() else panic("each value is placed once")
 }

@@ -1,0 +1,147 @@
+// Moves a batch's values to their places. They're swapped within their own list, since a value may
+// be large, or impossible to copy.
+
+import ./places { Place, index_of, is_first, place_of }
+
+// A batch up to this size is taken to be in the processor's cache.
+const cached_batch = 4096
+
+// How many cycles a larger batch follows at once, so that their waits for memory overlap.
+const walker_count = 32
+
+// A place has this bit set once the value that was there has been picked up.
+const visited: u64 = 1 << 63
+
+// Puts the values in the order of the places. Only the places' `is_first` is kept.
+pub fn in_order<T: Any>(edit values: [T], edit places: [Place]) {
+  require values.size == places.size
+
+  if values.size <= cached_batch {
+    follow_each_cycle(edit values, edit places)
+  } else {
+    follow_many_cycles(edit values, edit places)
+  }
+}
+
+// Returns a list for each run of equal keys.
+pub fn in_groups<T>(take given: List<T>, take sorted: List<Place>) -> List<List<T>> {
+  var values = given, places = sorted, groups = List<List<T>>()
+  in_order(edit values, edit places)
+  groups.reserve_exact(places.count(is_first))
+  for at, place in reverse places {
+    if is_first(place) { groups.push(values.split_off(at)) }
+  }
+
+  groups.reverse()
+  groups
+}
+
+// Returns the first value of each run of equal keys. The others are dropped in input order, which
+// is likely to be their order in memory.
+pub fn firsts<T>(take given: List<T>, take sorted: List<Place>) -> List<T> {
+  var values = given, places = sorted, kept = List.filled(values.size.ceil_div(64), u64(0))
+  var count = 0
+  for at in 0..places.size {
+    place = places[at]
+    kept[index_of(place) >> 6] |= u64(Int(is_first(place))) << (index_of(place) & 63)
+    places[count] = place
+    count += Int(is_first(place))
+  }
+
+  places.truncate(count)
+
+  var next = 0, kept_before = List<Int>()
+  kept_before.reserve_exact(kept.size)
+  for block, bits in kept {
+    kept_before.push(next)
+    var rest = bits
+    while rest != 0 {
+      values.swap(next, 64 * block + rest.trailing_zeros())
+      next += 1
+      rest &= rest - 1
+    }
+  }
+
+  values.truncate(count)
+  values.shrink_to_fit()
+  for edit place in places {
+    index = index_of(place)
+    lower = kept[index >> 6] & ((u64(1) << (index & 63)) - 1)
+    place = place_of(u64(kept_before[index >> 6] + lower.count_ones()), true)
+  }
+
+  in_order(edit values, edit places)
+  values
+}
+
+// Returns the number of each value's run of equal keys, in input order.
+pub fn ranks(places: [Place]) -> List<Int> {
+  var numbers = List.filled(places.size, 0), rank = -1
+  for at, place in places {
+    if places.get(at + walker_count) is some(ahead) { numbers.prefetch(index_of(ahead)) }
+    rank += Int(is_first(place))
+    numbers[index_of(place)] = rank
+  }
+
+  numbers
+}
+
+// Each swap brings a value to its place, and passes the one that began the cycle further along.
+inline fn follow_each_cycle<T: Any>(edit values: [T], edit places: [Place]) {
+  for start in 0..values.size {
+    var at = start
+    while places[at] < visited {
+      source = index_of(places[at])
+      places[at] |= visited
+      if source == start { break }
+      values.swap(at, source)
+      at = source
+    }
+  }
+}
+
+// Carries the value that was at `start`. It's now at `at`, which is waiting for another.
+data Walker { start: Size, at: Size, source: Size }
+
+// Like `follow_each_cycle`, but walkers take turns, and several may be on one cycle. A walker ends
+// when its place is waiting for a value that a walker carries. The two trade their values, so the
+// other goes on with the value that this one had.
+fn follow_many_cycles<T: Any>(edit values: [T], edit places: [Place]) {
+  var walkers = List<Walker>(), unvisited = 0
+  loop {
+    while walkers.size < walker_count and unvisited < values.size {
+      if places[unvisited] < visited {
+        source = visit(values, edit places, unvisited)
+        if source != unvisited {
+          walkers.push(Walker { start: unvisited, at: unvisited, source })
+        }
+      }
+
+      unvisited += 1
+    }
+
+    if walkers.is_empty() { return }
+    for number in reverse 0..walkers.size {
+      Walker { start, at, source } = walkers[number]
+      if places[source] < visited {
+        values.swap(at, source)
+        walkers[number] = Walker { start, at: source, source: visit(values, edit places, source) }
+      } else {
+        edit carrier = walkers.first_where(walker => walker.start == source)
+          else panic("a value that has moved and isn't in its place is being carried")
+        values.swap(at, carrier.at)
+        carrier.start = start
+        walkers.swap_remove(number)
+      }
+    }
+  }
+}
+
+// Marks a place, and returns the index of the value that it's waiting for.
+inline fn visit<T: Any>(values: [T], edit places: [Place], at: Size) -> Size {
+  source = index_of(places[at])
+  places[at] |= visited
+  values.prefetch(source)
+  places.prefetch(source)
+  source
+}
