@@ -1,62 +1,130 @@
 // The byte codes of a key's leaves. Two codes of one kind compare as their values do, and neither
 // is the start of the other, so codes can be joined with nothing between them.
 
+import hint
 import ./code_laws { code_below, digit_count, int_code, text_code }
 
 pub type Width = Int where 0 <= it <= 8
 
+// The first `size` bytes of `room` have been written. The rest is there so that a code can be
+// written or read a word at a time, even where it ends inside that word.
+pub data Buffer { room: List<u8> = [], size: Size = 0 } where size <= room.size
+
+// The most room that's cleared ahead of need. A little at a time stays in the cache until it's
+// used.
+const max_step = 8192
+
+const ones: u64 = 0x0101_0101_0101_0101
+
+pub fn Buffer.written(self) -> [u8] { @room[..@size] }
+
+// Sees that there's room for `count` more bytes.
+pub inline fn Buffer.make_room(edit self, count: Size) {
+  if @size + count > @room.size { @grow(count) }
+}
+
+fn Buffer.grow(edit self, count: Size) {
+  hint.no_inline()
+
+  @room.grow_to(@size + count + min(@size + 256, max_step), 0)
+}
+
 // Returns how many bytes it takes to write every number up to `largest`.
-pub fn width_of(largest: u64) -> Width {
+pub inline fn width_of(largest: u64) -> Width {
   claim result == digit_count(largest)
 
-  largest.bit_width().ceil_div(8)
+  (largest.bit_width() + 7) >> 3
 }
 
-// Appends the low `width` bytes of a number, highest first. Writing a whole word and cutting it
-// back is faster than a loop over the bytes.
-fn put_fixed(edit out: List<u8>, number: u64, width: Width) {
-  claim out == old out + big_endian_bytes(number % pow256(width), width)
-
-  if width == 0 { return }
-  end = out.size + width
-  out.put_be64(number <<% (64 - 8 * width))
-  out.truncate(end)
+pub inline fn Buffer.put_byte(edit self, byte: u8) {
+  @make_room(1)
+  at = @size
+  @room[at] = byte
+  @size = at + 1
 }
 
-// Overwrites `out` with the same code that `put_fixed` gives for its width.
-pub fn store_fixed(edit out: [u8], number: u64) {
-  for at in 0..out.size { out[at] = u8.wrap(number >> (8 * (out.size - 1 - at))) }
+pub fn Buffer.put_bytes(edit self, bytes: [u8]) {
+  @make_room(bytes.size)
+  @room[@size..@size + bytes.size].copy_from(bytes)
+  @size += bytes.size
 }
 
-// Reverses the order of codes. That works because no code is the start of another.
-pub fn invert(edit out: [u8]) {
-  for edit byte in out { byte = ~byte }
+// Appends the low `width` bytes of a number, highest first.
+inline fn Buffer.put_fixed(edit self, number: u64, width: Width) {
+  tested claim @written() == old @written() + big_endian_bytes(number % pow256(width), width)
+
+  @make_room(8)
+  at = @size
+  @room.store_be64(at, number <<% ((64 - 8 * width) & 63))
+  @size = at + width
+}
+
+// Reverses the order of the codes from `start` on. That works because no code is the start of
+// another.
+pub fn Buffer.invert_from(edit self, start: Size) {
+  for edit byte in @room[start..@size] { byte = ~byte }
 }
 
 // Appends a number in `0..bound`. Every number under one bound takes the same width.
-pub fn put_below(edit out: List<u8>, number: Int, bound: Int) {
+pub inline fn Buffer.put_below(edit self, number: Int, bound: Int) {
   require 0 <= number < bound
-  claim out == old out + code_below(number, bound)
+  tested claim @written() == old @written() + code_below(number, bound)
 
-  put_fixed(edit out, u64(number), width_of(u64(bound - 1)))
+  if 1 < bound <= 256 {
+    @put_byte(u8(number))
+  } else {
+    @put_fixed(u64(number), width_of(u64(bound - 1)))
+  }
 }
 
 // Appends any Int, in as few bytes as it needs. The first byte gives its sign and its width.
-pub fn put_int(edit out: List<u8>, number: Int) {
-  claim out == old out + int_code(number)
+pub inline fn Buffer.put_int(edit self, number: Int) {
+  tested claim @written() == old @written() + int_code(number)
 
-  width = width_of(u64(if number < 0 { ~number } else { number }))
-  out.push(u8(if number < 0 { 0x7f - width } else { 0x80 + width }))
-  put_fixed(edit out, u64.wrap(number), width)
+  sign = number >> 63
+  width = width_of(u64(number ^ sign))
+  @put_byte(u8(0x80 + (width ^ sign)))
+  @put_fixed(u64.wrap(number), width)
 }
 
 // Appends a text and a zero to end it. Adding 1 to each byte keeps zero free for that, and can't
-// overflow, because UTF-8 never uses 0xff.
-pub fn put_text(edit out: List<u8>, text: Str) {
-  claim out == old out + text_code(text.bytes)
+// carry, because UTF-8 never uses 0xff. The pieces overlap, so that few branches depend on the
+// size.
+pub inline fn Buffer.put_text(edit self, text: Str) {
+  tested claim @written() == old @written() + text_code(text.bytes)
 
-  start = out.size
-  out.extend(text)
-  for edit byte in out[start..] { byte += 1 }
-  out.push(0)
+  bytes = text.bytes
+  size = bytes.size
+  @make_room(size + 8)
+  at = @size
+  edit out = @room[at..at + size + 8]
+  if size < 8 {
+    out.store_le64(0, bytes.load_le64_padded() +% ones)
+  } else if size <= 16 {
+    out.store_le64(0, bytes.load_le64(0) +% ones)
+    out.store_le64(size - 8, bytes.load_le64(size - 8) +% ones)
+  } else {
+    copy_plus_one(bytes, edit out[..size])
+  }
+
+  out[size] = 0
+  @size = at + size + 1
+}
+
+fn copy_plus_one(from: [u8], edit to: [u8]) {
+  require 16 <= from.size == to.size
+
+  for start in 0..from.size by 64 {
+    for piece in 0..4 {
+      at = min(start + 16 * piece, from.size - 16)
+      var row = [u8(0); 16]
+      for k in 0..16 { row[k] = from[at + k] +% 1 }
+      for k in 0..16 { to[at + k] = row[k] }
+    }
+  }
+}
+
+// Appends the byte that comes before each element of a list or a bag, or the one after its last.
+pub inline fn Buffer.put_marker(edit self, has_more: Bool, is_reversed: Bool) {
+  @put_byte(u8(Int(has_more != is_reversed)))
 }

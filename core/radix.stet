@@ -6,16 +6,9 @@
 // step, even if only some of the strings have it. Each step uses up all but a fixed number of the
 // bytes that it reads, so the time is linear in the number of strings plus their total size.
 
+import ./codes { Buffer }
 import ./places { Place, place_of }
 import ./words { Scratch, Shift }
-
-// Strings that are stored end to end. To add one, append to `bytes` and call `end_string`. String i
-// is between `bounds[i]` and `bounds[i + 1]`.
-pub data Strings { bytes: List<u8> = [], bounds: List<Size> = [0] }
-
-pub inline fn Strings.end_string(edit self) { @bounds.push(@bytes.size) }
-
-pub inline fn Strings.count(self) -> Size { @bounds.size - 1 }
 
 // A word's fields are these, from the top:
 // - Its distance, which is how many bytes it shares with the pivot, up to `max_shared`. For a
@@ -35,23 +28,24 @@ const padding = max_shared + 8
 const lookahead = 16
 
 // The widths that depend on the size of the batch. A window has 1 to 6 bytes.
-type Layout { index_bits: Shift, window_size: Int }
+type Layout { index_bits: Shift, window_size: Int where 1 <= it <= 6 }
 
 // The words in `start..end`. Their strings agree before `offset`, and differ from all other
 // strings.
 type Run { start: Size, end: Size, offset: Size }
 
-// Returns the strings' places. Equal strings stay in the order that they were written in.
-pub fn sort(edit strings: Strings) -> List<Place> {
-  count = strings.count()
+// Returns the places of a buffer's strings, of which number i is between `bounds[i]` and
+// `bounds[i + 1]`. Equal strings stay in the order that they were written in.
+pub fn sort(edit buffer: Buffer, bounds: [Size]) -> List<Place> {
+  require bounds.size > 0
+
+  count = bounds.size - 1
   index_bits = words.index_bits(count)
   layout = Layout { index_bits, window_size: (distance_shift - left_bits - index_bits) / 8 }
-  size = strings.bytes.size
-  strings.bytes.grow_by(padding, 0)
+  buffer.make_room(padding)
 
   var all = List.filled_by(count, index => u64(index))
-  if count > 0 { sort_run(strings.bytes, strings.bounds, layout, edit all) }
-  strings.bytes.truncate(size)
+  if count > 0 { sort_run(buffer.room, bounds, layout, edit all) }
   all
 }
 

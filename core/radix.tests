@@ -1,13 +1,13 @@
 import random
 
 fn sorted_by_buckets(texts: [List<u8>]) -> List<Place> {
-  var strings = Strings {}
+  var buffer = Buffer {}, bounds: List<Size> = [0]
   for text in texts {
-    strings.bytes.extend(text)
-    strings.end_string()
+    buffer.put_bytes(text)
+    bounds.push(buffer.size)
   }
 
-  sort(edit strings)
+  sort(edit buffer, bounds)
 }
 
 fn sorted_by_comparing(texts: [List<u8>]) -> List<Place> {

@@ -43,3 +43,13 @@ test "an optional is a variant whose first case holds nothing" {
 
   expect shape.ranks([1], tag => :case(tag, :nothing)) fails Mismatch { found: "nothing", .. }
 }
+
+test "texts of every size differ wherever their bytes do" {
+  var texts = List<Text>()
+  for size in 0..140 {
+    for at in 0..size by 1 + size / 20 { texts.push("{"m".repeat(at)}é{"m".repeat(size - at)}") }
+    texts.push("m".repeat(size))
+  }
+
+  expect Discriminator.text.sort(texts, text => :text(text)) == texts.sorted()
+}

@@ -1,0 +1,100 @@
+// Writes a key of any depth as a string of bytes, in linear time and without recursing. The strings
+// of two keys sort as the keys compare, and are equal only if the keys are.
+
+import ../discrim { Key }
+import ./codes { Buffer }
+import ./layers { Layers }
+import ./plan { Link, Plan, Shape }
+
+// A tuple, a list or a bag that's partly written. `rest` has its remaining items, last first.
+// `next` is a tuple's next field, or a bag's next slot.
+type Open { link: Link, next: Size, rest: List<Key> }
+
+// `unsorted` has the key with its bags in the order that they were given. `depth` counts the bags
+// that are open, and `position` is the key's in its batch.
+type Writer {
+  position: Size,
+  unsorted: Buffer = Buffer {},
+  layers: Layers,
+  depth: Size = 0,
+  open: List<Open> = [],
+}
+
+pub fn write(plan: Plan, take key: Key, link: Link, position: Size, edit out: Buffer) {
+  var writer = Writer { position, layers: Layers() }
+  writer.write(plan, key, link)
+  writer.layers.write_sorted(writer.unsorted.written(), edit out)
+}
+
+fn Writer.write(edit self, plan: Plan, take key: Key, root: Link) {
+  @begin(plan, key, root)
+  while edit @open.last() is some(open) {
+    is_done = open.rest.is_empty()
+    is_reversed = open.link.is_reversed
+    link = match plan.shapes[open.link.index] {
+      :tuple(fields) => fields.get(open.next).map(field => field.within(is_reversed))
+      :list(element) => {
+        @unsorted.put_marker(not is_done, is_reversed)
+        some(element.within(is_reversed))
+      }
+      :bag(element) => {
+        @layers.mark(open.next, @unsorted.size)
+        @unsorted.put_marker(not is_done, is_reversed)
+        if is_done { @depth -= 1 }
+        some(element.within(is_reversed))
+      }
+      else => panic("only a tuple, a list or a bag is left open")
+    }
+
+    if open.rest.pop() is some(item) {
+      open.next += 1
+      @begin(plan, item, link else panic("a tuple that fits has a field for each item"))
+    } else {
+      @open.pop()
+    }
+  }
+}
+
+// Writes a part of a key as far as its first tuple, list or bag, which it leaves open.
+fn Writer.begin(edit self, plan: Plan, take part: Key, first_link: Link) {
+  var key = part, link = first_link
+  loop {
+    shape = plan.shapes[link.index]
+    if shape is :ignored { return }
+    if not shape.fits(key) { fail shape.mismatch(key, @position) }
+
+    start = @unsorted.size
+    put_outermost(edit @unsorted, shape, key)
+    if link.is_reversed { @unsorted.invert_from(start) }
+
+    match take key {
+      :nothing | :int(_) | :text(_) => return
+      :tuple(items) | :list(items) => {
+        var rest = items, next: Size = 0
+        if shape is :bag(_) {
+          next = @layers.open_bag(@depth, rest.size, link.is_reversed)
+          @depth += 1
+        }
+
+        rest.reverse()
+        return @open.push(Open { link, next, rest })
+      }
+      :case(tag, payload) => {
+        :variant(cases) = shape else panic("a case fits only a variant")
+        key = payload
+        link = cases[tag].within(link.is_reversed)
+      }
+    }
+  }
+}
+
+// Writes what a key that fits its shape says by itself, without the parts inside it.
+fn put_outermost(edit out: Buffer, shape: Shape, key: Key) {
+  match (shape, key) {
+    (:small(bound), :int(number)) => out.put_below(number, bound)
+    (:variant(cases), :case(tag, _)) => out.put_below(tag, cases.size)
+    (:int, :int(number)) => out.put_int(number)
+    (:text, :text(text)) => out.put_text(text)
+    else => {}
+  }
+}
