@@ -4,12 +4,10 @@
 pub module
 
 import ./core/arrange
-import ./core/codes { Buffer }
 import ./core/comparison
-import ./core/deep
+import ./core/encoder { Encoder }
 import ./core/places { Place }
 import ./core/plan { Plan }
-import ./core/radix
 
 // Says what shape keys have, and so how they're ordered and which of them are equal.
 pub type Discriminator =
@@ -120,11 +118,12 @@ pub fn Discriminator.ranks<T, E>(self, values: [T], key_of: fn(T) -> Key fails E
 // Runs the discriminator. It calls `key_of` once for each value, in input order.
 fn Discriminator.place<T, E>(self, values: [T], key_of: fn(T) -> Key fails E) -> List<Place> {
   plan = Plan.of(self)
-  var out = Buffer {}, bounds: List<Size> = [0]
-  for position, value in values {
-    deep.write(plan, key_of(value), plan.root, position, edit out)
-    bounds.push(out.size)
+  var keys = Encoder(values.size)
+  if plan.is_flat() {
+    for value in values { keys.add_flat(plan, key_of(value)) }
+  } else {
+    for value in values { keys.add(plan, key_of(value)) }
   }
 
-  radix.sort(edit out, bounds)
+  keys.sort()
 }

@@ -69,6 +69,15 @@ fn Plan.add(edit self, discriminator: Discriminator, edit scope: List<Definition
   Link { index: next }
 }
 
+// Whether the keys are leaves, or tuples of leaves.
+pub fn Plan.is_flat(self) -> Bool {
+  root = @shapes[@root.index]
+  :tuple(fields) = root else return root.is_leaf()
+  fields.all(field => @shapes[field.index].is_leaf())
+}
+
+fn Shape.is_leaf(self) -> Bool { self is :ignored | :small(_) | :int | :text }
+
 // Whether an odd number of reversals lie around the outermost shape.
 fn is_reversed(discriminator: Discriminator) -> Bool {
   match discriminator {

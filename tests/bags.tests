@@ -53,3 +53,15 @@ test "an element that doesn't fit is blamed on its own key" {
   shape: Discriminator = :bag(:small(3))
   expect shape.ranks([[0, 1, 2], [1, 3]], row => ints(row)) fails Mismatch { position: 1, .. }
 }
+
+test "bags of every small size sort, wherever their elements first differ" {
+  var rng = random.new(1)
+  prefix = "p".repeat(each(0, 6, 14, 15, 30, 70))
+  bags = List.filled_by(200, at => {
+    List.filled_by(at % 12, _ => prefix + "a".repeat(rng.below(3)) + "b".repeat(rng.below(2)))
+  })
+
+  shape: Discriminator = :bag(:text)
+  expect shape.sort(bags, bag => :list(bag.map(text => :text(text))))
+    == bags.sorted_by(bag => bag.sorted())
+}

@@ -1,0 +1,155 @@
+// Takes keys apart, and writes each as a string of bytes. The strings sort as the keys compare, and
+// are equal only if the keys are.
+//
+// The outer parts of a key are written by recursion, and their bags are sorted as each one ends.
+// That's the quickest way, but its stack and the times that it moves a byte both grow with the
+// depth, so anything below a fixed depth goes to deep.stet. Two keys that agree up to some part
+// have that part at the same depth, so the two ways never meet in a comparison.
+
+import hint
+import ../discrim { Key }
+import ./bags
+import ./codes { Buffer }
+import ./deep
+import ./places { Place }
+import ./plan { Link, Plan, Shape }
+import ./radix
+
+// How many tuples, lists and bags the recursion enters, one inside another.
+const recursion_limit = 32
+
+// Key number i is between `bounds[i]` and `bounds[i + 1]`. `elements` has the same for each bag
+// that's being written, outermost first.
+pub type Encoder { out: Buffer = Buffer {}, bounds: List<Size> = [0], elements: List<Size> = [] }
+
+// Makes an encoder for a batch of this size. After a failure, it's of no more use.
+pub fn Encoder.new(count: Size) -> Encoder {
+  var encoder = Encoder {}
+  encoder.bounds.reserve_exact(count)
+  encoder
+}
+
+// Adds the batch's next key. Each part is freed as it's written, which saves a second walk.
+pub fn Encoder.add(edit self, plan: Plan, take key: Key) {
+  @write(plan, key, plan.root, 0)
+  @bounds.push(@out.size)
+}
+
+// Adds a key of a flat plan. It's only borrowed, so the compiler can often avoid allocating it.
+pub fn Encoder.add_flat(edit self, plan: Plan, key: Key) {
+  root = plan.shapes[plan.root.index]
+  if root is :tuple(fields) and key is :tuple(items) and items.size == fields.size {
+    for at, item in items {
+      link = fields[at].within(plan.root.is_reversed)
+      @write_leaf(plan.shapes[link.index], item, link.is_reversed)
+    }
+  } else {
+    @write_leaf(root, key, plan.root.is_reversed)
+  }
+
+  @bounds.push(@out.size)
+}
+
+// Returns the places of the keys that were added.
+pub fn Encoder.sort(edit self) -> List<Place> { radix.sort(edit @out, @bounds) }
+
+inline fn Encoder.write_leaf(edit self, shape: Shape, key: Key, is_reversed: Bool) {
+  match key {
+    :int(number) => @write_int(shape, number, is_reversed)
+    :text(text) => @write_text(shape, text, is_reversed)
+    else => @skip(shape, key)
+  }
+}
+
+inline fn Encoder.write_int(edit self, shape: Shape, number: Int, is_reversed: Bool) {
+  if shape is :int {
+    @out.put_int(if is_reversed { ~number } else { number })
+  } else if shape is :small(bound) and 0 <= number < bound {
+    @out.put_below(if is_reversed { bound - 1 - number } else { number }, bound)
+  } else {
+    @skip(shape, :int(number))
+  }
+}
+
+inline fn Encoder.write_text(edit self, shape: Shape, text: Str, is_reversed: Bool) {
+  if shape is not :text { return @skip(shape, :text("")) }
+  start = @out.size
+  @out.put_text(text)
+  if is_reversed { @out.invert_from(start) }
+}
+
+inline fn Encoder.write(edit self, plan: Plan, take part: Key, first_link: Link, depth: Int) {
+  var key = part, link = first_link
+  while key is :case(tag, _)
+      and plan.shapes[link.index] is :variant(cases)
+      and 0 <= tag < cases.size {
+    @out.put_below(if link.is_reversed { cases.size - 1 - tag } else { tag }, cases.size)
+    link = cases[tag].within(link.is_reversed)
+    :case(_, payload) = take key else panic("it's a case")
+    key = payload
+  }
+
+  shape = plan.shapes[link.index]
+  match take key {
+    :int(number) => @write_int(shape, number, link.is_reversed)
+    :text(text) => @write_text(shape, text, link.is_reversed)
+    :tuple(items) => @write_tuple(plan, items, link, depth)
+    :list(items) => @write_list(plan, items, link, depth)
+    :nothing => @skip(shape, :nothing)
+    :case(tag, _) => @skip(shape, :case(tag, :nothing))
+  }
+}
+
+// allow(deep-input): it stops at recursion_limit.
+fn Encoder.write_tuple(edit self, plan: Plan, take given: List<Key>, link: Link, depth: Int) {
+  if depth == recursion_limit { return @write_deep(plan, :tuple(given), link) }
+  shape = plan.shapes[link.index]
+  var items = given
+  if shape is :tuple(fields) and items.size == fields.size {
+    for at in 0..items.size {
+      item = replace(edit items[at], :nothing)
+      @write(plan, item, fields[at].within(link.is_reversed), depth + 1)
+    }
+  } else {
+    @skip(shape, :tuple(items))
+  }
+}
+
+// allow(deep-input): it stops at recursion_limit.
+fn Encoder.write_list(edit self, plan: Plan, take given: List<Key>, link: Link, depth: Int) {
+  if depth == recursion_limit { return @write_deep(plan, :list(given), link) }
+  shape = plan.shapes[link.index]
+  (:list(element) | :bag(element)) = shape else return @skip(shape, :list(given))
+
+  var items = given
+  start = @out.size
+  first = @elements.size
+  is_sorted = shape is :bag(_) and items.size > 1
+  for edit item in items {
+    if is_sorted { @elements.push(@out.size) }
+    @out.put_marker(true, false)
+    @write(plan, replace(edit item, :nothing), element, depth + 1)
+  }
+
+  if is_sorted {
+    @elements.push(@out.size)
+    bags.sort(edit @out, @elements[first..])
+    @elements.truncate(first)
+  }
+
+  @out.put_marker(false, false)
+  if link.is_reversed { @out.invert_from(start) }
+}
+
+fn Encoder.write_deep(edit self, plan: Plan, take key: Key, link: Link) {
+  hint.no_inline()
+
+  deep.write(plan, key, link, @position(), edit @out)
+}
+
+// Deals with a part that there's nothing to write for. Either it's ignored or it doesn't fit.
+inline fn Encoder.skip(self, shape: Shape, key: Key) {
+  if shape is not :ignored { fail shape.mismatch(key, @position()) }
+}
+
+fn Encoder.position(self) -> Size { @bounds.size - 1 }

@@ -1,0 +1,57 @@
+// Flat keys, shallow parts and deep parts are each written by their own code. These tests move the
+// same keys from one to another, by wrapping them in parts that change nothing.
+
+import discrim { Discriminator, Key, Mismatch }
+import ./model
+import ./samples { Sample, positions, sample }
+
+fn wrapped_shape(shape: Discriminator, depth: Int) -> Discriminator {
+  var outer = shape
+  for level in 0..depth {
+    outer = if level % 2 == 0 { :bag(outer) } else { :tuple([outer]) }
+  }
+
+  outer
+}
+
+fn wrapped_key(key: Key, depth: Int) -> Key {
+  var outer = key
+  for level in 0..depth {
+    outer = if level % 2 == 0 { :list([outer]) } else { :tuple([outer]) }
+  }
+
+  outer
+}
+
+// Returns the words with which a key is refused at a depth, or none if it fits.
+fn refusal(shape: Discriminator, key: Key, depth: Int) -> Text? {
+  _ = wrapped_shape(shape, depth).ranks([key], each => wrapped_key(each, depth)) catch e {
+    return "{e}"
+  }
+
+  none
+}
+
+test "keys group as the model says at any depth" (seed: u32) {
+  Sample { shape, keys } = sample(seed)
+  groups = model.group(shape, keys)
+  for depth in [1, 30, 31, 32] {
+    outer = wrapped_shape(shape, depth)
+    expect outer.group(positions(keys), at => wrapped_key(keys[at], depth)) == groups
+  }
+}
+
+test "a key is refused in the same words at any depth" (shape: Discriminator, key: Key) {
+  for depth in [1, 31, 32] { expect refusal(shape, key, depth) == refusal(shape, key, 0) }
+}
+
+test "the first part that doesn't fit is named, with its key's position" {
+  depth = each(0, 31, 32)
+  shape = wrapped_shape(:bag(:tuple([:small(3), :text])), depth)
+  keys: List<Key> = [:list([]), :list([:tuple([:int(3), :int(4)]), :nothing, :text("")])]
+  expect shape.ranks(keys, key => wrapped_key(key, depth)) fails Mismatch {
+    position: 1,
+    expected: "an int in 0..3",
+    found: "the int 3",
+  }
+}
