@@ -6,6 +6,7 @@ pub module
 import ./core/arrange
 import ./core/comparison
 import ./core/encoder { Encoder }
+import ./core/packer { Packer }
 import ./core/places { Place }
 import ./core/plan { Plan }
 
@@ -117,6 +118,28 @@ pub fn Discriminator.ranks<T, E>(self, values: [T], key_of: fn(T) -> Key fails E
 
 // Runs the discriminator. It calls `key_of` once for each value, in input order.
 fn Discriminator.place<T, E>(self, values: [T], key_of: fn(T) -> Key fails E) -> List<Place> {
+  var packer = Packer.of(self, values.size) else return @place_strings(values, key_of)
+  for at, value in values {
+    key = key_of(value)
+    if packer.add(key) { continue }
+
+    // The batch carries on as strings, and their encoder refuses this key if it doesn't fit.
+    plan = Plan.of(self)
+    var keys = Encoder(values.size)
+    packer.each_key(earlier => keys.add_flat(plan, earlier))
+    keys.add_flat(plan, key)
+    for later in values[at + 1..] { keys.add_flat(plan, key_of(later)) }
+    return keys.sort()
+  }
+
+  packer.sort()
+}
+
+fn Discriminator.place_strings<T, E>(
+  self,
+  values: [T],
+  key_of: fn(T) -> Key fails E,
+) -> List<Place> {
   plan = Plan.of(self)
   var keys = Encoder(values.size)
   if plan.is_flat() {
