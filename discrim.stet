@@ -120,8 +120,7 @@ pub fn Discriminator.ranks<T, E>(self, values: [T], key_of: fn(T) -> Key fails E
 fn Discriminator.place<T, E>(self, values: [T], key_of: fn(T) -> Key fails E) -> List<Place> {
   var packer = Packer.of(self, values.size) else return @place_strings(values, key_of)
   for at, value in values {
-    key = key_of(value)
-    if packer.add(key) { continue }
+    key = packer.add(key_of(value)) else continue
 
     // The batch carries on as strings, and their encoder refuses this key if it doesn't fit.
     plan = Plan.of(self)

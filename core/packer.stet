@@ -44,12 +44,36 @@ pub fn Packer.of(discriminator: Discriminator, count: Size) -> Packer? {
   packer
 }
 
-// Adds the batch's next key. Returns false, and adds nothing, if the key doesn't fit its
-// discriminator or the keys no longer fit in a word.
-pub inline fn Packer.add(edit self, key: Key) -> Bool {
-  word = @pack(key) else @widen_and_pack(key) else return false
+// Adds the batch's next key. Returns it instead if it doesn't fit its discriminator, or if the keys
+// no longer fit in a word.
+pub inline fn Packer.add(edit self, key: Key) -> Key? {
+  if @pack(key) is some(word) {
+    @packed.push(word)
+    return none
+  }
+
+  // The compiler only keeps the caller's tuple on the stack if no call is given its items, even on
+  // a path that's seldom taken. A plain copy would be such a call.
+  @widen_and_add(if key is :tuple(items) { :tuple(items.map(item => rebuilt(item))) } else { key })
+}
+
+inline fn rebuilt(key: Key) -> Key {
+  match key {
+    :nothing => :nothing
+    :int(number) => :int(number)
+    :text(text) => :text(text)
+    :tuple(items) => :tuple(items)
+    :case(tag, payload) => :case(tag, payload)
+    :list(items) => :list(items)
+  }
+}
+
+fn Packer.widen_and_add(edit self, take key: Key) -> Key? {
+  hint.no_inline()
+
+  word = @widen_and_pack(key) else return key
   @packed.push(word)
-  true
+  none
 }
 
 // Passes each key that was added to `visit`, in order.
@@ -91,8 +115,6 @@ inline fn Packer.pack(self, key: Key) -> u64? {
 // Fits each open field to the numbers that it has had, and this key's. Each is left with room for
 // its range to grow by half, so this happens a fixed number of times at most.
 fn Packer.widen_and_pack(edit self, key: Key) -> u64? {
-  hint.no_inline()
-
   var fields = copy @fields
   for at, edit field in fields {
     if not field.is_open { continue }
