@@ -3,6 +3,8 @@
 
 import ./places { Place, index_of, is_first, place_of }
 
+const tiny_batch = 256
+
 // A batch up to this size is taken to be in the processor's cache.
 const cached_batch = 4096
 
@@ -16,7 +18,9 @@ const visited: u64 = 1 << 63
 pub fn in_order<T: Any>(edit values: [T], edit places: [Place]) {
   require values.size == places.size
 
-  if values.size <= cached_batch {
+  if values.size <= tiny_batch {
+    fill_each_place(edit values, places)
+  } else if values.size <= cached_batch {
     follow_each_cycle(edit values, edit places)
   } else {
     follow_many_cycles(edit values, edit places)
@@ -84,6 +88,25 @@ pub fn ranks(places: [Place]) -> List<Int> {
   }
 
   numbers
+}
+
+// Fills the places from the first on, and keeps track of the value that each swap pushes aside.
+// That takes no branch that depends on the order.
+inline fn fill_each_place<T: Any>(edit values: [T], places: [Place]) {
+  require values.size == places.size <= tiny_batch
+
+  var sources = [u8(0); tiny_batch], targets = [u8(0); tiny_batch]
+  for at, place in places {
+    sources[at] = u8(index_of(place))
+    targets[index_of(place)] = u8(at)
+  }
+
+  for at in 0..values.size {
+    (source, target) = (sources[at], targets[at])
+    values.swap(at, source)
+    targets[source] = target
+    sources[target] = source
+  }
 }
 
 // Each swap brings a value to its place, and passes the one that began the cycle further along.
