@@ -8,7 +8,7 @@
 import hint
 import ../discrim { Discriminator, Key }
 import ./places { Place, place_of }
-import ./words { Scratch, Shift }
+import ./words { Shift }
 
 // This keeps a field's range within an Int.
 const max_width = 62
@@ -89,8 +89,8 @@ pub fn Packer.each_key<E>(self, visit: fn(Key) fails E) fails E {
 
 // Returns the places of the keys that were added.
 pub fn Packer.sort(take self) -> List<Place> {
-  var all = take @packed, scratch = Scratch()
-  words.sort(edit all, @index_bits, edit scratch)
+  var all = take @packed
+  words.sort_in_parallel(edit all, @index_bits)
 
   index_mask = (u64(1) << @index_bits) - 1
   var previous = ~(all.first() else 0)

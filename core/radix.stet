@@ -6,6 +6,7 @@
 // step, even if only some of the strings have it. Each step uses up all but a fixed number of the
 // bytes that it reads, so the time is linear in the number of strings plus their total size.
 
+import parallel
 import ./codes { Buffer }
 import ./places { Place, place_of }
 import ./words { Scratch, Shift }
@@ -27,8 +28,14 @@ const padding = max_shared + 8
 
 const lookahead = 16
 
+// A longer run than this is shared among the processor's cores, in pieces of about the next size.
+const long_run = 1 << 15
+const piece_size = 1 << 12
+
 // The widths that depend on the size of the batch. A window has 1 to 6 bytes.
 type Layout { index_bits: Shift, window_size: Int where 1 <= it <= 6 }
+
+type Batch { bytes: [u8], bounds: [Size], layout: Layout }
 
 // The words in `start..end`. Their strings agree before `offset`, and differ from all other
 // strings.
@@ -45,37 +52,102 @@ pub fn sort(edit buffer: Buffer, bounds: [Size]) -> List<Place> {
   buffer.make_room(padding)
 
   var all = List.filled_by(count, index => u64(index))
-  if count > 0 { sort_run(buffer.room, bounds, layout, edit all) }
+  batch = Batch { bytes: buffer.room, bounds, layout }
+  if count > long_run {
+    batch.sort_in_parallel(edit all)
+  } else if count > 0 {
+    batch.sort_runs(edit all, [Run { start: 0, end: count, offset: 0 }])
+  }
+
   all
 }
 
-// Turns words that hold indexes into places.
-simd fn sort_run(bytes: [u8], bounds: [Size], layout: Layout, edit all: [u64]) {
-  index_mask = (u64(1) << layout.index_bits) - 1
-  var runs: List<Run> = [Run { start: 0, end: all.size, offset: 0 }], scratch = Scratch()
-  while runs.pop() is some(run) {
-    edit members = all[run.start..run.end]
-    if load(bytes, bounds, layout, edit members, run.offset) {
-      words.sort(edit members, layout.index_bits, edit scratch)
-    }
-
-    var start = 0
-    while start < members.size {
-      word = members[start]
-      var end = start + 1
-      while end < members.size and (members[end] ^ word) <= index_mask { end += 1 }
-      if end - start > 1 and layout.has_more(word) {
-        offset = run.offset + layout.used_by(word)
-        runs.push(Run { start: run.start + start, end: run.start + end, offset })
-      } else {
-        members[start] = place_of(word & index_mask, true)
-        for edit tied in members[start + 1..end] { tied = place_of(tied & index_mask, false) }
-      }
-
-      start = end
-    }
+// Takes all of the long runs a step further at once, until there are none.
+fn Batch.sort_in_parallel(self, edit all: [u64]) {
+  var runs: List<Run> = [Run { start: 0, end: all.size, offset: 0 }]
+  while not runs.is_empty() {
+    // The runs are the even parts, and what lies between them is left alone.
+    edges: List<Int> = runs.flat_map(run => [run.start, run.end])
+    runs = parallel
+      .map_parts(edit all, edges, (part, edit members) => {
+        if part % 2 == 0 { @step_in_parallel(edit members, runs[part / 2]) } else { [] }
+      })
+      .flatten()
   }
 }
+
+// Sorts a long run's words, and finishes the short runs that it splits into. Returns the long ones.
+fn Batch.step_in_parallel(self, edit members: [u64], run: Run) -> List<Run> {
+  pivot = members[0]
+  members.parallel_chunks(piece_size, (_, edit piece) => {
+    _ = @load_piece(edit piece, pivot, run.offset)
+  })
+
+  words.sort_in_parallel(edit members, @layout.index_bits)
+
+  // Each piece is made of whole runs.
+  index_mask = @layout.index_mask()
+  var edges: List<Int> = [0], end = 0
+  while end < members.size {
+    last = members[min(end + piece_size, members.size) - 1] | index_mask
+    end += members[end..].partition_point(word => word <= last)
+    edges.push(end)
+  }
+
+  parallel
+    .map_parts(edit members, edges, (part, edit piece) => {
+      var runs = List<Run>(), long = List<Run>()
+      @layout.split(edit piece, 0, run.offset, edit runs)
+      if runs.last() is some(last) and last.end - last.start > long_run {
+        start = run.start + edges[part]
+        long.push(Run { start: start + last.start, end: start + last.end, offset: last.offset })
+        runs.pop()
+      }
+
+      @sort_runs(edit piece, runs)
+      long
+    })
+    .flatten()
+}
+
+// Turns the words of these runs into places.
+simd fn Batch.sort_runs(self, edit all: [u64], take first_runs: List<Run>) {
+  var runs = first_runs, scratch = Scratch()
+  while runs.pop() is some(run) {
+    edit members = all[run.start..run.end]
+    if @load(edit members, members[0], run.offset) {
+      words.sort(edit members, @layout.index_bits, edit scratch)
+    }
+
+    @layout.split(edit members, run.start, run.offset, edit runs)
+  }
+}
+
+simd fn Batch.load_piece(self, edit piece: [u64], pivot: u64, offset: Size) -> Bool {
+  @load(edit piece, pivot, offset)
+}
+
+// Adds a run for each tie among sorted words whose strings go on, and turns the other words into
+// places. The words begin at `first` in the runs' list.
+inline fn Layout.split(self, edit sorted: [u64], first: Size, offset: Size, edit runs: List<Run>) {
+  index_mask = @index_mask()
+  var start = 0
+  while start < sorted.size {
+    word = sorted[start]
+    var end = start + 1
+    while end < sorted.size and (sorted[end] ^ word) <= index_mask { end += 1 }
+    if end - start > 1 and @has_more(word) {
+      runs.push(Run { start: first + start, end: first + end, offset: offset + @used_by(word) })
+    } else {
+      sorted[start] = place_of(word & index_mask, true)
+      for edit tied in sorted[start + 1..end] { tied = place_of(tied & index_mask, false) }
+    }
+
+    start = end
+  }
+}
+
+inline fn Layout.index_mask(self) -> u64 { (u64(1) << @index_bits) - 1 }
 
 inline fn Layout.has_more(self, word: u64) -> Bool {
   Int((word >> @index_bits) & ((1 << left_bits) - 1)) > @window_size
@@ -88,10 +160,11 @@ inline fn Layout.used_by(self, word: u64) -> Int {
 }
 
 // Fills in a run's words from its strings, and returns whether they're out of order.
-inline fn load(bytes: [u8], bounds: [Size], layout: Layout, edit run: [u64], offset: Size) -> Bool {
+inline fn Batch.load(self, edit run: [u64], pivot_word: u64, offset: Size) -> Bool {
+  Batch { bytes, bounds, layout } = self
   Layout { index_bits, window_size } = layout
-  index_mask = (u64(1) << index_bits) - 1
-  first = Int(run[0] & index_mask)
+  index_mask = layout.index_mask()
+  first = Int(pivot_word & index_mask)
   pivot_start = bounds[first] + offset
   pivot_size = bounds[first + 1] - pivot_start
   pivot = bytes[pivot_start..pivot_start + padding]

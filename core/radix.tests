@@ -57,3 +57,20 @@ test "strings that leave a long one at any point, on either side, are told apart
 
   expect sorted_by_buckets(texts) == sorted_by_comparing(texts)
 }
+
+test "long runs are sorted, with short ones before, between and after them" {
+  set_time_limit(120s)
+
+  var rng = random.new(1)
+  texts = List.filled_by(4 * long_run, _ => {
+    noise = List.filled_by(rng.below(4), _ => u8(rng.below(256)))
+    match rng.below(10) {
+      0 => noise
+      1..=3 => List.filled(10, u8(50))
+      4..=6 => List.filled(45, u8(100)) + noise
+      else => List.filled(12, u8(200)) + noise
+    }
+  })
+
+  expect sorted_by_buckets(texts) == sorted_by_comparing(texts)
+}

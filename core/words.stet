@@ -6,6 +6,8 @@
 // The time is linear in the number of words. There's no setup to pay for on each call, because a
 // run never gets more buckets than it has words.
 
+import parallel
+
 // A run this short is sorted by comparing. That's a fixed cost for each word, so it's linear too.
 const short_run = 64
 
@@ -14,6 +16,9 @@ const lanes = 16
 
 // More buckets than 2^11 would no longer stay in the processor's cache.
 const max_digit_bits = 11
+
+// A longer run than this is shared among the processor's cores, in chunks of this size.
+pub const chunk_size = 1 << 15
 
 pub type Shift = Int where 0 <= it < 64
 
@@ -30,6 +35,65 @@ pub fn sort(edit words: [u64], key_shift: Shift, edit scratch: Scratch) {
   if words.size <= short_run { return sort_short(edit words) }
   scratch.spare.grow_to(words.size + lanes, 0)
   sort_long(edit words, key_shift, edit scratch.spare, edit scratch.counts)
+}
+
+// The same, on several cores if there are enough words.
+// allow(deep-input): each level uses up eleven of a word's 64 bits, or all of its key.
+pub fn sort_in_parallel(edit words: [u64], key_shift: Shift) {
+  if words.size <= 2 * chunk_size {
+    var scratch = Scratch()
+    return sort(edit words, key_shift, edit scratch)
+  }
+
+  first = words[0]
+  var differing: u64 = 0
+  for bits in parallel.map(words.chunks(chunk_size).list(), chunk => differing_from(first, chunk)) {
+    differing |= bits
+  }
+
+  if differing >> key_shift == 0 { return }
+  shift = max(differing.bit_width() - max_digit_bits, key_shift)
+  bounds = distribute_in_parallel(edit words, shift, 1 << (differing.bit_width() - shift))
+  parallel.parts(edit words, bounds, (_, edit bucket) => sort_in_parallel(edit bucket, key_shift))
+}
+
+// Each chunk is distributed by itself, and then each bucket collects its share of every chunk.
+// Returns the bounds of the buckets.
+fn distribute_in_parallel(edit words: [u64], shift: Shift, bucket_count: Size) -> List<Int> {
+  chunk_count = words.size.ceil_div(chunk_size)
+  var spare = List.filled(words.size, u64(0)), ends = List.filled(chunk_count * bucket_count, 0)
+  parallel.each_index(chunk_count, chunk => {
+    from = words.chunk_up_to(chunk, chunk_size)
+    distribute_chunk(
+      from,
+      edit spare.chunk_up_to(chunk, chunk_size),
+      shift,
+      edit ends.chunk(chunk, bucket_count),
+    )
+  })
+
+  var bounds = List.filled(bucket_count + 1, 0)
+  for own_ends in ends.chunks(bucket_count) {
+    for bucket, end in own_ends { bounds[bucket + 1] += end }
+  }
+
+  parallel.parts(edit words, bounds, (bucket, edit members) => {
+    if members.is_empty() { return }
+    var filled = 0
+    for chunk in 0..chunk_count {
+      own_ends = ends.chunk(chunk, bucket_count)
+      start = if bucket == 0 { 0 } else { own_ends[bucket - 1] }
+      share = spare[chunk * chunk_size..][start..own_ends[bucket]]
+      members[filled..filled + share.size].copy_from(share)
+      filled += share.size
+    }
+  })
+
+  bounds
+}
+
+simd fn distribute_chunk(from: [u64], edit to: [u64], shift: Shift, edit ends: [Int]) {
+  distribute(from, edit to, shift, edit ends)
 }
 
 simd fn sort_short(edit words: [u64]) {
@@ -67,7 +131,7 @@ inline fn signed(word: u64) -> Int { Int.wrap(word ^ (1 << 63)) }
 simd fn sort_long(edit words: [u64], key_shift: Shift, edit spare: [u64], edit counts: List<Int>) {
   require short_run < words.size <= spare.size - lanes
 
-  differing = differing_bits(words)
+  differing = differing_from(words[0], words)
   if differing >> key_shift == 0 { return }
 
   width = min(u64(words.size).bit_width() - 1, max_digit_bits)
@@ -99,9 +163,8 @@ simd fn sort_long(edit words: [u64], key_shift: Shift, edit spare: [u64], edit c
   counts.truncate(table)
 }
 
-// Returns the bits that aren't the same in all of the words.
-inline fn differing_bits(words: [u64]) -> u64 {
-  first = words[0]
+// Returns the bits in which any of the words differs from `first`.
+inline fn differing_from(first: u64, words: [u64]) -> u64 {
   var differing: u64 = 0
   for word in words { differing |= word ^ first }
   differing
