@@ -1,6 +1,7 @@
 // Puts a bag's elements in order where they were written. That moves all of its bytes, including
 // those of the bags inside it, so it's only linear for bags that are nested to a fixed depth.
 
+import hint
 import ./codes { Buffer }
 import ./places { index_of }
 import ./radix
@@ -18,12 +19,39 @@ pub fn sort(edit buffer: Buffer, bounds: [Size]) {
 
   buffer.make_room(buffer.size - bounds[0] + 3 * block)
 
-  // A literal count lets the loops be unrolled, and then they have no branches to guess.
+  // A string's rank is the number of others that come before it. Counting those takes no branch.
+  edit bytes = buffer.room[..]
   match bounds.size - 1 {
-    2 => sort_small(edit buffer.room, bounds, 2)
-    3 => sort_small(edit buffer.room, bounds, 3)
-    4 => sort_small(edit buffer.room, bounds, 4)
-    count if count <= small_bag => sort_small(edit buffer.room, bounds, count)
+    2 => {
+      ab = swaps(bytes, bounds, 0, 1)
+      rearrange(edit bytes, bounds, 2, at => at ^ ab)
+    }
+    3 => {
+      (ab, ac, bc) =
+        (swaps(bytes, bounds, 0, 1), swaps(bytes, bounds, 0, 2), swaps(bytes, bounds, 1, 2))
+      order = ranked(1, 1 - ab + bc) | ranked(2, 2 - ac - bc)
+      rearrange(edit bytes, bounds, 3, at => index_in(order, at))
+    }
+    4 => {
+      (ab, ac, ad) =
+        (swaps(bytes, bounds, 0, 1), swaps(bytes, bounds, 0, 2), swaps(bytes, bounds, 0, 3))
+      (bc, bd, cd) =
+        (swaps(bytes, bounds, 1, 2), swaps(bytes, bounds, 1, 3), swaps(bytes, bounds, 2, 3))
+      order =
+        ranked(1, 1 - ab + bc + bd) | ranked(2, 2 - ac - bc + cd) | ranked(3, 3 - ad - bd - cd)
+      rearrange(edit bytes, bounds, 4, at => index_in(order, at))
+    }
+    count if count <= small_bag => {
+      var order = 0
+      for own in 1..count {
+        var rank = own
+        for early in 0..own { rank -= swaps(bytes, bounds, early, own) }
+        later = order >> (4 * rank)
+        order = (order ^ (later << (4 * rank))) | ranked(own | (later << 4), rank)
+      }
+
+      rearrange(edit bytes, bounds, count, at => index_in(order, at))
+    }
     else => {
       places = radix.sort(edit buffer, bounds)
       rearrange(edit buffer.room, bounds, places.size, at => index_of(places[at]))
@@ -31,34 +59,23 @@ pub fn sort(edit buffer: Buffer, bounds: [Size]) {
   }
 }
 
-inline fn sort_small(edit bytes: [u8], bounds: [Size], count: Int) {
-  require 2 <= count <= small_bag, bounds.size == count + 1
+// A small bag's order is a number with four bits for each rank, which hold the index that has it.
+inline fn ranked(index: Int, rank: Int) -> Int { index << (4 * rank) }
 
-  // What follows a short string is read with it. That can only decide between equal strings.
-  var highs = [u64(0); small_bag], lows = [u64(0); small_bag], ranks = [0; small_bag]
-  for at in 0..count {
-    head = bytes[bounds[at]..bounds[at] + 16]
-    highs[at] = head.load_be64(0)
-    lows[at] = head.load_be64(8)
+inline fn index_in(order: Int, rank: Int) -> Int { (order >> (4 * rank)) & 15 }
+
+// Returns 1 if the later of two strings belongs before the earlier, and otherwise 0. What follows a
+// short string is read with it, but that can only decide between equal strings.
+inline fn swaps(bytes: [u8], bounds: [Size], early: Int, late: Int) -> Int {
+  a = bytes[bounds[early]..bounds[early] + 16]
+  b = bytes[bounds[late]..bounds[late] + 16]
+  (a_high, a_low, b_high, b_low) = (a.load_be64(0), a.load_be64(8), b.load_be64(0), b.load_be64(8))
+  if ((a_high ^ b_high) | (a_low ^ b_low)) == 0 {
+    hint.cold_path()
+    return Int(bytes[bounds[late]..bounds[late + 1]].less(bytes[bounds[early]..bounds[early + 1]]))
   }
 
-  for late in 1..count {
-    for early in 0..late {
-      is_tied = highs[late] == highs[early]
-      var is_less = (highs[late] < highs[early]) | (is_tied & (lows[late] < lows[early]))
-      if is_tied & (lows[late] == lows[early]) {
-        is_less =
-          bytes[bounds[late]..bounds[late + 1]].less(bytes[bounds[early]..bounds[early + 1]])
-      }
-
-      ranks[early] = ranks[early] +% Int(is_less)
-      ranks[late] = ranks[late] +% Int(not is_less)
-    }
-  }
-
-  var order = [0; small_bag]
-  for at in 0..count { order[ranks[at]] = at }
-  rearrange(edit bytes, bounds, count, at => order[at])
+  Int((b_high < a_high) | ((b_high == a_high) & (b_low < a_low)))
 }
 
 // Copies the strings to the room beyond them, and then back in the order that `index_at` gives.
