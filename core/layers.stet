@@ -26,6 +26,13 @@ type Bag { first_slot: Size, size: Size, is_reversed: Bool, placed: Size = 0 }
 // An element, by the slot that it was written in, and its rank in its layer. Ranks start at 1.
 type Member { slot: Size, rank: Size }
 
+// A layer's summaries, each with the bag and the slot of its element. The next layer reuses them.
+type Summaries {
+  buffer: Buffer = Buffer {},
+  bounds: List<Size> = [0],
+  owners: List<(Size, Size)> = [],
+}
+
 // A key's bags, in the order that they begin, and their numbers by layer. For each slot, `marks`
 // has where its element was written, and `members` has the element that belongs there.
 pub type Layers {
@@ -55,7 +62,7 @@ pub fn Layers.mark(edit self, slot: Size, at: Size) {
 // Appends the key's bytes with the elements of each bag in order.
 pub fn Layers.write_sorted(edit self, bytes: [u8], edit out: Buffer) {
   @members.grow_to(@marks.size, Member { slot: 0, rank: 0 })
-  var rank_count: Size = 0, summaries = Buffer {}
+  var rank_count: Size = 0, summaries = Summaries {}
   while @layers.pop() is some(layer) {
     rank_count = @rank(layer, bytes, rank_count, edit summaries)
   }
@@ -77,22 +84,30 @@ pub fn Layers.write_sorted(edit self, bytes: [u8], edit out: Buffer) {
 
 // Fills in the members of a layer's bags, and returns how many ranks they have. `ranks_below` is
 // that count for the next layer.
-fn Layers.rank(edit self, layer: [Size], bytes: [u8], ranks_below: Size, edit out: Buffer) -> Size {
-  var bounds: List<Size> = [0], owners = List<(Size, Size)>()
+fn Layers.rank(
+  edit self,
+  layer: [Size],
+  bytes: [u8],
+  ranks_below: Size,
+  edit summaries: Summaries,
+) -> Size {
+  edit out = summaries.buffer
   out.size = 0
+  summaries.bounds.truncate(1)
+  summaries.owners.clear()
   for number in layer {
     Bag { first_slot, size, .. } = @bags[number]
     for slot in first_slot..first_slot + size {
       @summarize(@element(slot), bytes, ranks_below, edit out)
-      bounds.push(out.size)
-      owners.push((number, slot))
+      summaries.bounds.push(out.size)
+      summaries.owners.push((number, slot))
     }
   }
 
   var rank: Size = 0
-  for place in radix.sort(edit out, bounds) {
+  for place in radix.sort(edit summaries.buffer, summaries.bounds) {
     if is_first(place) { rank += 1 }
-    (number, slot) = owners[index_of(place)]
+    (number, slot) = summaries.owners[index_of(place)]
     edit bag = @bags[number]
 
     // A reversed bag's elements were written reversed, so their own order is by falling rank.

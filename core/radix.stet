@@ -1,7 +1,7 @@
 // Sorts byte strings by distributing them into buckets, first bytes first.
 //
 // The strings of a run each become one word, the words are sorted, and those that tie become a
-// shorter run that's further along. A word says how far its string follows the run's first string,
+// shorter run that's further along. A word says how far its string follows the run's middle string,
 // which is called the pivot, and has the few bytes after that. So a long shared beginning costs one
 // step, even if only some of the strings have it. Each step uses up all but a fixed number of the
 // bytes that it reads, so the time is linear in the number of strings plus their total size.
@@ -78,7 +78,7 @@ fn Batch.sort_in_parallel(self, edit all: [u64]) {
 
 // Sorts a long run's words, and finishes the short runs that it splits into. Returns the long ones.
 fn Batch.step_in_parallel(self, edit members: [u64], run: Run) -> List<Run> {
-  pivot = members[0]
+  pivot = members[members.size / 2]
   members.parallel_chunks(piece_size, (_, edit piece) => {
     _ = @load_piece(edit piece, pivot, run.offset)
   })
@@ -115,7 +115,7 @@ simd fn Batch.sort_runs(self, edit all: [u64], take first_runs: List<Run>) {
   var runs = first_runs, scratch = Scratch()
   while runs.pop() is some(run) {
     edit members = all[run.start..run.end]
-    if @load(edit members, members[0], run.offset) {
+    if @load(edit members, members[members.size / 2], run.offset) {
       words.sort(edit members, @layout.index_bits, edit scratch)
     }
 
