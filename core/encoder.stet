@@ -35,7 +35,7 @@ pub fn Encoder.add(edit self, plan: Plan, take key: Key) {
   @bounds.push(@out.size)
 }
 
-// Adds a key of a flat plan. It's only borrowed, so the compiler can often avoid allocating it.
+// Adds a key of a flat plan. It's only borrowed, so the compiler needn't copy a text into it.
 pub fn Encoder.add_flat(edit self, plan: Plan, key: Key) {
   root = plan.shapes[plan.root.index]
   if root is :tuple(fields) and key is :tuple(items) and items.size == fields.size {
@@ -102,6 +102,16 @@ inline fn Encoder.write(edit self, plan: Plan, take part: Key, first_link: Link,
 
 // allow(deep-input): it stops at recursion_limit.
 fn Encoder.write_tuple(edit self, plan: Plan, take given: List<Key>, link: Link, depth: Int) {
+  @write_fields(plan, given, link, depth)
+}
+
+inline fn Encoder.write_fields(
+  edit self,
+  plan: Plan,
+  take given: List<Key>,
+  link: Link,
+  depth: Int,
+) {
   if depth == recursion_limit { return @write_deep(plan, :tuple(given), link) }
   shape = plan.shapes[link.index]
   var items = given
@@ -128,7 +138,12 @@ fn Encoder.write_list(edit self, plan: Plan, take given: List<Key>, link: Link, 
   for edit item in items {
     if is_sorted { @elements.push(@out.size) }
     @out.put_marker(true, false)
-    @write(plan, replace(edit item, :nothing), element, depth + 1)
+
+    // Elements are often small tuples, for which a call would cost as much as the writing.
+    match replace(edit item, :nothing) {
+      :tuple(parts) => @write_fields(plan, parts, element, depth + 1)
+      other => @write(plan, other, element, depth + 1)
+    }
   }
 
   if is_sorted {
