@@ -51,7 +51,7 @@ pub fn Buffer.put_bytes(edit self, bytes: [u8]) {
 
 // Appends the low `width` bytes of a number, highest first.
 inline fn Buffer.put_fixed(edit self, number: u64, width: Width) {
-  tested claim @written() == old @written() + big_endian_bytes(number % pow256(width), width)
+  claim @written() == old @written() + big_endian_bytes(number % pow256(width), width)
 
   @make_room(8)
   at = @size
@@ -68,7 +68,7 @@ pub fn Buffer.invert_from(edit self, start: Size) {
 // Appends a number in `0..bound`. Every number under one bound takes the same width.
 pub inline fn Buffer.put_below(edit self, number: Int, bound: Int) {
   require 0 <= number < bound
-  tested claim @written() == old @written() + code_below(number, bound)
+  claim @written() == old @written() + code_below(number, bound)
 
   if 1 < bound <= 256 {
     @put_byte(u8(number))
@@ -79,7 +79,7 @@ pub inline fn Buffer.put_below(edit self, number: Int, bound: Int) {
 
 // Appends any Int, in as few bytes as it needs. The first byte gives its sign and its width.
 pub inline fn Buffer.put_int(edit self, number: Int) {
-  tested claim @written() == old @written() + int_code(number)
+  claim @written() == old @written() + int_code(number)
 
   sign = number >> 63
   width = width_of(u64(number ^ sign))

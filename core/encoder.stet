@@ -100,7 +100,7 @@ inline fn Encoder.write(edit self, plan: Plan, take part: Key, first_link: Link,
   }
 }
 
-// allow(deep-input): it stops at recursion_limit.
+// allow(may-not-terminate): it stops at recursion_limit.
 fn Encoder.write_tuple(edit self, plan: Plan, take given: List<Key>, link: Link, depth: Int) {
   @write_fields(plan, given, link, depth)
 }
@@ -125,7 +125,7 @@ inline fn Encoder.write_fields(
   }
 }
 
-// allow(deep-input): it stops at recursion_limit.
+// allow(may-not-terminate): it stops at recursion_limit.
 fn Encoder.write_list(edit self, plan: Plan, take given: List<Key>, link: Link, depth: Int) {
   if depth == recursion_limit { return @write_deep(plan, :list(given), link) }
   shape = plan.shapes[link.index]

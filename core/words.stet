@@ -38,7 +38,7 @@ pub fn sort(edit words: [u64], key_shift: Shift, edit scratch: Scratch) {
 }
 
 // The same, on several cores if there are enough words.
-// allow(deep-input): each level uses up eleven of a word's 64 bits, or all of its key.
+// allow(may-not-terminate): each level uses up eleven of a word's 64 bits, or all of its key.
 pub fn sort_in_parallel(edit words: [u64], key_shift: Shift) {
   if words.size <= 2 * chunk_size {
     var scratch = Scratch()
@@ -127,7 +127,7 @@ inline fn signed(word: u64) -> Int { Int.wrap(word ^ (1 << 63)) }
 
 // Distributes a run by the digit that begins at the highest bit where its keys differ, and then
 // sorts each bucket.
-// allow(deep-input): each level uses up at least five of a word's 64 bits.
+// allow(may-not-terminate): each level uses up at least five of a word's 64 bits.
 simd fn sort_long(edit words: [u64], key_shift: Shift, edit spare: [u64], edit counts: List<Int>) {
   require short_run < words.size <= spare.size - lanes
 
