@@ -1,7 +1,6 @@
 // Puts a bag's elements in order where they were written. That moves all of its bytes, including
 // those of the bags inside it, so it's only linear for bags that are nested to a fixed depth.
 
-import hint
 import ./codes { Buffer }
 import ./places { index_of }
 import ./radix
@@ -71,7 +70,6 @@ inline fn swaps(bytes: [u8], bounds: [Size], early: Int, late: Int) -> Int {
   b = bytes[bounds[late]..bounds[late] + 16]
   (a_high, a_low, b_high, b_low) = (a.load_be64(0), a.load_be64(8), b.load_be64(0), b.load_be64(8))
   if ((a_high ^ b_high) | (a_low ^ b_low)) == 0 {
-    hint.cold_path()
     return Int(bytes[bounds[late]..bounds[late + 1]].less(bytes[bounds[early]..bounds[early + 1]]))
   }
 

@@ -1,7 +1,6 @@
 // The byte codes of a key's leaves. Two codes of one kind compare as their values do, and neither
 // is the start of the other, so codes can be joined with nothing between them.
 
-import hint
 import ./code_laws { code_below, digit_count, int_code, text_code }
 
 pub type Width = Int where 0 <= it <= 8
@@ -24,8 +23,6 @@ pub inline fn Buffer.make_room(edit self, count: Size) {
 }
 
 fn Buffer.grow(edit self, count: Size) {
-  hint.no_inline()
-
   @room.grow_to(@size + count + min(@size + 256, max_step), 0)
 }
 

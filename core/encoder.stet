@@ -6,7 +6,6 @@
 // depth, so anything below a fixed depth goes to deep.stet. Two keys that agree up to some part
 // have that part at the same depth, so the two ways never meet in a comparison.
 
-import hint
 import ../discrim { Key }
 import ./bags
 import ./codes { Buffer }
@@ -157,8 +156,6 @@ fn Encoder.write_list(edit self, plan: Plan, take given: List<Key>, link: Link, 
 }
 
 fn Encoder.write_deep(edit self, plan: Plan, take key: Key, link: Link) {
-  hint.no_inline()
-
   deep.write(plan, key, link, @position(), edit @out)
 }
 

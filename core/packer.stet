@@ -5,7 +5,6 @@
 // are packed again if a key falls outside their ranges. If the ranges outgrow a word, the packer
 // gives up, and can return the keys that it has taken.
 
-import hint
 import ../discrim { Discriminator, Key }
 import ./places { Place, place_of }
 import ./words { Shift }
@@ -69,8 +68,6 @@ inline fn rebuilt(key: Key) -> Key {
 }
 
 fn Packer.widen_and_add(edit self, take key: Key) -> Key? {
-  hint.no_inline()
-
   word = @widen_and_pack(key) else return key
   @packed.push(word)
   none
