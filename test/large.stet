@@ -38,6 +38,16 @@ fn main() {
     sorted == rows.sorted_by(row => (row.0, -row.1))
   })
 
+  verify("a million tuples that outgrow a word at the last", () => {
+    rows = List.filled_by(million, at => {
+      (rng.below(100), if at == million - 1 { Int.max_value() } else { rng.below(at + 1) }, at)
+    })
+
+    shape: Discriminator = :tuple([:int, :int])
+    sorted = shape.sort(rows, row => :tuple([:int(row.0), :int(row.1)]))
+    sorted == rows.sorted_by(row => (row.0, row.1))
+  })
+
   verify("a million texts", () => {
     paths = List.filled_by(million, _ => "/shop/orders/{rng.below(million)}")
     var expected = paths.sorted()
@@ -77,6 +87,18 @@ fn main() {
       [(true, 1), (true, 0), (false, 1)],
       ((is_leaf_first, extra)) => deep_tree(is_leaf_first, extra),
     ) == [1, 0, 1]
+  })
+
+  verify("a bag of a million elements, a hundred deep", () => {
+    rising = List.filled_by(million, at => at)
+    var shuffled = copy rising
+    rng.shuffle(edit shuffled)
+    shape: Discriminator = :recursive("t", :variant([:bag(:int), :bag(:again("t"))]))
+    shape.ranks([shuffled, rising[1..].list(), rising], bag => {
+      var key: Key = :case(0, ints(bag))
+      for _ in 0..100 { key = :case(1, :list([key, :case(0, :list([]))])) }
+      key
+    }) == [0, 1, 0]
   })
 
   verify("a comparison half a million deep", () => {

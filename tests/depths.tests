@@ -55,3 +55,14 @@ test "the first part that doesn't fit is named, with its key's position" {
     found: "the int 3",
   }
 }
+
+// The two inner bags differ only in their last element, and the ranks of those are the highest.
+test "ranks in a deep layer get wider when there are many different elements" {
+  count = each(253, 254, 255, 256)
+  low: Key = :list(List.filled_by(count, at => :int(at)))
+  high: Key = :list(List.filled_by(count, at => :int(if at == count - 1 { count } else { at })))
+  inner: Discriminator = each(Discriminator.bag(:int), Discriminator.descending(:bag(:int)))
+  keys: List<Key> = [:list([high, low]), :list([low, low]), :list([low, high]), :list([high, high])]
+  groups = wrapped_shape(:bag(inner), 32).group(positions(keys), at => wrapped_key(keys[at], 32))
+  expect groups == model.group(:bag(inner), keys)
+}
