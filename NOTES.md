@@ -14,6 +14,7 @@
 ## Other rules that a user would notice
 - `key_of` is called once for each value, in input order, and a batch stops at the first key that doesn't fit.
 - `compare` refuses a key that doesn't fit even where an earlier part has already decided the order. What lies under `:ignored` is never checked.
+- If several parts of a key don't fit, a batch's `Mismatch` describes the first, with a bag's elements in the order that they were given.
 - A bad reference is refused even if the batch is empty, or no key reaches it.
 - `:small` takes any bound. With a bound of 0 or less no key fits, as with a variant that has no cases.
 - An `:again` stands for the nearest `:recursive` around it that has its name.

@@ -58,19 +58,33 @@ A discriminator is plain data, so it can be a constant, be built at run time, be
 So a Bool is `:small(2)`, an optional is `:variant([:ignored, d])`, and a map is a bag of tuples.
 
 ## Speed
-Each key becomes a string of bytes, and the strings are radix sorted. Bags are ranked one level of nesting at a time across the whole batch, so they're linear however deep they go. Each call also reads its discriminator once. A key is a tree, so a part that your own values share counts each time that it's presented.
+Each key becomes a string of bytes, with its bags in order, and the strings are radix sorted. An int or a tuple of ints is packed into one word instead, for as long as the batch's ranges allow. Bags are sorted as they're written, down to 32 levels. Below that they're ranked one level of nesting at a time, so they're linear however deep they go. Each call also reads its discriminator. A key is a tree, so a part that your own values share counts each time that it's presented.
 
-bench/main.stet times seven kinds of key. On one core, each int, text or tree node took 25 to 135 ns, in batches of 16 thousand to 8 million of them, and under 90 bytes at the largest size. From 16 thousand to a million, the instructions for each stayed within 10%.
+A batch or a bag of more than about 32,000 is sorted on several cores, with the same answer. `key_of` always runs on your thread. A program that imports the package links the runtime for threads, which is about 1 MB.
 
-`compare` isn't linear: it reads all of both keys, and sorts their bags by comparing. For a small batch, or a key that's a single number, the language's own sorts may be faster.
+bench/load.stet times five jobs. These are for one run of each on a machine with four cores, and include `key_of`:
+
+| Job | On four cores | On one |
+|-|-|-|
+| Group a million orders by their bags of lines | 195 ms | 270 ms |
+| Rank 300,000 terms of about 20 nodes | 415 ms | 430 ms |
+| Sort two million records by three ints | 43 ms | 65 ms |
+| Deduplicate two million paths | 145 ms | 280 ms |
+| Sort 200,000 batches of 5 to 50 records | 82 ms | 82 ms |
+
+For the terms, most of that is building each `Key` and freeing it.
+
+bench/main.stet times seven kinds of key. Each int, text or tree node took 5 to 65 ns, in batches of 16 thousand to 8 million of them, or up to 160 ns in trees that are thousands of levels deep. Each took under 80 bytes at the largest size. From 16 thousand to a million, the instructions for each stayed within 10%, apart from the texts, which also get longer, and took 30% more.
+
+`compare` isn't linear: it reads all of both keys, and sorts their bags by comparing.
 
 ## What's proved, and what's tested
-**Proved:** the bytes that are written for a small integer, a variant's case number, an int or a text sort as those values do, whatever bytes follow them. So two different values of one kind never get the same bytes, and one field never runs into the next (core/code_laws.stet). Joining those into whole keys, reversing them, ranking bags and the sort itself are only tested.
+**Proved:** the bytes that are written for a small integer, a variant's case number or an int sort as those values do, whatever bytes follow them. So two different values of one kind never get the same bytes, and one field never runs into the next (core/code_laws.stet). The same is proved of the code for a text, but that the package writes that code is only tested. So are joining codes into whole keys, reversing them, packing ints into words, sorting bags, the sort itself and moving the values.
 
 **Tested:**
-- Every call agrees with a plain model that sorts by comparing and gathers neighbours, on random discriminators and keys. That covers input order within a group, and keeping the first.
+- Every call agrees with a plain model that sorts by comparing and gathers neighbours, on random discriminators and keys. That covers input order within a group, and keeping the first. Grouping is also compared with the model on both sides of the 32nd level, and on ints whose ranges outgrow a word.
 - Shuffling bags changes nothing, and unordered trees of up to eight nodes fall into the known numbers of groups.
 - Keys that don't fit, and bad references, are refused.
 - Batches of a million values, bags of a million elements and keys half a million deep give the right answers (test/large.stet). Those would take hours in quadratic time. That time is linear is measured, and not proved.
 
-**Checked at run time:** the indexes and sums that the compiler couldn't prove safe, and the stack while a discriminator is read. Keys use no stack, however deep they are.
+**Checked at run time:** the indexes and sums that the compiler couldn't prove safe, and the stack. Reading a discriminator takes stack for each of its levels, but a key takes it for 32 at most, however deep it is.

@@ -134,6 +134,7 @@ fn Discriminator.place<T, E>(self, values: [T], key_of: fn(T) -> Key fails E) ->
   packer.sort()
 }
 
+// The same, for keys that aren't packed into words.
 fn Discriminator.place_strings<T, E>(
   self,
   values: [T],
