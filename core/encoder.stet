@@ -77,6 +77,8 @@ inline fn Encoder.write_text(edit self, shape: Shape, text: Str, is_reversed: Bo
   if is_reversed { @out.invert_from(start) }
 }
 
+// Writes a part of a key that's inside `depth` tuples, lists and bags.
+// allow(may-not-terminate): it stops at recursion_limit.
 inline fn Encoder.write(edit self, plan: Plan, take part: Key, first_link: Link, depth: Int) {
   var key = part, link = first_link
   while key is :case(tag, _)
@@ -99,7 +101,7 @@ inline fn Encoder.write(edit self, plan: Plan, take part: Key, first_link: Link,
   }
 }
 
-// allow(may-not-terminate): it stops at recursion_limit.
+// This is the copy that `write` calls, since an inline function can't call itself.
 fn Encoder.write_tuple(edit self, plan: Plan, take given: List<Key>, link: Link, depth: Int) {
   @write_fields(plan, given, link, depth)
 }
@@ -124,7 +126,6 @@ inline fn Encoder.write_fields(
   }
 }
 
-// allow(may-not-terminate): it stops at recursion_limit.
 fn Encoder.write_list(edit self, plan: Plan, take given: List<Key>, link: Link, depth: Int) {
   if depth == recursion_limit { return @write_deep(plan, :list(given), link) }
   shape = plan.shapes[link.index]
