@@ -1,0 +1,134 @@
+// Checks that the time for each unit of key stays level as batches grow, in the forms that strain
+// each part of the package. A unit is an int, a byte of text or a node of a tree.
+//
+// Times are only compared with others from the same run, so a slow machine passes too.
+
+import discrim { Discriminator, Key }
+import random
+
+const base_size = 1 << 9
+const larger_sizes: List<Size> = [1 << 12, 1 << 15, 1 << 18]
+
+// Caches make a unit up to about seven times as slow. Quadratic time makes it 512 times as slow.
+const max_slowdown = 40
+
+// A busy machine only adds time, so the quickest of several runs counts.
+const max_runs = 8
+
+const tree: Discriminator = :recursive("tree", :bag(:again("tree")))
+
+type Workload =
+  | rising_ints
+  | falling_ints
+  | ints_both_ways
+  | ints_in_a_crowded_word
+  | ints_that_outgrow_a_word
+  | equal_ints
+  | ints_of_every_width
+  | one_cycle
+  | equal_texts
+  | texts_that_extend_each_other
+  | two_long_texts
+  | wide_tuples
+  | small_bags
+  | huge_bags
+  | bag_of_equal_elements
+  | deep_bags
+  | deep_reversed_lists
+  | deep_cases
+  | many_deep_parts
+
+data Batch { shape: Discriminator, keys: List<Key> }
+data NotLinear { workload: Text, size: Int, slowdown: Int }
+
+fn batch(shape: Discriminator, count: Size, key_at: fn(Int) -> Key) -> Batch {
+  Batch { shape, keys: List.filled_by(count, at => key_at(at)) }
+}
+
+fn ints(count: Size, number_at: fn(Int) -> Int) -> List<Key> {
+  List.filled_by(count, at => :int(number_at(at)))
+}
+
+// Lists that are nested to a depth, with an empty one beside each.
+fn chain(depth: Int) -> Key {
+  var key: Key = :list([])
+  for _ in 0..depth { key = :list([key, :list([])]) }
+  key
+}
+
+// Returns a batch of about `size` units.
+fn Workload.batch(self, size: Size) -> Batch {
+  var rng = random.new(1)
+  match self {
+    :rising_ints => batch(:int, size, at => :int(at))
+    :falling_ints => batch(:int, size, at => :int(-at))
+    :ints_both_ways => batch(:int, size, at => :int(if at % 2 == 0 { at } else { -at }))
+    :ints_in_a_crowded_word => batch(:tuple([:int, :int, :small(1 << 10)]), size / 3, at => {
+      :tuple([:int(-at), :int(at / 64), :int(0)])
+    })
+    :ints_that_outgrow_a_word => batch(:int, size, at => {
+      :int(if at == size - 1 { Int.max_value() } else { -at })
+    })
+    :equal_ints => batch(:int, size, _ => :int(7))
+    :ints_of_every_width => batch(:int, size, _ => :int(rng.below(1 << rng.below(40))))
+    :one_cycle => batch(:small(size), size, at => :int((at + 1) % size))
+    :equal_texts => batch(:text, size / 8, _ => :text("all same"))
+    :texts_that_extend_each_other => batch(:text, (2 * size).isqrt(), at => :text("a".repeat(at)))
+    :two_long_texts => batch(:text, size / 2, at => {
+      :text("a".repeat(if at < 2 { size / 4 } else { 1 }))
+    })
+    :wide_tuples => batch(:tuple(List.filled(size / 4, Discriminator.small(1))), 4, _ => {
+      :tuple(ints(size / 4, _ => 0))
+    })
+    :small_bags => batch(:bag(:int), size / 12, _ => :list(ints(12, _ => rng.below(1000))))
+    :huge_bags => batch(:bag(:int), 2, _ => :list(ints(size / 2, _ => rng.below(size))))
+    :bag_of_equal_elements => batch(:bag(:int), 2, _ => :list(ints(size / 2, _ => 7)))
+    :deep_bags => batch(tree, 2, _ => chain(size / 4))
+    :deep_reversed_lists => {
+      batch(:recursive("t", :descending(:list(:again("t")))), 2, _ => chain(size / 4))
+    }
+    :deep_cases => batch(:recursive("t", :variant([:ignored, :again("t")])), 2, _ => {
+      var key: Key = :case(0, :nothing)
+      for _ in 0..size / 2 { key = :case(1, key) }
+      key
+    })
+    :many_deep_parts => batch(tree, size / 128, _ => chain(64))
+  }
+}
+
+// Times each call that moves or numbers values, and not the making of the batch.
+fn Batch.time(self) -> Duration {
+  positions = List.filled_by(@keys.size, at => at)
+  start = Clock.monotonic()
+  _ = @shape.sort(positions, at => @keys[at])
+  _ = @shape.group(positions, at => @keys[at])
+  _ = @shape.deduplicate(positions, at => @keys[at])
+  _ = @shape.ranks(positions, at => @keys[at])
+  Clock.monotonic() - start
+}
+
+// Returns the least time that a batch takes. It stops trying once that's under `enough`.
+fn Batch.least_time(self, enough: Duration) -> Duration {
+  var least = @time()
+  for _ in 1..max_runs {
+    if least < enough { break }
+    least = min(least, @time())
+  }
+
+  least
+}
+
+fn main() {
+  for workload in Workload.all {
+    base = max(workload.batch(base_size).least_time(0s), 1us)
+
+    // The sizes rise, so that quadratic time fails at one that it can finish.
+    for size in larger_sizes {
+      linear = base * (size / base_size)
+      time = workload.batch(size).least_time(linear * max_slowdown)
+      slowdown = time.micros() / linear.micros()
+      if slowdown >= max_slowdown { fail NotLinear { workload: workload.name, size, slowdown } }
+      Console.print("{workload.name}, {size} units: {time}, against {linear} if it were level")
+    }
+  }
+}
