@@ -85,34 +85,59 @@ pub inline fn Buffer.put_int(edit self, number: Int) {
 }
 
 // Appends a text and a zero to end it. Adding 1 to each byte keeps zero free for that, and can't
-// carry, because UTF-8 never uses 0xff. The pieces overlap, so that few branches depend on the
-// size.
+// carry, because UTF-8 never uses 0xff.
 pub inline fn Buffer.put_text(edit self, text: Str) {
-  tested claim @written() == old @written() + text_code(text.bytes)
+  claim @written() == old @written() + text_code(text.bytes)
 
   bytes = text.bytes
   size = bytes.size
   @make_room(size + 8)
   at = @size
-  edit out = @room[at..at + size + 8]
+  prove is_utf8(bytes)
+  write_text_code(bytes, edit @room[at..at + size + 8])
+  @size = at + size + 1
+}
+
+// The pieces overlap, so that few branches depend on the size.
+inline fn write_text_code(bytes: [u8], edit out: [u8]) {
+  proved require out.size == bytes.size + 8, every byte in bytes { byte < 0xff }
+  claim every k in 0..bytes.size { out[k] == bytes[k] + 1 }
+  claim out[bytes.size] == 0
+
+  size = bytes.size
   if size < 8 {
-    out.store_le64(0, bytes.load_le64_padded() +% ones)
+    store_plus_one(edit out, 0, bytes.load_le64_padded())
   } else if size <= 16 {
-    out.store_le64(0, bytes.load_le64(0) +% ones)
-    out.store_le64(size - 8, bytes.load_le64(size - 8) +% ones)
+    proof loaded_word_has_bytes(bytes, 0)
+    proof loaded_word_has_bytes(bytes, size - 8)
+    store_plus_one(edit out, 0, bytes.load_le64(0))
+    store_plus_one(edit out, size - 8, bytes.load_le64(size - 8))
   } else {
     copy_plus_one(bytes, edit out[..size])
   }
 
   out[size] = 0
-  @size = at + size + 1
+}
+
+inline fn store_plus_one(edit out: [u8], at: Size, word: u64) {
+  proved require at + 8 <= out.size, every k in 0..8 { byte_of(word, k) < 0xff }
+  claim every k in at..at + 8 { out[k] == byte_of(word, k - at) + 1 }
+  claim every k in 0..at { out[k] == (old out)[k] }
+
+  prove every k in 0..8 { byte_of(word +% ones, k) == byte_of(word, k) + 1 } by bits
+  out.store_le64(at, word +% ones)
 }
 
 fn copy_plus_one(from: [u8], edit to: [u8]) {
   require 16 <= from.size == to.size
+  claim every k in 0..from.size { to[k] == from[k] +% 1 }
 
   for start in 0..from.size by 64 {
+    invariant every k in 0..min(start, from.size) { to[k] == from[k] +% 1 }
+
     for piece in 0..4 {
+      invariant every k in 0..min(start + 16 * piece, from.size) { to[k] == from[k] +% 1 }
+
       at = min(start + 16 * piece, from.size - 16)
       var row = [u8(0); 16]
       for k in 0..16 { row[k] = from[at + k] +% 1 }
