@@ -1,7 +1,7 @@
 // Moves a batch's values to their places. They're swapped within their own list, since a value may
 // be large, or impossible to copy.
 
-import ./places { Place, index_of, is_first, place_of }
+import ./places { Place, index_of, is_first, is_order, order_has_every_index, place_of }
 
 const tiny_batch = 256
 
@@ -14,9 +14,29 @@ const walker_count = 32
 // A place has this bit set once the value that was there has been picked up.
 const visited: u64 = 1 << 63
 
+// Whether each of the values is the one of `given` that its place names.
+spec fn is_arranged<T: Exact>(values: [T], given: [T], places: [Place]) -> Bool {
+  require values.size == given.size == places.size, is_order(places)
+
+  every at in 0..places.size { identical(values[at], given[index_of(places[at])]) }
+}
+
+// Whether the places are those of `given`, apart from having been visited.
+spec fn is_marked(places: [Place], given: [Place]) -> Bool {
+  places.size == given.size
+    and every at in 0..given.size { places[at] == given[at] or places[at] == given[at] + visited }
+}
+
 // Puts the values in the order of the places. Only the places' `is_first` is kept.
 pub fn in_order<T: Any>(edit values: [T], edit places: [Place]) {
   require values.size == places.size
+  claim if is_order(old places) {
+    is_arranged(values, old values, old places)
+      and every at in 0..places.size { is_first(places[at]) == is_first((old places)[at]) }
+  }
+
+  // No value is lost or repeated, whatever the places are.
+  claim is_permutation(values, old values)
 
   if values.size <= tiny_batch {
     fill_each_place(edit values, places)
@@ -94,14 +114,42 @@ pub fn ranks(places: [Place]) -> List<Int> {
 // That takes no branch that depends on the order.
 inline fn fill_each_place<T: Any>(edit values: [T], places: [Place]) {
   require values.size == places.size <= tiny_batch
+  claim if is_order(places) { is_arranged(values, old values, places) }
+  claim is_permutation(values, old values)
 
   var sources = [u8(0); tiny_batch], targets = [u8(0); tiny_batch]
   for at, place in places {
+    invariant if is_order(places) {
+      every p in 0..at {
+        sources[p] == index_of(places[p]) and targets[index_of(places[p])] == p
+      }
+    }
+
     sources[at] = u8(index_of(place))
     targets[index_of(place)] = u8(at)
   }
 
+  proof if is_order(places) { order_has_every_index(places) }
   for at in 0..values.size {
+    invariant is_permutation(values, old values)
+    invariant if is_order(places) {
+      every p in at..values.size {
+        at <= sources[p] < values.size
+          and at <= targets[p] < values.size
+          and targets[sources[p]] == p
+          and sources[targets[p]] == p
+      }
+    }
+
+    invariant if is_order(places) {
+      every p in 0..values.size {
+        identical(
+          values[if p < at { p } else { Int(sources[p]) }],
+          (old values)[index_of(places[p])],
+        )
+      }
+    }
+
     (source, target) = (sources[at], targets[at])
     values.swap(at, source)
     targets[source] = target
@@ -111,9 +159,49 @@ inline fn fill_each_place<T: Any>(edit values: [T], places: [Place]) {
 
 // Each swap brings a value to its place, and passes the one that began the cycle further along.
 inline fn follow_each_cycle<T: Any>(edit values: [T], edit places: [Place]) {
+  require values.size == places.size
+  spec given = old values
+  spec order = old places
+  claim if is_order(order) {
+    is_arranged(values, given, order) and is_marked(places, order)
+  }
+
+  claim is_permutation(values, given)
+
   for start in 0..values.size {
+    invariant is_permutation(values, given)
+    invariant if is_order(order) { is_marked(places, order) }
+    invariant if is_order(order) {
+      every p in 0..values.size {
+        if places[p] >= visited {
+          identical(values[p], given[index_of(order[p])])
+        } else {
+          p >= start and identical(values[p], given[p]) and places[index_of(order[p])] < visited
+        }
+      }
+    }
+
     var at = start
     while places[at] < visited {
+      invariant 0 <= at < values.size and is_permutation(values, given)
+      invariant if is_order(order) { is_marked(places, order) }
+      invariant if is_order(order) {
+        at == start or places[start] >= visited and places[at] < visited
+      }
+
+      invariant if is_order(order) {
+        every p in 0..values.size {
+          if places[p] >= visited {
+            identical(values[p], given[index_of(order[p])])
+          } else {
+            p >= start
+              and identical(values[p], given[if p == at { start } else { p }])
+              and (index_of(order[p]) == start and places[at] < visited
+                or index_of(order[p]) != at and places[index_of(order[p])] < visited)
+          }
+        }
+      }
+
       source = index_of(places[at])
       places[at] |= visited
       if source == start { break }
@@ -126,13 +214,74 @@ inline fn follow_each_cycle<T: Any>(edit values: [T], edit places: [Place]) {
 // Carries the value that was at `start`. It's now at `at`, which is waiting for another.
 data Walker { start: Size, at: Size, source: Size }
 
+// Whether the walkers are at different places, and each has its value and knows what to wait for.
+spec fn are_walking<T: Exact>(
+  walkers: [Walker],
+  values: [T],
+  places: [Place],
+  given: [T],
+  order: [Place],
+) -> Bool {
+  require values.size == places.size == given.size == order.size
+
+  every number in 0..walkers.size {
+    walkers[number].start < given.size
+      and walkers[number].at < given.size
+      and places[walkers[number].at] >= visited
+      and walkers[number].source == index_of(order[walkers[number].at])
+      and identical(values[walkers[number].at], given[walkers[number].start])
+      and every other in 0..number { walkers[other].at != walkers[number].at }
+  }
+}
+
+// Whether the values haven't moved where no walker has been, and are right where one has left.
+spec fn is_right_behind<T: Exact>(
+  walkers: [Walker],
+  values: [T],
+  places: [Place],
+  given: [T],
+  order: [Place],
+) -> Bool {
+  require values.size == places.size == given.size == order.size, is_order(order)
+
+  every p in 0..given.size {
+    if places[p] < visited {
+      identical(values[p], given[p])
+    } else {
+      identical(values[p], given[index_of(order[p])])
+        or any number in 0..walkers.size { walkers[number].at == p }
+    }
+  }
+}
+
 // Like `follow_each_cycle`, but walkers take turns, and several may be on one cycle. A walker ends
 // when its place is waiting for a value that a walker carries. The two trade their values, so the
 // other goes on with the value that this one had.
 fn follow_many_cycles<T: Any>(edit values: [T], edit places: [Place]) {
+  require values.size == places.size
+  spec given = old values
+  spec order = old places
+  claim if is_order(order) {
+    is_arranged(values, given, order) and is_marked(places, order)
+  }
+
+  claim is_permutation(values, given)
+
   var walkers = List<Walker>(), unvisited = 0
   loop {
+    invariant is_permutation(values, given)
+    invariant if is_order(order) { is_marked(places, order) }
+    invariant if is_order(order) { are_walking(walkers, values, places, given, order) }
+    invariant if is_order(order) { is_right_behind(walkers, values, places, given, order) }
+    invariant 0 <= unvisited <= values.size and every p in 0..unvisited { places[p] >= visited }
+
     while walkers.size < walker_count and unvisited < values.size {
+      invariant is_permutation(values, given)
+      invariant if is_order(order) { is_marked(places, order) }
+      invariant if is_order(order) { are_walking(walkers, values, places, given, order) }
+      invariant if is_order(order) { is_right_behind(walkers, values, places, given, order) }
+      invariant 0 <= unvisited <= values.size and every p in 0..unvisited { places[p] >= visited }
+
       if places[unvisited] < visited {
         source = visit(values, edit places, unvisited)
         if source != unvisited {
@@ -145,6 +294,12 @@ fn follow_many_cycles<T: Any>(edit values: [T], edit places: [Place]) {
 
     if walkers.is_empty() { return }
     for number in reverse 0..walkers.size {
+      invariant is_permutation(values, given)
+      invariant if is_order(order) { is_marked(places, order) }
+      invariant if is_order(order) { are_walking(walkers, values, places, given, order) }
+      invariant if is_order(order) { is_right_behind(walkers, values, places, given, order) }
+      invariant 0 <= unvisited <= values.size and every p in 0..unvisited { places[p] >= visited }
+
       Walker { start, at, source } = walkers[number]
       if places[source] < visited {
         values.swap(at, source)

@@ -9,3 +9,20 @@ pub inline fn place_of(index: u64, is_first: Bool) -> Place { (index <<% 1) | u6
 pub inline fn index_of(place: Place) -> Int { Int(place >> 1) }
 
 pub inline fn is_first(place: Place) -> Bool { (place & 1) == 1 }
+
+// Whether the places name different values of their batch, and so name every one of them.
+pub spec fn is_order(places: [Place]) -> Bool {
+  (every at in 0..places.size { index_of(places[at]) < places.size })
+    and every late in 0..places.size {
+      every early in 0..late { index_of(places[early]) != index_of(places[late]) }
+    }
+}
+
+pub proof fn order_has_every_index(places: [Place]) {
+  require is_order(places)
+  claim every index in 0..places.size {
+    any at in 0..places.size { index_of(places[at]) == index }
+  }
+
+  pigeonhole_in_range(places, place => index_of(place), 0, places.size)
+}
