@@ -1,7 +1,10 @@
 // Moves a batch's values to their places. They're swapped within their own list, since a value may
 // be large, or impossible to copy.
 
-import ./places { Place, index_of, is_first, is_order, order_has_every_index, place_of }
+import ./marks { is_marked, marks_below }
+import ./places {
+  Place, group_at, group_edges, index_of, is_first, is_order, order_has_every_index, place_of,
+}
 
 const tiny_batch = 256
 
@@ -21,8 +24,19 @@ spec fn is_arranged<T: Exact>(values: [T], given: [T], places: [Place]) -> Bool 
   every at in 0..places.size { identical(values[at], given[index_of(places[at])]) }
 }
 
+// Whether each group has the values of `given` that the places between two edges name.
+spec fn are_groups<T: Exact>(groups: [List<T>], given: [T], places: [Place], edges: [Int]) -> Bool {
+  require is_order(places), every edge in edges { 0 <= edge <= places.size }
+
+  given.size == places.size and groups.size == edges.size - 1 and every number in 0..groups.size {
+    groups[number].size == edges[number + 1] - edges[number] and every k in 0..groups[number].size {
+      identical(groups[number][k], given[index_of(places[edges[number] + k])])
+    }
+  }
+}
+
 // Whether the places are those of `given`, apart from having been visited.
-spec fn is_marked(places: [Place], given: [Place]) -> Bool {
+spec fn is_copy_of(places: [Place], given: [Place]) -> Bool {
   places.size == given.size
     and every at in 0..given.size { places[at] == given[at] or places[at] == given[at] + visited }
 }
@@ -49,10 +63,29 @@ pub fn in_order<T: Any>(edit values: [T], edit places: [Place]) {
 
 // Returns a list for each run of equal keys.
 pub fn in_groups<T>(take given: List<T>, take sorted: List<Place>) -> List<List<T>> {
+  claim if is_order(old sorted) {
+    are_groups(result, old given, old sorted, group_edges(old sorted, 0))
+  }
+
   var values = given, places = sorted, groups = List<List<T>>()
   in_order(edit values, edit places)
+  spec ordered = values
   groups.reserve_exact(places.count(is_first))
   for at, place in reverse places {
+    spec edges = group_edges(old sorted, at)
+
+    invariant if is_order(old sorted) {
+      edges.size == groups.size + 1
+        and identical(values, ordered[..edges[0]])
+        and every number in 0..groups.size {
+          edges[number] <= edges[number + 1]
+            and identical(
+              groups[groups.size - 1 - number],
+              ordered[edges[number]..edges[number + 1]],
+            )
+        }
+    }
+
     if is_first(place) { groups.push(values.split_off(at)) }
   }
 
@@ -63,51 +96,100 @@ pub fn in_groups<T>(take given: List<T>, take sorted: List<Place>) -> List<List<
 // Returns the first value of each run of equal keys. The others are dropped in input order, which
 // is likely to be their order in memory.
 pub fn firsts<T>(take given: List<T>, take sorted: List<Place>) -> List<T> {
-  var values = given, places = sorted, kept = List.filled(values.size.ceil_div(64), u64(0))
-  var count = 0
-  for at in 0..places.size {
-    place = places[at]
-    kept[index_of(place) >> 6] |= u64(Int(is_first(place))) << (index_of(place) & 63)
-    places[count] = place
-    count += Int(is_first(place))
-  }
-
-  places.truncate(count)
-
-  var next = 0, kept_before = List<Int>()
-  kept_before.reserve_exact(kept.size)
-  for block, bits in kept {
-    kept_before.push(next)
-    var rest = bits
-    while rest != 0 {
-      values.swap(next, 64 * block + rest.trailing_zeros())
-      next += 1
-      rest &= rest - 1
+  spec wanted = (old sorted).filter(place => is_first(place))
+  claim if is_order(old sorted) and (old sorted).size == (old given).size {
+    result.size == wanted.size and every at in 0..wanted.size {
+      index_of(wanted[at]) < (old given).size
+        and identical(result[at], (old given)[index_of(wanted[at])])
     }
   }
 
-  values.truncate(count)
+  var values = given, places = sorted
+  kept = keep_firsts(edit places)
+  kept_before = marks.gather(edit values, kept)
+  values.truncate(places.size)
   values.shrink_to_fit()
-  for edit place in places {
-    index = index_of(place)
-    lower = kept[index >> 6] & ((u64(1) << (index & 63)) - 1)
-    place = place_of(u64(kept_before[index >> 6] + lower.count_ones()), true)
-  }
-
+  renumber(edit places, kept, kept_before)
   in_order(edit values, edit places)
   values
 }
 
 // Returns the number of each value's run of equal keys, in input order.
 pub fn ranks(places: [Place]) -> List<Int> {
+  claim result.size == places.size
+  claim if is_order(places) {
+    every at in 0..places.size { result[index_of(places[at])] == group_at(places, at) }
+  }
+
   var numbers = List.filled(places.size, 0), rank = -1
   for at, place in places {
+    invariant rank == places[..at].count(each => is_first(each)) - 1
+    invariant if is_order(places) {
+      every p in 0..at { numbers[index_of(places[p])] == group_at(places, p) }
+    }
+
     if places.get(at + walker_count) is some(ahead) { numbers.prefetch(index_of(ahead)) }
     rank += Int(is_first(place))
     numbers[index_of(place)] = rank
   }
 
   numbers
+}
+
+// Whether the places name different values, which are all marked, and no other value is.
+spec fn are_marked(places: [Place], kept: [u64]) -> Bool {
+  marks_below(kept, 64 * kept.size) == places.size and every late in 0..places.size {
+    is_marked(kept, index_of(places[late]))
+      and every early in 0..late { index_of(places[early]) != index_of(places[late]) }
+  }
+}
+
+// Drops the places that aren't first, and returns a mark for the index of each that's left.
+inline fn keep_firsts(edit places: List<Place>) -> List<u64> {
+  spec given = old places
+  claim places == given.filter(place => is_first(place))
+  claim if is_order(given) { are_marked(places, result) }
+
+  var kept = List.filled(places.size.ceil_div(64), u64(0)), count = 0
+  proof zero_has_no_bits()
+  proof marks.none_between(kept, 0, 64 * kept.size)
+  for at in 0..places.size {
+    invariant 0 <= count <= at and every p in at..given.size { places[p] == given[p] }
+    invariant places[..count] == given[..at].filter(each => is_first(each))
+    invariant if is_order(given) { are_marked(places[..count], kept) }
+    invariant if is_order(given) {
+      every p in at..given.size { not is_marked(kept, index_of(given[p])) }
+    }
+
+    place = places[at]
+    marks.mark_if(edit kept, index_of(place), is_first(place))
+    places[count] = place
+    count += Int(is_first(place))
+  }
+
+  places.truncate(count)
+  kept
+}
+
+// Gives each place the index that its value has once the marked values have been gathered.
+inline fn renumber(edit places: [Place], kept: [u64], kept_before: [Int]) {
+  proved require kept_before.size == kept.size
+  proved require every block in 0..kept.size { kept_before[block] == marks_below(kept, 64 * block) }
+  claim every at in 0..places.size {
+    index_of(places[at]) == marks_below(kept, index_of((old places)[at]))
+  }
+
+  claim if are_marked(old places, kept) { is_order(places) }
+
+  for at, edit place in places {
+    invariant every p in 0..at {
+      index_of(places[p]) == marks_below(kept, index_of((old places)[p]))
+    }
+
+    invariant every p in at..places.size { places[p] == (old places)[p] }
+
+    place = place_of(u64(marks.new_index(kept, kept_before, index_of(place))), true)
+  }
 }
 
 // Fills the places from the first on, and keeps track of the value that each swap pushes aside.
@@ -163,14 +245,14 @@ inline fn follow_each_cycle<T: Any>(edit values: [T], edit places: [Place]) {
   spec given = old values
   spec order = old places
   claim if is_order(order) {
-    is_arranged(values, given, order) and is_marked(places, order)
+    is_arranged(values, given, order) and is_copy_of(places, order)
   }
 
   claim is_permutation(values, given)
 
   for start in 0..values.size {
     invariant is_permutation(values, given)
-    invariant if is_order(order) { is_marked(places, order) }
+    invariant if is_order(order) { is_copy_of(places, order) }
     invariant if is_order(order) {
       every p in 0..values.size {
         if places[p] >= visited {
@@ -184,7 +266,7 @@ inline fn follow_each_cycle<T: Any>(edit values: [T], edit places: [Place]) {
     var at = start
     while places[at] < visited {
       invariant 0 <= at < values.size and is_permutation(values, given)
-      invariant if is_order(order) { is_marked(places, order) }
+      invariant if is_order(order) { is_copy_of(places, order) }
       invariant if is_order(order) {
         at == start or places[start] >= visited and places[at] < visited
       }
@@ -262,7 +344,7 @@ fn follow_many_cycles<T: Any>(edit values: [T], edit places: [Place]) {
   spec given = old values
   spec order = old places
   claim if is_order(order) {
-    is_arranged(values, given, order) and is_marked(places, order)
+    is_arranged(values, given, order) and is_copy_of(places, order)
   }
 
   claim is_permutation(values, given)
@@ -270,14 +352,14 @@ fn follow_many_cycles<T: Any>(edit values: [T], edit places: [Place]) {
   var walkers = List<Walker>(), unvisited = 0
   loop {
     invariant is_permutation(values, given)
-    invariant if is_order(order) { is_marked(places, order) }
+    invariant if is_order(order) { is_copy_of(places, order) }
     invariant if is_order(order) { are_walking(walkers, values, places, given, order) }
     invariant if is_order(order) { is_right_behind(walkers, values, places, given, order) }
     invariant 0 <= unvisited <= values.size and every p in 0..unvisited { places[p] >= visited }
 
     while walkers.size < walker_count and unvisited < values.size {
       invariant is_permutation(values, given)
-      invariant if is_order(order) { is_marked(places, order) }
+      invariant if is_order(order) { is_copy_of(places, order) }
       invariant if is_order(order) { are_walking(walkers, values, places, given, order) }
       invariant if is_order(order) { is_right_behind(walkers, values, places, given, order) }
       invariant 0 <= unvisited <= values.size and every p in 0..unvisited { places[p] >= visited }
@@ -295,7 +377,7 @@ fn follow_many_cycles<T: Any>(edit values: [T], edit places: [Place]) {
     if walkers.is_empty() { return }
     for number in reverse 0..walkers.size {
       invariant is_permutation(values, given)
-      invariant if is_order(order) { is_marked(places, order) }
+      invariant if is_order(order) { is_copy_of(places, order) }
       invariant if is_order(order) { are_walking(walkers, values, places, given, order) }
       invariant if is_order(order) { is_right_behind(walkers, values, places, given, order) }
       invariant 0 <= unvisited <= values.size and every p in 0..unvisited { places[p] >= visited }

@@ -26,3 +26,20 @@ pub proof fn order_has_every_index(places: [Place]) {
 
   pigeonhole_in_range(places, place => index_of(place), 0, places.size)
 }
+
+// The number of the group that the place at `at` is in, counting from 0.
+pub spec fn group_at(places: [Place], at: Int) -> Int {
+  require 0 <= at < places.size
+
+  places[..at + 1].count(place => is_first(place)) - 1
+}
+
+// Where each group from `at` on begins, and then where the last one ends.
+pub spec fn group_edges(places: [Place], at: Int) -> [Int] {
+  require 0 <= at <= places.size
+  decreases places.size - at
+  claim result.size > 0, every edge in result { at <= edge <= places.size }
+
+  if at == places.size { return [at] }
+  if is_first(places[at]) { [at] + group_edges(places, at + 1) } else { group_edges(places, at + 1) }
+}
