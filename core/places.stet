@@ -41,5 +41,9 @@ pub spec fn group_edges(places: [Place], at: Int) -> [Int] {
   claim result.size > 0, every edge in result { at <= edge <= places.size }
 
   if at == places.size { return [at] }
-  if is_first(places[at]) { [at] + group_edges(places, at + 1) } else { group_edges(places, at + 1) }
+  if is_first(places[at]) {
+    [at] + group_edges(places, at + 1)
+  } else {
+    group_edges(places, at + 1)
+  }
 }

@@ -7,6 +7,7 @@
 // run never gets more buckets than it has words.
 
 import parallel
+import ./word_laws { all_differ, is_sort_of, rank_in, ties_rise }
 
 // A run this short is sorted by comparing. That's a fixed cost for each word, so it's linear too.
 const short_run = 64
@@ -98,9 +99,11 @@ simd fn distribute_chunk(from: [u64], edit to: [u64], shift: Shift, edit ends: [
 
 simd fn sort_short(edit words: [u64]) {
   require words.size <= short_run
+  claim if all_differ(old words) { is_sort_of(words, old words) }
 
   var padded = [u64(0); short_run + lanes]
   for at, word in words { padded[at] = word }
+  prove padded[..words.size] == words
   place_by_rank(padded, edit words)
 }
 
@@ -108,22 +111,39 @@ simd fn sort_short(edit words: [u64]) {
 // branch that depends on them. It reads, and ignores, some words past those that it sorts.
 inline fn place_by_rank(from: [u64], edit to: [u64]) {
   require to.size + lanes <= from.size
+  spec given = from[..(old to).size]
+  claim if all_differ(given) { is_sort_of(to, given) }
 
+  proof word_laws.ranks_are_an_order(given)
   for start in 0..to.size by lanes {
+    invariant every p in 0..min(start, to.size) { to[rank_in(given, from[p])] == from[p] }
+
     var row = [0; lanes], ranks = [0; lanes]
     for k in 0..lanes { row[k] = signed(from[start + k]) }
     for at in 0..to.size {
+      invariant every k in 0..lanes { ranks[k] == rank_in(from[..at], from[start + k]) }
+
       other = signed(from[at])
       for k in 0..lanes { ranks[k] = ranks[k] +% Int(other < row[k]) }
     }
 
     found = ranks
-    for k in 0..min(lanes, to.size - start) { to[found[k]] = from[start + k] }
+    for k in 0..min(lanes, to.size - start) {
+      invariant every p in 0..start + k { to[rank_in(given, from[p])] == from[p] }
+
+      to[found[k]] = from[start + k]
+    }
   }
+
+  proof if all_differ(given) { word_laws.ranked_is_sorted(to, given) }
 }
 
 // Keeps the words' order. Most vector instructions can only compare signed numbers.
-inline fn signed(word: u64) -> Int { Int.wrap(word ^ (1 << 63)) }
+inline fn signed(word: u64) -> Int {
+  claim result == word - (1 << 63)
+
+  Int.wrap(word ^ (1 << 63))
+}
 
 // Distributes a run by the digit that begins at the highest bit where its keys differ, and then
 // sorts each bucket.
