@@ -24,7 +24,11 @@ pub const chunk_size = 1 << 15
 pub type Shift = Int where 0 <= it < 64
 
 // Returns how many bits the indexes of a batch take.
-pub fn index_bits(count: Size) -> Shift { u64(max(count - 1, 0)).bit_width() }
+pub fn index_bits(count: Size) -> Shift {
+  claim count <= 1 << result and result <= 56
+
+  u64(max(count - 1, 0)).bit_width()
+}
 
 // Memory that one sort leaves for the next. `counts` is a stack, with a table for each open run.
 pub type Scratch { spare: List<u64> = [], counts: List<Int> = [] }
