@@ -6,7 +6,10 @@
 // step, even if only some of the strings have it. Each step uses up all but a fixed number of the
 // bytes that it reads, so the time is linear in the number of strings plus their total size.
 
+part window_laws
+
 import parallel
+import ./bit_laws { mask_of }
 import ./codes { Buffer }
 import ./places { Place, place_of }
 import ./words { Scratch, Shift }
@@ -34,6 +37,7 @@ const piece_size = 1 << 12
 
 // The widths that depend on the size of the batch. A window has 1 to 6 bytes.
 type Layout { index_bits: Shift, window_size: Int where 1 <= it <= 6 }
+  claim @index_bits + left_bits + 8 * @window_size <= distance_shift
 
 type Batch { bytes: [u8], bounds: [Size], layout: Layout }
 
@@ -161,17 +165,23 @@ inline fn Layout.used_by(self, word: u64) -> Int {
 
 // Fills in a run's words from its strings, and returns whether they're out of order.
 inline fn Batch.load(self, edit run: [u64], pivot_word: u64, offset: Size) -> Bool {
+  claim every at in 0..run.size { @is_loaded(run[at], (old run)[at], pivot_word, offset) }
+  claim result or every at in 1..run.size { run[at - 1] <= run[at] }
+
   Batch { bytes, bounds, layout } = self
-  Layout { index_bits, window_size } = layout
   index_mask = layout.index_mask()
   first = Int(pivot_word & index_mask)
   pivot_start = bounds[first] + offset
   pivot_size = bounds[first + 1] - pivot_start
   pivot = bytes[pivot_start..pivot_start + padding]
-  most = min(pivot_size, max_shared)
 
   var previous: u64 = 0, is_unsorted = false
   for at in 0..run.size {
+    invariant every p in 0..at { @is_loaded(run[p], (old run)[p], pivot_word, offset) }
+    invariant every p in at..run.size { run[p] == (old run)[p] }
+    invariant at == 0 or previous == run[at - 1]
+    invariant is_unsorted or every p in 1..at { run[p - 1] <= run[p] }
+
     // A run's strings come from all over the batch, so this loop would mostly wait for memory.
     if at + 2 * lookahead < run.size {
       bounds.prefetch(Int(run[at + 2 * lookahead] & index_mask))
@@ -183,18 +193,15 @@ inline fn Batch.load(self, edit run: [u64], pivot_word: u64, offset: Size) -> Bo
     index = run[at] & index_mask
     start = bounds[Int(index)] + offset
     size = bounds[Int(index) + 1] - start
-    own = bytes[start..start + padding]
-    shared = min(shared_bytes(own, pivot), min(size, most))
-    left = size - shared
-
-    is_after = (left > 0) & ((shared == pivot_size) | (own[shared] > pivot[shared]))
-    distance = shared + Int(is_after) * 2 * (max_shared - shared)
-    window = own.load_be64(shared) & ~(u64.max_value() >> (8 * min(left, window_size)))
-    word = (u64(distance) <<% distance_shift)
-      | (window >> (64 - distance_shift))
-      | (u64(min(left, window_size + 1)) <<% index_bits)
-      | index
-
+    word = layout.word_for(
+      index,
+      bytes[start..start + padding],
+      size,
+      pivot,
+      pivot_size,
+      proof_only(@rest(Int(index), offset)),
+      proof_only(@rest(first, offset)),
+    )
     run[at] = word
     is_unsorted |= word < previous
     previous = word
@@ -203,12 +210,61 @@ inline fn Batch.load(self, edit run: [u64], pivot_word: u64, offset: Size) -> Bo
   is_unsorted
 }
 
+// Returns the word for a string of `size` bytes that begins a block. The pivot begins another.
+inline fn Layout.word_for(
+  self,
+  index: u64,
+  own: [u8],
+  size: Int,
+  pivot: [u8],
+  pivot_size: Int,
+  string: ProofOnly<List<u8>>,
+  pivot_string: ProofOnly<List<u8>>,
+) -> u64 {
+  proved require index <= mask_of(@index_bits), own.size == pivot.size == padding
+  claim @index_in(result) == index
+  claim if begins(own, string, size) and begins(pivot, pivot_string, pivot_size) {
+    @describes(result, string, pivot_string)
+  }
+
+  shared = min(shared_bytes(own, pivot), min(size, min(pivot_size, max_shared)))
+  left = size - shared
+
+  is_after = (left > 0) & ((shared == pivot_size) | (own[shared] > pivot[shared]))
+  distance = shared + Int(is_after) * 2 * (max_shared - shared)
+  window = own.load_be64(shared) & ~(u64.max_value() >> (8 * min(left, @window_size)))
+  word = @joined(u64(distance), window, u64(min(left, @window_size + 1)), index)
+  proof loaded_window(own, shared, min(left, @window_size))
+  proof if begins(own, string, size) and begins(pivot, pivot_string, pivot_size) {
+    prove shared_at(distance) == shared and is_distance(distance, string, pivot_string)
+    prove is_window(window, @window_size, string[shared..])
+    unfold @describes(word, string, pivot_string)
+  }
+
+  word
+}
+
+inline fn Layout.joined(self, distance: u64, window: u64, left: u64, index: u64) -> u64 {
+  proved require distance < 64, left < 8, index <= mask_of(@index_bits)
+  proved require window & (u64.max_value() >> (8 * @window_size)) == 0
+  claim distance_in(result) == distance and @window_in(result) == window by bits
+  claim @left_in(result) == left and @index_in(result) == index and @is_clean(result) by bits
+
+  (distance <<% distance_shift) | (window >> (64 - distance_shift)) | (left <<% @index_bits) | index
+}
+
 // Returns how many of their first 32 bytes two blocks share.
 inline fn shared_bytes(a: [u8], b: [u8]) -> Int {
   require a.size >= 32, b.size >= 32
+  claim 0 <= result <= 32 and every k in 0..result { a[k] == b[k] }
+  claim result == 32 or a[result] != b[result]
 
   var differing: u32 = 0
+  proof zero_has_no_bits()
   for k in 0..32 {
+    invariant every j in 0..32 { has_bit32(differing, j) == (j < k and a[j] != b[j]) }
+
+    proof set_bit_if32(differing, k, a[k] != b[k])
     differing |= if a[k] != b[k] { u32(1) << k } else { 0 }
   }
 
