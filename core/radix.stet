@@ -6,12 +6,14 @@
 // step, even if only some of the strings have it. Each step uses up all but a fixed number of the
 // bytes that it reads, so the time is linear in the number of strings plus their total size.
 
-part window_laws
+part run_laws, window_laws
 
 import parallel
 import ./bit_laws { mask_of }
 import ./codes { Buffer }
-import ./places { Place, place_of }
+import ./places { Place, index_of, is_first, place_of }
+import ./string_order { are_bounds, are_sorted, group_start, is_placed, position, strings_of }
+import ./word_laws { is_sort_of, ties_rise }
 import ./words { Scratch, Shift }
 
 // A word's fields are these, from the top:
@@ -49,6 +51,11 @@ type Run { start: Size, end: Size, offset: Size }
 // `bounds[i + 1]`. Equal strings stay in the order that they were written in.
 pub fn sort(edit buffer: Buffer, bounds: [Size]) -> List<Place> {
   require bounds.size > 0
+  claim if are_bounds(bounds, old buffer.size) {
+    are_sorted(result, strings_of(old buffer.written(), bounds))
+  }
+
+  claim buffer.written() == old buffer.written() and buffer.room.size >= old buffer.room.size
 
   count = bounds.size - 1
   index_bits = words.index_bits(count)
@@ -57,10 +64,17 @@ pub fn sort(edit buffer: Buffer, bounds: [Size]) -> List<Place> {
 
   var all = List.filled_by(count, index => u64(index))
   batch = Batch { bytes: buffer.room, bounds, layout }
+  spec is_ready = are_bounds(bounds, buffer.size)
+  proof if is_ready { whole_batch_is_a_run(batch, all) }
   if count > long_run {
     batch.sort_in_parallel(edit all)
   } else if count > 0 {
-    batch.sort_runs(edit all, [Run { start: 0, end: count, offset: 0 }])
+    batch.sort_runs(edit all, proof_only(0), [Run { start: 0, end: count, offset: 0 }])
+  }
+
+  proof if is_ready {
+    string_order.placed_is_sorted(batch.strings(), all)
+    prove batch.strings() == strings_of(old buffer.written(), bounds)
   }
 
   all
@@ -68,87 +82,313 @@ pub fn sort(edit buffer: Buffer, bounds: [Size]) -> List<Place> {
 
 // Takes all of the long runs a step further at once, until there are none.
 fn Batch.sort_in_parallel(self, edit all: [u64]) {
+  spec is_ready = (old all).size > 0 and @is_run(old all, 0, 0)
+  claim if is_ready { @is_done(all, 0) }
+
   var runs: List<Run> = [Run { start: 0, end: all.size, offset: 0 }]
   while not runs.is_empty() {
-    // The runs are the even parts, and what lies between them is left alone.
-    edges: List<Int> = runs.flat_map(run => [run.start, run.end])
-    runs = parallel
-      .map_parts(edit all, edges, (part, edit members) => {
-        if part % 2 == 0 { @step_in_parallel(edit members, runs[part / 2]) } else { [] }
-      })
-      .flatten()
+    invariant if is_ready { @is_pending(all, 0, runs, 0) }
+
+    runs = @step_each(edit all, runs)
   }
+}
+
+fn Batch.step_each(self, edit all: [u64], runs: [Run]) -> List<Run> {
+  require runs.size > 0
+  spec given = old all
+  spec is_ready = @is_pending(given, 0, runs, 0)
+  claim if is_ready { @is_pending(all, 0, result, 0) }
+
+  // The runs are the even parts, and what lies between them is left alone.
+  edges = List.filled_by(2 * runs.size, at => if at % 2 == 0 {
+    Int(runs[at / 2].start)
+  } else {
+    runs[at / 2].end
+  })
+
+  proof if is_ready { runs_are_even_parts(self, given, runs, edges) }
+  spec var seen: List<List<Run>> = []
+  found = parallel.map_parts(edit all, edges, (part, edit members) => {
+    invariant every at in 0..all.size { edges[0] <= at < edges[part] or all[at] == given[at] }
+    invariant seen.size == part and (not is_ready or @are_pending(all, 0, edges, seen))
+
+    prove members == given[edges[part]..edges[part + 1]]
+    long: List<Run> = if part % 2 == 0 {
+      @step_in_parallel(edit members, runs[part / 2])
+    } else {
+      []
+    }
+
+    spec seen = seen + [long]
+    long
+  })
+
+  proof if is_ready {
+    prove found == seen
+    prove all[..edges[0]] == given[..edges[0]]
+      and all[edges[found.size]..] == given[edges[found.size]..]
+    join_parts(self, all, 0, edges, found, found.size)
+    join(self, all, 0, edges[found.size], found.flat_map(list => list), [], 0)
+  }
+
+  found.flatten()
 }
 
 // Sorts a long run's words, and finishes the short runs that it splits into. Returns the long ones.
 fn Batch.step_in_parallel(self, edit members: [u64], run: Run) -> List<Run> {
+  spec given = old members
+  spec is_ready = @is_run(given, run.start, run.offset)
+  claim if is_ready { @is_pending(members, run.start, result, run.start) }
+
   pivot = members[members.size / 2]
-  members.parallel_chunks(piece_size, (_, edit piece) => {
+  members.parallel_chunks(piece_size, (start, edit piece) => {
+    invariant every at in 0..members.size {
+      if at < start {
+        @is_loaded(members[at], given[at], pivot, run.offset)
+      } else {
+        members[at] == given[at]
+      }
+    }
+
     _ = @load_piece(edit piece, pivot, run.offset)
   })
 
-  words.sort_in_parallel(edit members, @layout.index_bits)
+  spec loaded = members
+  proof if is_ready {
+    loaded_ties_rise(self, loaded, given, pivot, run.start, run.offset)
+  }
 
-  // Each piece is made of whole runs.
+  words.sort_in_parallel(edit members, @layout.index_bits)
+  proof if is_ready {
+    run_is_stepped(self, members, loaded, given, run.start, run.offset)
+  }
+
+  spec sorted = members
+  edges = @piece_edges(members, run)
+  spec var seen: List<List<Run>> = []
+  found = parallel.map_parts(edit members, edges, (part, edit piece) => {
+    invariant every at in edges[part]..members.size { members[at] == sorted[at] }
+    invariant seen.size == part and (not is_ready or @are_pending(members, run.start, edges, seen))
+
+    prove piece == sorted[edges[part]..edges[part + 1]]
+    long = @finish_piece(edit piece, run.start + edges[part], run.offset)
+    spec seen = seen + [long]
+    long
+  })
+
+  proof if is_ready {
+    prove found == seen
+    join_parts(self, members, run.start, edges, found, found.size)
+  }
+
+  found.flatten()
+}
+
+// Cuts a run's sorted words into pieces, without parting any that tie.
+inline fn Batch.piece_edges(self, sorted: [u64], run: Run) -> List<Int> {
+  spec is_ready = @is_stepped(sorted, run.start, run.offset)
+  claim result.size > 0 and result[0] == 0 and result[result.size - 1] == sorted.size
+  claim are_edges(result, sorted.size)
+  claim if is_ready { @are_stepped(sorted, result, run) }
+
   index_mask = @layout.index_mask()
   var edges: List<Int> = [0], end = 0
-  while end < members.size {
-    last = members[min(end + piece_size, members.size) - 1] | index_mask
-    end += members[end..].partition_point(word => word <= last)
+  while end < sorted.size {
+    invariant edges.size > 0
+      and edges[0] == 0
+      and edges[edges.size - 1] == end
+      and are_edges(edges, sorted.size)
+    invariant if is_ready { @are_stepped(sorted, edges, run) }
+    invariant if is_ready { @is_stepped(sorted[end..], run.start + end, run.offset) }
+
+    last = sorted[min(end + piece_size, sorted.size) - 1]
+    size = sorted[end..].partition_point(word => word <= last | index_mask)
+    proof if is_ready {
+      if 0 < size < sorted.size - end {
+        key_changes(@layout, sorted[end..][size - 1], sorted[end..][size], last)
+      }
+
+      cut(self, sorted[end..], run.start + end, run.offset, size)
+      prove sorted[end..][..size] == sorted[end..end + size]
+        and sorted[end..][size..] == sorted[end + size..]
+    }
+
+    end += size
     edges.push(end)
   }
 
-  parallel
-    .map_parts(edit members, edges, (part, edit piece) => {
-      var runs = List<Run>(), long = List<Run>()
-      @layout.split(edit piece, 0, run.offset, edit runs)
-      if runs.last() is some(last) and last.end - last.start > long_run {
-        start = run.start + edges[part]
-        long.push(Run { start: start + last.start, end: start + last.end, offset: last.offset })
-        runs.pop()
-      }
-
-      @sort_runs(edit piece, runs)
-      long
-    })
-    .flatten()
+  edges
 }
 
-// Turns the words of these runs into places.
-simd fn Batch.sort_runs(self, edit all: [u64], take first_runs: List<Run>) {
-  var runs = first_runs, scratch = Scratch()
-  while runs.pop() is some(run) {
-    edit members = all[run.start..run.end]
-    if @load(edit members, members[members.size / 2], run.offset) {
-      words.sort(edit members, @layout.index_bits, edit scratch)
+// Finishes a piece of a long run's sorted words, which begins at `base`. If its last run is long
+// too, that's returned instead.
+inline fn Batch.finish_piece(self, edit piece: [u64], base: Size, offset: Size) -> List<Run> {
+  spec is_ready = @is_stepped(old piece, base, offset)
+  claim if is_ready { @is_pending(piece, base, result, base) }
+
+  var runs = List<Run>(), long = List<Run>(), end = piece.size
+  @split(edit piece, proof_only(base), 0, offset, edit runs)
+  spec before = piece
+  if runs.last() is some(last) and last.end - last.start > long_run {
+    proof if is_ready { take_last(self, piece, base, runs) }
+    long.push(Run { start: base + last.start, end: base + last.end, offset: last.offset })
+    end = last.start
+    proof if is_ready {
+      prove piece[end..][..last.end - end] == piece[last.start..last.end]
+        and piece[end..][last.end - end..] == piece[last.end..]
+      join(self, piece[end..], base + end, last.end - end, long, [], base + end)
     }
 
-    @layout.split(edit members, run.start, run.offset, edit runs)
+    runs.pop()
+  }
+
+  @sort_runs(edit piece[..end], proof_only(base), runs)
+  prove piece[end..] == before[end..]
+  proof if is_ready { join(self, piece, base, end, [], long, base) }
+  long
+}
+
+// Turns the words of these runs into places. The words begin at `base` in their batch.
+simd fn Batch.sort_runs(self, edit all: [u64], base: ProofOnly<Size>, take first_runs: List<Run>) {
+  spec is_ready = @is_pending(old all, base, old first_runs, 0)
+  claim if is_ready { @is_done(all, base) }
+
+  var runs = first_runs, scratch = Scratch()
+  while runs.pop() is some(run) {
+    invariant if is_ready { @is_pending(all, base, runs, 0) }
+
+    spec earlier = runs
+    spec before = all
+    proof if is_ready { take_last(self, all, base, runs + [run]) }
+    edit members = all[run.start..run.end]
+    @step(edit members, proof_only(base + run.start), run.offset, edit scratch)
+    @split(edit members, proof_only(base + run.start), run.start, run.offset, edit runs)
+    proof if is_ready {
+      prove all[..run.end][..run.start] == before[..run.start]
+        and all[run.end..] == before[run.end..]
+      prove all[..run.end][run.start..] == all[run.start..run.end]
+      join(self, all[..run.end], base, run.start, earlier, runs[earlier.size..], 0)
+      prove earlier + runs[earlier.size..] == runs
+      join(self, all, base, run.end, runs, [], 0)
+    }
+  }
+}
+
+// Loads a run's words, and sorts them.
+inline fn Batch.step(
+  self,
+  edit members: [u64],
+  base: ProofOnly<Int>,
+  offset: Size,
+  edit scratch: Scratch,
+) {
+  spec is_ready = @is_run(old members, base, offset)
+  claim if is_ready { @is_stepped(members, base, offset) }
+
+  pivot = members[members.size / 2]
+  is_unsorted = @load(edit members, pivot, offset)
+  spec loaded = members
+  proof if is_ready {
+    loaded_ties_rise(self, loaded, old members, pivot, base, offset)
+  }
+
+  if is_unsorted { words.sort(edit members, @layout.index_bits, edit scratch) }
+  proof if is_ready {
+    run_is_stepped(self, members, loaded, old members, base, offset)
   }
 }
 
 simd fn Batch.load_piece(self, edit piece: [u64], pivot: u64, offset: Size) -> Bool {
+  claim @are_loaded(piece, old piece, pivot, offset)
+
   @load(edit piece, pivot, offset)
 }
 
 // Adds a run for each tie among sorted words whose strings go on, and turns the other words into
-// places. The words begin at `first` in the runs' list.
-inline fn Layout.split(self, edit sorted: [u64], first: Size, offset: Size, edit runs: List<Run>) {
-  index_mask = @index_mask()
+// places. The words begin at `base` in their batch, and at `first` in the runs' list.
+inline fn Batch.split(
+  self,
+  edit sorted: [u64],
+  base: ProofOnly<Int>,
+  first: Size,
+  offset: Size,
+  edit runs: List<Run>,
+) {
+  spec given = old sorted
+  spec kept = (old runs).size
+  spec is_ready = @is_stepped(given, base, offset)
+  claim kept <= runs.size and runs[..kept] == old runs
+  claim if is_ready { @is_pending(sorted, base, runs[kept..], first) }
+
+  index_mask = @layout.index_mask()
   var start = 0
   while start < sorted.size {
+    invariant 0 <= start <= sorted.size and sorted[start..] == given[start..]
+    invariant kept <= runs.size and runs[..kept] == old runs
+    invariant if is_ready { @is_stepped(given[start..], base + start, offset) }
+    invariant if is_ready { @is_pending(sorted[..start], base, runs[kept..], first) }
+
     word = sorted[start]
-    var end = start + 1
-    while end < sorted.size and (sorted[end] ^ word) <= index_mask { end += 1 }
-    if end - start > 1 and @has_more(word) {
-      runs.push(Run { start: first + start, end: first + end, offset: offset + @used_by(word) })
+    end = start + @layout.tie_count(sorted[start..])
+    spec tied = given[start..][..end - start]
+    spec before = sorted
+    spec earlier = runs
+    proof if is_ready { cut(self, given[start..], base + start, offset, end - start) }
+    prove tied == sorted[start..end] and given[start..][end - start..] == given[end..]
+    if end - start > 1 and @layout.has_more(word) {
+      proof if is_ready { ties_are_a_run(self, tied, base + start, offset) }
+      runs.push(Run {
+        start: first + start,
+        end: first + end,
+        offset: offset + @layout.used_by(word),
+      })
     } else {
+      proof if is_ready { ties_are_a_group(self, tied, base + start, offset) }
       sorted[start] = place_of(word & index_mask, true)
-      for edit tied in sorted[start + 1..end] { tied = place_of(tied & index_mask, false) }
+      for at in start + 1..end {
+        invariant every p in 0..sorted.size {
+          sorted[p]
+            == if start <= p < at {
+              place_of(before[p] & index_mask, p == start)
+            } else {
+              before[p]
+            }
+        }
+
+        sorted[at] = place_of(sorted[at] & index_mask, false)
+      }
+
+      prove if is_ready { @is_done(sorted[start..end], base + start) }
+    }
+
+    proof if is_ready {
+      prove sorted[..end][..start] == before[..start]
+        and sorted[..end][start..] == sorted[start..end]
+      prove @is_pending(sorted[start..end], base + start, runs[earlier.size..], first + start)
+      join(self, sorted[..end], base, start, earlier[kept..], runs[earlier.size..], first)
+      prove earlier[kept..] + runs[earlier.size..] == runs[kept..]
     }
 
     start = end
   }
+}
+
+// Returns how many words in a row have the first one's key.
+inline fn Layout.tie_count(self, sorted: [u64]) -> Size {
+  require sorted.size > 0
+  claim 0 < result <= sorted.size and @all_tie(sorted[..result])
+  claim result == sorted.size or @key_in(sorted[result]) != @key_in(sorted[0])
+
+  (word, index_mask) = (sorted[0], @index_mask())
+  prove every other in sorted {
+    ((other ^ word) <= index_mask) == (@key_in(other) == @key_in(word))
+  } by {
+    bit_laws.agree_above(other, word, @index_bits)
+  }
+
+  var count: Size = 1
+  while count < sorted.size and (sorted[count] ^ word) <= index_mask { count += 1 }
+  count
 }
 
 inline fn Layout.index_mask(self) -> u64 { (u64(1) << @index_bits) - 1 }
