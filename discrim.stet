@@ -7,7 +7,7 @@ import ./core/arrange
 import ./core/comparison
 import ./core/encoder { Encoder }
 import ./core/packer { Packer }
-import ./core/places { Place }
+import ./core/places { Place, is_grouping }
 import ./core/plan { Plan }
 
 // Says what shape keys have, and so how they're ordered and which of them are equal.
@@ -83,6 +83,9 @@ pub fn Discriminator.compare(self, a: Key, b: Key) -> Ordering fails Mismatch | 
 // Returns the values in the order of their keys. Values with equal keys keep their input order.
 pub fn Discriminator.sort<T, E>(self, take values: List<T>, key_of: fn(T) -> Key fails E) -> List<T>
     fails E | Mismatch | BadReference {
+  // No value is lost or repeated.
+  claim if succeeds { is_permutation(result, old values) }
+
   var places = @place(values, key_of), sorted = values
   arrange.in_order(edit sorted, edit places)
   sorted
@@ -95,6 +98,12 @@ pub fn Discriminator.group<T, E>(
   take values: List<T>,
   key_of: fn(T) -> Key fails E,
 ) -> List<List<T>> fails E | Mismatch | BadReference {
+  // Each value is in just one group, and no group is empty.
+  claim if succeeds { is_permutation(result.flat_map(group => group), old values) }
+  claim if succeeds {
+    every group in result { group.size > 0 }
+  }
+
   places = @place(values, key_of)
   arrange.in_groups(values, places)
 }
@@ -113,21 +122,37 @@ pub fn Discriminator.deduplicate<T, E>(
 // Two values get the same number exactly when their keys are equal.
 pub fn Discriminator.ranks<T, E>(self, values: [T], key_of: fn(T) -> Key fails E) -> List<Int>
     fails E | Mismatch | BadReference {
+  claim if succeeds { result.size == values.size }
+
   arrange.ranks(@place(values, key_of))
 }
 
 // Runs the discriminator. It calls `key_of` once for each value, in input order.
 fn Discriminator.place<T, E>(self, values: [T], key_of: fn(T) -> Key fails E) -> List<Place> {
+  claim if succeeds { is_grouping(result, values.size) }
+
   var packer = Packer.of(self, values.size) else return @place_strings(values, key_of)
   for at, value in values {
+    invariant packer.keys.size == at and packer.capacity == values.size
+
     key = packer.add(key_of(value)) else continue
 
     // The batch carries on as strings, and their encoder refuses this key if it doesn't fit.
     plan = Plan.of(self)
     var keys = Encoder(values.size)
-    packer.each_key(earlier => keys.add_flat(plan, earlier))
+    for earlier in 0..at {
+      invariant keys.has_keys(earlier)
+
+      keys.add_flat(plan, packer.key_at(earlier))
+    }
+
     keys.add_flat(plan, key)
-    for later in values[at + 1..] { keys.add_flat(plan, key_of(later)) }
+    for later in at + 1..values.size {
+      invariant keys.has_keys(later)
+
+      keys.add_flat(plan, key_of(values[later]))
+    }
+
     return keys.sort()
   }
 
@@ -140,12 +165,22 @@ fn Discriminator.place_strings<T, E>(
   values: [T],
   key_of: fn(T) -> Key fails E,
 ) -> List<Place> {
+  claim if succeeds { is_grouping(result, values.size) }
+
   plan = Plan.of(self)
   var keys = Encoder(values.size)
   if plan.is_flat() {
-    for value in values { keys.add_flat(plan, key_of(value)) }
+    for at, value in values {
+      invariant keys.has_keys(at)
+
+      keys.add_flat(plan, key_of(value))
+    }
   } else {
-    for value in values { keys.add(plan, key_of(value)) }
+    for at, value in values {
+      invariant keys.has_keys(at)
+
+      keys.add(plan, key_of(value))
+    }
   }
 
   keys.sort()

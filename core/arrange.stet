@@ -3,7 +3,8 @@
 
 import ./marks { is_marked, marks_below }
 import ./places {
-  Place, group_at, group_edges, index_of, is_first, is_order, order_has_every_index, place_of,
+  Place, group_at, group_edges, index_of, is_first, is_grouping, is_order, order_has_every_index,
+  place_of,
 }
 
 const tiny_batch = 256
@@ -67,6 +68,11 @@ pub fn in_groups<T>(take given: List<T>, take sorted: List<Place>) -> List<List<
     are_groups(result, old given, old sorted, group_edges(old sorted, 0))
   }
 
+  claim if is_grouping(old sorted, (old given).size) {
+    is_permutation(result.flat_map(group => group), old given)
+      and every group in result { group.size > 0 }
+  }
+
   var values = given, places = sorted, groups = List<List<T>>()
   in_order(edit values, edit places)
   spec ordered = values
@@ -85,6 +91,12 @@ pub fn in_groups<T>(take given: List<T>, take sorted: List<Place>) -> List<List<
             )
         }
     }
+
+    invariant if is_order(old sorted) {
+      every group in groups { group.size > 0 }
+    }
+
+    invariant identical(values + groups.reversed().flat_map(group => group), ordered)
 
     if is_first(place) { groups.push(values.split_off(at)) }
   }

@@ -27,6 +27,8 @@ pub fn sort(edit buffer: Buffer, bounds: [Size]) {
     buffer.written() == given[..bounds[0]] + sorted_bytes(strings)
   }
 
+  claim buffer.size == old buffer.size
+
   buffer.make_room(buffer.size - bounds[0] + 3 * block)
   prove if is_ready {
     strings_of(buffer.room, bounds) == strings and is_bag(buffer.room, bounds)

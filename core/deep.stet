@@ -21,6 +21,8 @@ type Writer {
 }
 
 pub fn write(plan: Plan, take key: Key, link: Link, position: Size, edit out: Buffer) {
+  claim out.size >= old out.size
+
   var writer = Writer { position, layers: Layers() }
   writer.write(plan, key, link)
   writer.layers.write_sorted(writer.unsorted.written(), edit out)

@@ -10,9 +10,10 @@ import ../discrim { Key }
 import ./bags
 import ./codes { Buffer }
 import ./deep
-import ./places { Place }
+import ./places { Place, is_grouping }
 import ./plan { Link, Plan, Shape }
 import ./radix
+import ./string_order { are_bounds }
 
 // How many tuples, lists and bags the recursion enters, one inside another.
 const recursion_limit = 32
@@ -21,8 +22,25 @@ const recursion_limit = 32
 // that's being written, outermost first.
 pub type Encoder { out: Buffer = Buffer {}, bounds: List<Size> = [0], elements: List<Size> = [] }
 
+// Whether the encoder has the strings of this many keys.
+pub spec fn Encoder.has_keys(self, count: Int) -> Bool {
+  @bounds.size == count + 1 and are_bounds(@bounds, @out.size)
+}
+
+// Whether all that has happened to an encoder is that more of a key has been written.
+spec fn Encoder.continues(self, earlier: Encoder) -> Bool {
+  @bounds == earlier.bounds and @out.size >= earlier.out.size
+}
+
+// Whether an encoder has one more key than it had.
+pub spec fn Encoder.follows(self, earlier: Encoder) -> Bool {
+  @bounds == earlier.bounds + [@out.size] and @out.size >= earlier.out.size
+}
+
 // Makes an encoder for a batch of this size. After a failure, it's of no more use.
 pub fn Encoder.new(count: Size) -> Encoder {
+  claim result.has_keys(0)
+
   var encoder = Encoder {}
   encoder.bounds.reserve_exact(count)
   encoder
@@ -30,12 +48,16 @@ pub fn Encoder.new(count: Size) -> Encoder {
 
 // Adds the batch's next key. Each part is freed as it's written, which saves a second walk.
 pub fn Encoder.add(edit self, plan: Plan, take key: Key) {
+  claim if succeeds { @follows(old self) }
+
   @write(plan, key, plan.root, 0)
   @bounds.push(@out.size)
 }
 
 // Adds a key of a flat plan. It's only borrowed, so the compiler needn't copy a text into it.
 pub fn Encoder.add_flat(edit self, plan: Plan, key: Key) {
+  claim if succeeds { @follows(old self) }
+
   root = plan.shapes[plan.root.index]
   if root is :tuple(fields) and key is :tuple(items) and items.size == fields.size {
     for at, item in items {
@@ -50,7 +72,12 @@ pub fn Encoder.add_flat(edit self, plan: Plan, key: Key) {
 }
 
 // Returns the places of the keys that were added.
-pub fn Encoder.sort(edit self) -> List<Place> { radix.sort(edit @out, @bounds) }
+pub fn Encoder.sort(edit self) -> List<Place> {
+  spec count = old @bounds.size - 1
+  claim if (old self).has_keys(count) { is_grouping(result, count) }
+
+  radix.sort(edit @out, @bounds)
+}
 
 inline fn Encoder.write_leaf(edit self, shape: Shape, key: Key, is_reversed: Bool) {
   match key {
@@ -80,6 +107,8 @@ inline fn Encoder.write_text(edit self, shape: Shape, text: Str, is_reversed: Bo
 // Writes a part of a key that's inside `depth` tuples, lists and bags.
 // allow(may-not-terminate): it stops at recursion_limit.
 inline fn Encoder.write(edit self, plan: Plan, take part: Key, first_link: Link, depth: Int) {
+  claim @continues(old self)
+
   var key = part, link = first_link
   while key is :case(tag, _)
       and plan.shapes[link.index] is :variant(cases)
@@ -103,6 +132,8 @@ inline fn Encoder.write(edit self, plan: Plan, take part: Key, first_link: Link,
 
 // This is the copy that `write` calls, since an inline function can't call itself.
 fn Encoder.write_tuple(edit self, plan: Plan, take given: List<Key>, link: Link, depth: Int) {
+  claim @continues(old self)
+
   @write_fields(plan, given, link, depth)
 }
 
@@ -113,6 +144,8 @@ inline fn Encoder.write_fields(
   link: Link,
   depth: Int,
 ) {
+  claim @continues(old self)
+
   if depth == recursion_limit { return @write_deep(plan, :tuple(given), link) }
   shape = plan.shapes[link.index]
   var items = given
@@ -127,6 +160,8 @@ inline fn Encoder.write_fields(
 }
 
 fn Encoder.write_list(edit self, plan: Plan, take given: List<Key>, link: Link, depth: Int) {
+  claim @continues(old self)
+
   if depth == recursion_limit { return @write_deep(plan, :list(given), link) }
   shape = plan.shapes[link.index]
   (:list(element) | :bag(element)) = shape else return @skip(shape, :list(given))

@@ -61,6 +61,8 @@ pub fn Layers.mark(edit self, slot: Size, at: Size) {
 
 // Appends the key's bytes with the elements of each bag in order.
 pub fn Layers.write_sorted(edit self, bytes: [u8], edit out: Buffer) {
+  claim out.size >= old out.size
+
   @members.grow_to(@marks.size, Member { slot: 0, rank: 0 })
   var rank_count: Size = 0, summaries = Summaries {}
   while @layers.pop() is some(layer) {

@@ -132,12 +132,8 @@ fn Packer.widen_and_add(edit self, take key: Key) -> Key? {
   none
 }
 
-// Passes each key that was added to `visit`, in order.
-pub fn Packer.each_key<E>(self, visit: fn(Key) fails E) fails E {
-  for index in 0..@packed.size { visit(@key_at(index)) }
-}
-
-inline fn Packer.key_at(self, index: Size) -> Key {
+// Returns a key that was added.
+pub inline fn Packer.key_at(self, index: Size) -> Key {
   require index < @packed.size
   claim result == @keys[index]
 

@@ -18,6 +18,16 @@ pub spec fn is_order(places: [Place]) -> Bool {
     }
 }
 
+// Whether the places put each of `count` values in one group, and keep input order within each.
+pub spec fn is_grouping(places: [Place], count: Int) -> Bool {
+  places.size == count
+    and is_order(places)
+    and (count == 0 or is_first(places[0]))
+    and every at in 1..count {
+      is_first(places[at]) or index_of(places[at - 1]) < index_of(places[at])
+    }
+}
+
 pub proof fn order_has_every_index(places: [Place]) {
   require is_order(places)
   claim every index in 0..places.size {
