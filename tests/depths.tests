@@ -3,25 +3,7 @@
 
 import discrim { Discriminator, Key, Mismatch }
 import ./model
-import ./samples { Sample, positions, sample }
-
-fn wrapped_shape(shape: Discriminator, depth: Int) -> Discriminator {
-  var outer = shape
-  for level in 0..depth {
-    outer = if level % 2 == 0 { :bag(outer) } else { :tuple([outer]) }
-  }
-
-  outer
-}
-
-fn wrapped_key(key: Key, depth: Int) -> Key {
-  var outer = key
-  for level in 0..depth {
-    outer = if level % 2 == 0 { :list([outer]) } else { :tuple([outer]) }
-  }
-
-  outer
-}
+import ./samples { Sample, positions, sample, wrapped_key, wrapped_shape }
 
 // Returns the words with which a key is refused at a depth, or none if it fits.
 fn refusal(shape: Discriminator, key: Key, depth: Int) -> Text? {

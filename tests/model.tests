@@ -33,6 +33,53 @@ pub fn compare(shape: Discriminator, a: Key, b: Key) -> Ordering {
   }
 }
 
+// Describes the first part of a key that doesn't fit: what was expected there, and what was found.
+pub fn misfit(shape: Discriminator, key: Key) -> (Text, Text)? {
+  expected: Text = match (shape, key) {
+    (:ignored, _) | (:int, :int(_)) | (:text, :text(_)) => return none
+    (:small(bound), :int(number)) if 0 <= number < bound => return none
+    (:tuple(fields), :tuple(items)) if fields.size == items.size => {
+      return first_misfit(fields, items)
+    }
+    (:variant(cases), :case(tag, payload)) if 0 <= tag < cases.size => {
+      return misfit(cases[tag], payload)
+    }
+    (:list(element) | :bag(element), :list(items)) => {
+      return first_misfit(items.map(_ => element), items)
+    }
+    (:descending(inner), _) => return misfit(inner, key)
+    (:recursive(_, _), _) => return misfit(unrolled(shape), key)
+    (:again(_), _) => panic("the model was given a bad reference")
+    (:small(bound), _) => "an int in 0..{bound}"
+    (:int, _) => "an int"
+    (:text, _) => "a text"
+    (:tuple(fields), _) => "a tuple of {fields.size}"
+    (:variant(cases), _) => "a case in 0..{cases.size}"
+    (:list(_) | :bag(_), _) => "a list"
+  }
+
+  (expected, described(key))
+}
+
+fn first_misfit(shapes: [Discriminator], keys: [Key]) -> (Text, Text)? {
+  for at, key in keys {
+    if misfit(shapes[at], key) is some(found) { return found }
+  }
+
+  none
+}
+
+fn described(key: Key) -> Text {
+  match key {
+    :nothing => "nothing"
+    :int(number) => "the int {number}"
+    :text(_) => "a text"
+    :tuple(items) => "a tuple of {items.size}"
+    :case(tag, _) => "case {tag}"
+    :list(_) => "a list"
+  }
+}
+
 // Replaces a `recursive` with its body, in which its name is replaced with the whole.
 pub fn unrolled(shape: Discriminator) -> Discriminator {
   :recursive(name, body) = shape else return shape

@@ -38,6 +38,25 @@ pub fn shuffled(edit rng: Rng, shape: Discriminator, key: Key) -> Key {
   }
 }
 
+// These two put a shape and its keys inside parts that change nothing but their depth.
+pub fn wrapped_shape(shape: Discriminator, depth: Int) -> Discriminator {
+  var outer = shape
+  for level in 0..depth {
+    outer = if level % 2 == 0 { :bag(outer) } else { :tuple([outer]) }
+  }
+
+  outer
+}
+
+pub fn wrapped_key(key: Key, depth: Int) -> Key {
+  var outer = key
+  for level in 0..depth {
+    outer = if level % 2 == 0 { :list([outer]) } else { :tuple([outer]) }
+  }
+
+  outer
+}
+
 fn pick<T: Copy + Owned>(edit rng: Rng, choices: [T]) -> T { choices[rng.below(choices.size)] }
 
 // `names` are the definitions that are in scope. One is only used as the element of a list or a

@@ -1,0 +1,85 @@
+// Keys that nearly fit: each is a random key that fits, with a part or two replaced. Wholly random
+// keys are nearly always refused at their outermost part.
+
+import discrim { Discriminator, Key, Mismatch }
+import random { Rng }
+import ./model
+import ./samples { Sample, positions, sample, wrapped_key, wrapped_shape }
+
+// Returns a key with one of its parts replaced, often by something of nearly the same form.
+fn damaged(edit rng: Rng, key: Key) -> Key {
+  if rng.below(4) > 0 {
+    match key {
+      :tuple(items) if not items.is_empty() => return :tuple(one_damaged(edit rng, items))
+      :list(items) if not items.is_empty() => return :list(one_damaged(edit rng, items))
+      :case(tag, payload) => return :case(tag, damaged(edit rng, payload))
+      else => {}
+    }
+  }
+
+  near: List<Key> = match key {
+    :int(number) => [:int(number +% 1), :int(number -% 1), :int(-1), :case(number, :nothing)]
+    :tuple(items) => [
+      :list(items),
+      :tuple(items + [Key.int(0)]),
+      :tuple(items.last_items(1).list()),
+    ]
+    :list(items) => [:tuple(items), :list(items + [Key.nothing])]
+    :case(tag, payload) => [:case(tag + 1, payload), :case(-1, payload), payload]
+    :nothing | :text(_) => [:int(0), :list([])]
+  }
+
+  choices = near + [Key.nothing, Key.text("a")]
+  choices[rng.below(choices.size)]
+}
+
+fn one_damaged(edit rng: Rng, items: [Key]) -> List<Key> {
+  chosen = rng.below(items.size)
+  List.filled_by(items.size, at => if at == chosen {
+    damaged(edit rng, items[at])
+  } else {
+    items[at]
+  })
+}
+
+// Runs all four calls, and returns the Mismatch of each that fails with one.
+fn refusals(shape: Discriminator, keys: [Key]) -> List<Mismatch> {
+  var found = List<Mismatch>()
+  _ = shape.sort(positions(keys), at => keys[at]) catch Mismatch(e) { found.push(e) }
+  _ = shape.group(positions(keys), at => keys[at]) catch Mismatch(e) { found.push(e) }
+  _ = shape.deduplicate(positions(keys), at => keys[at]) catch Mismatch(e) { found.push(e) }
+  _ = shape.ranks(positions(keys), at => keys[at]) catch Mismatch(e) { found.push(e) }
+  found
+}
+
+test "a batch is refused just if the model finds a misfit, and the first is named" (seed: u32) {
+  Sample { shape, keys: fitting } = sample(seed)
+  var rng = random.new(seed), keys = fitting.first_items(10).list()
+  if keys.is_empty() { keys.push(:nothing) }
+  for _ in 0..2 { keys = one_damaged(edit rng, keys) }
+
+  first = keys.find_where(key => model.misfit(shape, key) is not none)
+  for depth in [0, 31, 32] {
+    found = refusals(wrapped_shape(shape, depth), keys.map(key => wrapped_key(key, depth)))
+    if first is some(position) {
+      (expected, part) = model.misfit(shape, keys[position]) else panic("it was found")
+      expect found == List.filled(4, Mismatch { position, expected, found: part })
+    } else {
+      expect found.is_empty()
+    }
+  }
+}
+
+test "a comparison is refused just if the model finds a misfit" (seed: u32) {
+  Sample { shape, keys } = sample(seed)
+  var rng = random.new(seed)
+  for key in keys.first_items(10) {
+    other = damaged(edit rng, key)
+    if model.misfit(shape, other) is none {
+      expect shape.compare(key, other) == model.compare(shape, key, other)
+    } else {
+      expect shape.compare(other, key) fails Mismatch { position: 0, .. }
+      expect shape.compare(key, other) fails Mismatch { position: 1, .. }
+    }
+  }
+}
