@@ -185,17 +185,20 @@ inline fn keep_firsts(edit places: List<Place>) -> List<u64> {
 
 // Gives each place the index that its value has once the marked values have been gathered.
 inline fn renumber(edit places: [Place], kept: [u64], kept_before: [Int]) {
-  proved require kept_before.size == kept.size
-  proved require every block in 0..kept.size { kept_before[block] == marks_below(kept, 64 * block) }
-  claim every at in 0..places.size {
-    index_of(places[at]) == marks_below(kept, index_of((old places)[at]))
+  spec is_ready = marks.are_counts(kept_before, kept)
+  claim if is_ready {
+    every at in 0..places.size {
+      index_of(places[at]) == marks_below(kept, index_of((old places)[at]))
+    }
   }
 
-  claim if are_marked(old places, kept) { is_order(places) }
+  claim if is_ready and are_marked(old places, kept) { is_order(places) }
 
   for at, edit place in places {
-    invariant every p in 0..at {
-      index_of(places[p]) == marks_below(kept, index_of((old places)[p]))
+    invariant if is_ready {
+      every p in 0..at {
+        index_of(places[p]) == marks_below(kept, index_of((old places)[p]))
+      }
     }
 
     invariant every p in at..places.size { places[p] == (old places)[p] }

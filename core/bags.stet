@@ -60,14 +60,14 @@ inline fn ranked(index: Int, rank: Int) -> Int { index << (4 * rank) }
 inline fn index_in(order: Int, rank: Int) -> Int { (order >> (4 * rank)) & 15 }
 
 inline fn order_of_two(bytes: [u8], bounds: [Size]) -> Int {
-  proved require bounds.size == 3
+  require bounds.size == 3
   claim if is_bag(bytes, bounds) { is_ranked(bytes, bounds, indexes_in(result, 2)) }
 
   ranked(1, 1 - swaps(bytes, bounds, 0, 1))
 }
 
 inline fn order_of_three(bytes: [u8], bounds: [Size]) -> Int {
-  proved require bounds.size == 4
+  require bounds.size == 4
   claim if is_bag(bytes, bounds) { is_ranked(bytes, bounds, indexes_in(result, 3)) }
 
   (ab, ac, bc) =
@@ -81,7 +81,7 @@ inline fn order_of_three(bytes: [u8], bounds: [Size]) -> Int {
 }
 
 inline fn order_of_four(bytes: [u8], bounds: [Size]) -> Int {
-  proved require bounds.size == 5
+  require bounds.size == 5
   claim if is_bag(bytes, bounds) { is_ranked(bytes, bounds, indexes_in(result, 4)) }
 
   (ab, ac, ad) =
@@ -100,7 +100,7 @@ inline fn order_of_four(bytes: [u8], bounds: [Size]) -> Int {
 
 // Inserts each string into the order of those before it.
 inline fn order_of_few(bytes: [u8], bounds: [Size], count: Int) -> Int {
-  proved require 1 <= count <= small_bag, bounds.size == count + 1
+  require 1 <= count <= small_bag, bounds.size == count + 1
   spec is_ready = is_bag(bytes, bounds)
   claim if is_ready { is_ranked(bytes, bounds, indexes_in(result, count)) }
 
@@ -131,24 +131,28 @@ inline fn order_of_few(bytes: [u8], bounds: [Size], count: Int) -> Int {
 
 // Gives the next index a rank, and moves the later ones up.
 inline fn with_next(order: Int, own: Int, rank: Int) -> Int {
-  proved require 0 <= rank <= own < small_bag, 0 <= order < 1 << (4 * own)
-  claim 0 <= result < 1 << (4 * own + 4)
-  claim indexes_in(result, own + 1)
-    == indexes_in(order, own)[..rank] + [own] + indexes_in(order, own)[rank..]
+  spec is_ready = 0 <= rank <= own < small_bag and 0 <= order < 1 << (4 * own)
+  claim if is_ready {
+    0 <= result < 1 << (4 * own + 4)
+      and indexes_in(result, own + 1)
+        == indexes_in(order, own)[..rank] + [own] + indexes_in(order, own)[rank..]
+  }
 
   later = order >> (4 * rank)
   next = (order ^ (later << (4 * rank))) | ranked(own | (later << 4), rank)
-  prove 0 <= next < 1 << (4 * own + 4) by bits
-  prove every k in 0..8 {
-    (next >> (4 * k)) & 15
-      == if k < rank {
-        (order >> (4 * k)) & 15
-      } else if k == rank {
-        own
-      } else {
-        (order >> (4 * k - 4)) & 15
-      }
-  } by bits
+  proof if is_ready {
+    prove 0 <= next < 1 << (4 * own + 4) by bits
+    prove every k in 0..8 {
+      (next >> (4 * k)) & 15
+        == if k < rank {
+          (order >> (4 * k)) & 15
+        } else if k == rank {
+          own
+        } else {
+          (order >> (4 * k - 4)) & 15
+        }
+    } by bits
+  }
 
   next
 }
@@ -156,7 +160,7 @@ inline fn with_next(order: Int, own: Int, rank: Int) -> Int {
 // Returns 1 if the later of two strings belongs before the earlier, and otherwise 0. What follows a
 // short string is read with it, but that can only decide between equal strings.
 inline fn swaps(bytes: [u8], bounds: [Size], early: Int, late: Int) -> Int {
-  proved require 0 <= early < late < bounds.size - 1
+  require 0 <= early < late < bounds.size - 1
   claim 0 <= result <= 1
   claim if is_bag(bytes, bounds) {
     result == Int(weight(bytes, bounds, late) < weight(bytes, bounds, early))
@@ -180,7 +184,7 @@ inline fn swaps(bytes: [u8], bounds: [Size], early: Int, late: Int) -> Int {
 }
 
 inline fn rearrange_small(edit bytes: [u8], bounds: [Size], count: Int, order: Int) {
-  proved require 0 <= count <= small_bag, bounds.size == count + 1
+  require 0 <= count <= small_bag, bounds.size == count + 1
   spec is_ready =
     is_bag(old bytes, bounds) and is_ranked(old bytes, bounds, indexes_in(order, count))
   claim if is_ready { is_rearranged(bytes, old bytes, bounds) }

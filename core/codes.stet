@@ -89,22 +89,22 @@ pub inline fn Buffer.put_int(edit self, number: Int) {
 pub inline fn Buffer.put_text(edit self, text: Str) {
   claim @written() == old @written() + text_code(text.bytes)
 
-  bytes = text.bytes
-  size = bytes.size
+  size = text.size
   @make_room(size + 8)
   at = @size
-  prove is_utf8(bytes)
-  write_text_code(bytes, edit @room[at..at + size + 8])
+  write_text_code(text, edit @room[at..at + size + 8])
   @size = at + size + 1
 }
 
 // The pieces overlap, so that few branches depend on the size.
-inline fn write_text_code(bytes: [u8], edit out: [u8]) {
-  proved require out.size == bytes.size + 8, every byte in bytes { byte < 0xff }
-  claim every k in 0..bytes.size { out[k] == bytes[k] + 1 }
-  claim out[bytes.size] == 0
+inline fn write_text_code(text: Str, edit out: [u8]) {
+  require out.size == text.size + 8
+  claim every k in 0..text.size { out[k] == text.bytes[k] + 1 }
+  claim out[text.size] == 0
 
+  bytes = text.bytes
   size = bytes.size
+  prove is_utf8(bytes) and every byte in bytes { byte < 0xff }
   if size < 8 {
     store_plus_one(edit out, 0, bytes.load_le64_padded())
   } else if size <= 16 {
@@ -120,11 +120,18 @@ inline fn write_text_code(bytes: [u8], edit out: [u8]) {
 }
 
 inline fn store_plus_one(edit out: [u8], at: Size, word: u64) {
-  proved require at + 8 <= out.size, every k in 0..8 { byte_of(word, k) < 0xff }
-  claim every k in at..at + 8 { out[k] == byte_of(word, k - at) + 1 }
+  spec has_no_carry = every k in 0..8 { byte_of(word, k) < 0xff }
+  require at + 8 <= out.size
+  claim if has_no_carry {
+    every k in at..at + 8 { out[k] == byte_of(word, k - at) + 1 }
+  }
+
   claim every k in 0..at { out[k] == (old out)[k] }
 
-  prove every k in 0..8 { byte_of(word +% ones, k) == byte_of(word, k) + 1 } by bits
+  proof if has_no_carry {
+    prove every k in 0..8 { byte_of(word +% ones, k) == byte_of(word, k) + 1 } by bits
+  }
+
   out.store_le64(at, word +% ones)
 }
 

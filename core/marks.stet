@@ -16,6 +16,12 @@ pub spec fn marks_below(marks: [u64], index: Int) -> Int {
   }
 }
 
+// Whether `before` has how many marks there are before each word of them.
+pub spec fn are_counts(before: [Int], marks: [u64]) -> Bool {
+  before.size == marks.size
+    and every block in 0..marks.size { before[block] == marks_below(marks, 64 * block) }
+}
+
 // Marks an index if `is_wanted`, without branching on that.
 pub inline fn mark_if(edit marks: [u64], index: Size, is_wanted: Bool) {
   require index < 64 * marks.size
@@ -34,8 +40,7 @@ pub inline fn mark_if(edit marks: [u64], index: Size, is_wanted: Bool) {
 // Moves the marked values to the front, in the order that they're in. Returns how many there are
 // before each word of marks.
 pub inline fn gather<T: Any>(edit values: [T], marks: [u64]) -> List<Int> {
-  claim result.size == marks.size
-  claim every block in 0..marks.size { result[block] == marks_below(marks, 64 * block) }
+  claim are_counts(result, marks)
   claim every index in 0..values.size {
     if is_marked(marks, index) {
       identical(values[marks_below(marks, index)], (old values)[index])
@@ -84,9 +89,7 @@ pub inline fn gather<T: Any>(edit values: [T], marks: [u64]) -> List<Int> {
 
 // Returns where `gather` moved the value at a marked index. `before` is what it returned.
 pub inline fn new_index(marks: [u64], before: [Int], index: Size) -> Int {
-  claim if before[index / 64] == marks_below(marks, 64 * (index / 64)) {
-    result == marks_below(marks, index)
-  }
+  claim if are_counts(before, marks) { result == marks_below(marks, index) }
 
   lower = marks[index >> 6] & ((u64(1) << (index & 63)) - 1)
   proof ones_below(marks, index / 64, index % 64)

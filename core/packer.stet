@@ -27,15 +27,16 @@ type Field {
   is_reversed: Bool,
   is_open: Bool,
 }
+  claim @low + @span <= Int.max_value()
 
-// `shape`, `capacity` and `keys` are what the packer has been given. Only claims read them.
+// `shape` and `keys` are what the packer has been given. Only claims read them.
 pub type Packer {
   fields: List<Field>,
   is_tuple: Bool,
   index_bits: Shift,
+  pub readonly capacity: Size,
   packed: List<u64> = [],
   pub readonly shape: ProofOnly<Discriminator>,
-  pub readonly capacity: ProofOnly<Size>,
   pub readonly keys: ProofOnly<List<Key>> = proof_only([]),
 }
   claim are_for(@fields, @shape) and @is_tuple == (bare(@shape) is :tuple(_))
@@ -73,7 +74,7 @@ pub fn Packer.of(discriminator: Discriminator, count: Size) -> Packer? {
     is_tuple: root is :tuple(_),
     index_bits,
     shape: proof_only(discriminator),
-    capacity: proof_only(count),
+    capacity: count,
   }
 
   packer.packed.reserve_exact(count)
@@ -83,7 +84,7 @@ pub fn Packer.of(discriminator: Discriminator, count: Size) -> Packer? {
 // Adds the batch's next key. Returns it instead if it doesn't fit its discriminator, or if the keys
 // no longer fit in a word.
 pub inline fn Packer.add(edit self, key: Key) -> Key? {
-  proved require @keys.size < @capacity
+  require @packed.size < @capacity
   claim @shape == old @shape and @capacity == old @capacity
   claim if result is some(refused) {
     refused == key and @keys == old @keys
@@ -116,7 +117,7 @@ inline fn rebuilt(key: Key) -> Key {
 }
 
 fn Packer.widen_and_add(edit self, take key: Key) -> Key? {
-  proved require @keys.size < @capacity
+  require @packed.size < @capacity
   claim @shape == old @shape and @capacity == old @capacity
   claim if result is some(refused) {
     refused == old key and @keys == old @keys
@@ -124,8 +125,7 @@ fn Packer.widen_and_add(edit self, take key: Key) -> Key? {
     fits(@shape, old key) and @keys == old @keys + [old key]
   }
 
-  fields = @fitted_fields(key) else return key
-  @repack(fields)
+  if not @repack(key) { return key }
   word = @pack(key) else return key
   @packed.push(word)
   @keys = proof_only(@keys + [key])
@@ -162,7 +162,7 @@ pub fn Packer.sort(take self) -> List<Place> {
 
 // Turns sorted words into places.
 inline fn to_places(edit all: [u64], index_bits: Shift) {
-  proved require index_bits < 63
+  require index_bits < 63
   claim are_places_of(all, old all, index_bits)
 
   index_mask = (u64(1) << index_bits) - 1
@@ -180,7 +180,7 @@ inline fn to_places(edit all: [u64], index_bits: Shift) {
 }
 
 inline fn Packer.pack(self, key: Key) -> u64? {
-  proved require @keys.size < @capacity
+  require @packed.size < @capacity
   claim if result is some(word) {
     fits(@shape, key)
       and is_made_of_ints(key, @is_tuple, @fields.size)
@@ -233,19 +233,19 @@ fn Packer.fitted_fields(self, key: Key) -> List<Field>? {
       high = max(high, field.number_in(word))
     }
 
-    field.low = low
-    field.span = u64(try high.checked_sub(low))
+    field = Field { ..field, low, span: u64(try high.checked_sub(low)) }
   }
 
   if not lay_out(edit fields, @index_bits) { return none }
   fields
 }
 
-// Packs the same keys into other fields.
-fn Packer.repack(edit self, take fields: List<Field>) {
-  proved require @can_use(fields), is_laid_out(fields, @index_bits)
+// Packs the same keys into fields that are fitted to them and one more. Returns false if there are
+// no such fields.
+fn Packer.repack(edit self, key: Key) -> Bool {
   claim @shape == old @shape and @capacity == old @capacity and @keys == old @keys
 
+  fields = @fitted_fields(key) else return false
   for index, edit word in @packed {
     invariant every p in index..@packed.size { @packed[p] == (old @packed)[p] }
     invariant every p in 0..index {
@@ -266,13 +266,13 @@ fn Packer.repack(edit self, take fields: List<Field>) {
   }
 
   @fields = fields
+  true
 }
 
 // Gives each field its place in a word, and widens the open ones on both sides to use all of the
 // spare bits. Returns false if the fields don't fit.
 fn lay_out(edit fields: [Field], index_bits: Shift) -> Bool {
   spec given = old fields
-  proved require every field in fields { field.low + field.span <= Int.max_value() }
   claim if result {
     is_laid_out(fields, index_bits) and every at in 0..fields.size { fields[at].extends(given[at]) }
   }
@@ -332,9 +332,7 @@ fn undirected(discriminator: Discriminator) -> (read Discriminator, Bool) {
 }
 
 fn Field.of(discriminator: Discriminator, is_tuple_reversed: Bool) -> Field? {
-  claim if result is some(field) {
-    field.is_for(discriminator, is_tuple_reversed) and field.low + field.span <= Int.max_value()
-  }
+  claim if result is some(field) { field.is_for(discriminator, is_tuple_reversed) }
 
   (leaf, is_leaf_reversed) = undirected(discriminator)
   is_reversed = is_leaf_reversed != is_tuple_reversed
@@ -350,8 +348,8 @@ fn Field.least_width(self) -> Int { @span.bit_width() + Int(@is_open) }
 
 // Keeps the old range in the middle of the new one, as far as the ends of Int allow.
 fn Field.widen(edit self, span: Int) {
-  proved require @is_open, span > 2 * @span
-  claim @extends(old self) and @span == span and @low + span <= Int.max_value()
+  require @is_open, span > 2 * @span
+  claim @extends(old self) and @span == span
 
   margin = (span - Int(@span)) / 2
   @low = min(@low.checked_sub(margin) else Int.min_value(), Int.max_value() - span)
@@ -360,11 +358,12 @@ fn Field.widen(edit self, span: Int) {
 
 // A number below `low` wraps to a large distance, so one test covers both ends of the range.
 inline fn Field.pack(self, key: Key) -> u64? {
-  proved require @is_valid()
-  claim if key is :int(number) and @covers(number) {
-    result == @bits_of(number)
-  } else {
-    result is none
+  claim if @is_valid() {
+    if key is :int(number) and @covers(number) {
+      result == @bits_of(number)
+    } else {
+      result is none
+    }
   }
 
   if key is :int(number) and u64.wrap(number -% @low) <= @span { @bits_of(number) } else { none }

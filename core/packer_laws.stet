@@ -45,9 +45,7 @@ spec fn Field.width(self) -> Int { @span.bit_width() }
 spec fn Field.covers(self, number: Int) -> Bool { @low <= number <= @low + @span }
 
 spec fn Field.is_valid(self) -> Bool {
-  @width() <= max_width
-    and @low + @span <= Int.max_value()
-    and @flip == if @is_reversed { mask_of(@width()) } else { 0 }
+  @width() <= max_width and @flip == if @is_reversed { mask_of(@width()) } else { 0 }
 }
 
 // What a field's bits are for a number.
@@ -57,8 +55,14 @@ spec fn Field.code(self, number: Int) -> Int {
   if @is_reversed { mask_of(@width()) - (number - @low) } else { number - @low }
 }
 
+spec fn Field.bits_in(self, word: u64) -> u64 {
+  require @is_valid()
+
+  field_of(word, @shift, @width())
+}
+
 spec fn Field.holds(self, word: u64, number: Int) -> Bool {
-  @is_valid() and @covers(number) and field_of(word, @shift, @width()) == @code(number)
+  @is_valid() and @covers(number) and @bits_in(word) == @code(number)
 }
 
 // Whether a field is `earlier` with at least its range. If it's open, there's also room for that
@@ -107,7 +111,7 @@ spec fn is_packed(
       if at < done {
         fields[at].holds(word, number_at(key, at))
       } else {
-        field_of(word, fields[at].shift, fields[at].width()) == 0
+        fields[at].bits_in(word) == 0
       }
     }
 }
@@ -122,8 +126,7 @@ spec fn is_made_of_ints(key: Key, is_tuple: Bool, count: Int) -> Bool {
 // Whether some other fields suit the packer's discriminator, and have room for all of its keys.
 spec fn Packer.can_use(self, fields: [Field]) -> Bool {
   are_for(fields, @shape) and every at in 0..fields.size {
-    fields[at].low + fields[at].span <= Int.max_value()
-      and every index in 0..@keys.size { fields[at].covers(number_at(@keys[index], at)) }
+    every index in 0..@keys.size { fields[at].covers(number_at(@keys[index], at)) }
   }
 }
 
@@ -155,9 +158,7 @@ proof fn index_is_packed(fields: [Field], index_bits: Int, index: u64, key: Key)
 
   edges_fall(fields, index_bits)
   bit_laws.low_bits_alone(index, index_bits, edge(fields, index_bits, 0))
-  prove every at in 0..fields.size {
-    field_of(index, fields[at].shift, fields[at].width()) == 0
-  } by {
+  prove every at in 0..fields.size { fields[at].bits_in(index) == 0 } by {
     if fields[at].width() > 0 { bit_laws.low_bits_alone(index, index_bits, fields[at].shift) }
   }
 }
@@ -184,25 +185,47 @@ proof fn field_is_packed(
   field = fields[at]
   value = u64(field.code(number_at(key, at)))
   next = word | value <<% field.shift
-  edges_fall(fields, index_bits)
   prove next == word | field.bits_of(number_at(key, at))
+  prove value <= mask_of(field.width())
+  only_one_field_is_set(fields, index_bits, word, at, value)
+  prove field.holds(next, number_at(key, at))
+  prove every other in 0..at { fields[other].holds(next, number_at(key, other)) }
+  prove is_packed(fields, index_bits, next, index, key, at + 1)
+}
+
+proof fn only_one_field_is_set(fields: [Field], index_bits: Int, word: u64, at: Int, value: u64) {
+  spec field = fields[at]
+  spec next = word | value <<% field.shift
+  spec top = edge(fields, index_bits, 0)
+
+  require 0 <= at < fields.size, is_laid_out(fields, index_bits), value <= mask_of(field.width())
+  require field.bits_in(word) == 0
+
+  claim field.bits_in(next) == value
+  claim every other in 0..fields.size {
+    other == at or fields[other].bits_in(next) == fields[other].bits_in(word)
+  }
+
+  claim next & mask_of(index_bits) == word & mask_of(index_bits)
+    and above(next, top) == above(word, top)
+
+  edges_fall(fields, index_bits)
   if field.width() == 0 {
     prove next == word
   } else {
     bit_laws.field_is_set(word, value, field.shift, field.width())
-    bit_laws.higher_bits_stay(word, value, field.shift, field.width(), edge(fields, index_bits, 0))
+    bit_laws.higher_bits_stay(word, value, field.shift, field.width(), top)
     bit_laws.lower_field_stays(word, value, field.shift, 0, index_bits)
-    prove every other in 0..fields.size {
-      if other != at {
-        field_of(next, fields[other].shift, fields[other].width())
-          == field_of(word, fields[other].shift, fields[other].width())
-      }
-    } by {
-      if fields[other].width() > 0 and other < at {
+    prove every other in 0..at { fields[other].bits_in(next) == fields[other].bits_in(word) } by {
+      if fields[other].width() > 0 {
         bit_laws.higher_bits_stay(word, value, field.shift, field.width(), fields[other].shift)
       }
+    }
 
-      if fields[other].width() > 0 and other > at {
+    prove every other in at + 1..fields.size {
+      fields[other].bits_in(next) == fields[other].bits_in(word)
+    } by {
+      if fields[other].width() > 0 {
         bit_laws.lower_field_stays(
           word,
           value,

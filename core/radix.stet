@@ -461,7 +461,7 @@ inline fn Layout.word_for(
   string: ProofOnly<List<u8>>,
   pivot_string: ProofOnly<List<u8>>,
 ) -> u64 {
-  proved require index <= mask_of(@index_bits), own.size == pivot.size == padding
+  require index <= @index_mask(), own.size == padding, pivot.size == padding
   claim @index_in(result) == index
   claim if begins(own, string, size) and begins(pivot, pivot_string, pivot_size) {
     @describes(result, string, pivot_string)
@@ -473,7 +473,13 @@ inline fn Layout.word_for(
   is_after = (left > 0) & ((shared == pivot_size) | (own[shared] > pivot[shared]))
   distance = shared + Int(is_after) * 2 * (max_shared - shared)
   window = own.load_be64(shared) & ~(u64.max_value() >> (8 * min(left, @window_size)))
-  word = @joined(u64(distance), window, u64(min(left, @window_size + 1)), index)
+  counted = u64(min(left, @window_size + 1))
+  word = (u64(distance) <<% distance_shift)
+    | (window >> (64 - distance_shift))
+    | (counted <<% @index_bits)
+    | index
+
+  proof fields_read_back(self, word, u64(distance), window, counted, index)
   proof loaded_window(own, shared, min(left, @window_size))
   proof if begins(own, string, size) and begins(pivot, pivot_string, pivot_size) {
     prove shared_at(distance) == shared and is_distance(distance, string, pivot_string)
@@ -482,15 +488,6 @@ inline fn Layout.word_for(
   }
 
   word
-}
-
-inline fn Layout.joined(self, distance: u64, window: u64, left: u64, index: u64) -> u64 {
-  proved require distance < 64, left < 8, index <= mask_of(@index_bits)
-  proved require window & (u64.max_value() >> (8 * @window_size)) == 0
-  claim distance_in(result) == distance and @window_in(result) == window by bits
-  claim @left_in(result) == left and @index_in(result) == index and @is_clean(result) by bits
-
-  (distance <<% distance_shift) | (window >> (64 - distance_shift)) | (left <<% @index_bits) | index
 }
 
 // Returns how many of their first 32 bytes two blocks share.

@@ -104,6 +104,57 @@ proof fn window_decides(a: u64, b: u64, size: Int, x: [u8], y: [u8]) {
   if a == b and x.size < min(y.size, size + 1) { less_past(x, y, x.size) }
 }
 
+proof fn fields_read_back(
+  layout: Layout,
+  word: u64,
+  distance: u64,
+  window: u64,
+  left: u64,
+  index: u64,
+) {
+  spec high = (distance <<% distance_shift) | (window >> (64 - distance_shift))
+
+  require distance < 64, left < 8, index <= mask_of(layout.index_bits)
+  require window & (u64.max_value() >> (8 * layout.window_size)) == 0
+  require word == high | (left <<% layout.index_bits) | index
+
+  claim distance_in(word) == distance and layout.window_in(word) == window
+  claim layout.left_in(word) == left and layout.index_in(word) == index and layout.is_clean(word)
+
+  edge = distance_shift - 8 * layout.window_size
+  low = (left <<% layout.index_bits) | index
+  low_fields_read_back(left, index, layout.index_bits)
+  prove low <= mask_of(edge) and word == high | low
+  high_fields_read_back(distance, window, low, layout.window_size)
+  low_bits_decide(word, low, edge, layout.index_bits)
+}
+
+proof fn low_fields_read_back(left: u64, index: u64, index_bits: Int) {
+  spec low = (left <<% index_bits) | index
+
+  require 0 <= index_bits <= 47, left < 8, index <= mask_of(index_bits)
+
+  claim (low >> index_bits) & 7 == left and low & mask_of(index_bits) == index by bits
+  claim low >> (index_bits + left_bits) == 0 and low <= mask_of(index_bits + left_bits) by bits
+}
+
+proof fn high_fields_read_back(distance: u64, window: u64, low: u64, size: Int) {
+  spec word = (distance <<% distance_shift) | (window >> (64 - distance_shift)) | low
+
+  require 1 <= size <= 6, distance < 64, window & (u64.max_value() >> (8 * size)) == 0
+  require low <= mask_of(distance_shift - 8 * size)
+
+  claim word >> distance_shift == distance
+    and word & mask_of(distance_shift - 8 * size) == low by bits
+  claim (word <<% (64 - distance_shift)) & ~(u64.max_value() >> (8 * size)) == window by bits
+}
+
+proof fn low_bits_decide(word: u64, low: u64, edge: Int, index_bits: Int) {
+  require 0 <= index_bits, index_bits + left_bits <= edge < 64, word & mask_of(edge) == low
+  claim (word >> index_bits) & 7 == (low >> index_bits) & 7 by bits
+  claim word & mask_of(index_bits) == low & mask_of(index_bits) by bits
+}
+
 // Words compare by their distances, then by their windows, and then by what was left.
 proof fn fields_decide(layout: Layout, a: u64, b: u64) {
   require a <= b, layout.is_clean(a), layout.is_clean(b)
