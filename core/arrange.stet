@@ -136,9 +136,6 @@ pub fn ranks(places: [Place]) -> List<Int> {
   var numbers = List.filled(places.size, 0), rank = -1
   for at, place in places {
     invariant rank == places[..at].count(each => is_first(each)) - 1
-    invariant if is_order(places) {
-      every p in 0..at { numbers[index_of(places[p])] == group_at(places, p) }
-    }
 
     if places.get(at + walker_count) is some(ahead) { numbers.prefetch(index_of(ahead)) }
     rank += Int(is_first(place))
@@ -163,12 +160,9 @@ inline fn keep_firsts(edit places: List<Place>) -> List<u64> {
   claim if is_order(given) { are_marked(places, result) }
 
   var kept = List.filled(places.size.ceil_div(64), u64(0)), count = 0
-  proof zero_has_no_bits()
-  proof marks.none_between(kept, 0, 64 * kept.size)
   for at in 0..places.size {
     invariant 0 <= count <= at and every p in at..given.size { places[p] == given[p] }
     invariant places[..count] == given[..at].filter(each => is_first(each))
-    invariant if is_order(given) { are_marked(places[..count], kept) }
     invariant if is_order(given) {
       every p in at..given.size { not is_marked(kept, index_of(given[p])) }
     }
@@ -194,15 +188,7 @@ inline fn renumber(edit places: [Place], kept: [u64], kept_before: [Int]) {
 
   claim if is_ready and are_marked(old places, kept) { is_order(places) }
 
-  for at, edit place in places {
-    invariant if is_ready {
-      every p in 0..at {
-        index_of(places[p]) == marks_below(kept, index_of((old places)[p]))
-      }
-    }
-
-    invariant every p in at..places.size { places[p] == (old places)[p] }
-
+  for edit place in places {
     place = place_of(u64(marks.new_index(kept, kept_before, index_of(place))), true)
   }
 }
@@ -216,19 +202,12 @@ inline fn fill_each_place<T: Any>(edit values: [T], places: [Place]) {
 
   var sources = [u8(0); tiny_batch], targets = [u8(0); tiny_batch]
   for at, place in places {
-    invariant if is_order(places) {
-      every p in 0..at {
-        sources[p] == index_of(places[p]) and targets[index_of(places[p])] == p
-      }
-    }
-
     sources[at] = u8(index_of(place))
     targets[index_of(place)] = u8(at)
   }
 
   proof if is_order(places) { order_has_every_index(places) }
   for at in 0..values.size {
-    invariant is_permutation(values, old values)
     invariant if is_order(places) {
       every p in at..values.size {
         at <= sources[p] < values.size
@@ -266,7 +245,6 @@ inline fn follow_each_cycle<T: Any>(edit values: [T], edit places: [Place]) {
   claim is_permutation(values, given)
 
   for start in 0..values.size {
-    invariant is_permutation(values, given)
     invariant if is_order(order) { is_copy_of(places, order) }
     invariant if is_order(order) {
       every p in 0..values.size {
@@ -366,18 +344,13 @@ fn follow_many_cycles<T: Any>(edit values: [T], edit places: [Place]) {
 
   var walkers = List<Walker>(), unvisited = 0
   loop {
-    invariant is_permutation(values, given)
-    invariant if is_order(order) { is_copy_of(places, order) }
-    invariant if is_order(order) { are_walking(walkers, values, places, given, order) }
     invariant if is_order(order) { is_right_behind(walkers, values, places, given, order) }
     invariant 0 <= unvisited <= values.size and every p in 0..unvisited { places[p] >= visited }
 
     while walkers.size < walker_count and unvisited < values.size {
-      invariant is_permutation(values, given)
       invariant if is_order(order) { is_copy_of(places, order) }
       invariant if is_order(order) { are_walking(walkers, values, places, given, order) }
       invariant if is_order(order) { is_right_behind(walkers, values, places, given, order) }
-      invariant 0 <= unvisited <= values.size and every p in 0..unvisited { places[p] >= visited }
 
       if places[unvisited] < visited {
         source = visit(values, edit places, unvisited)
@@ -395,7 +368,6 @@ fn follow_many_cycles<T: Any>(edit values: [T], edit places: [Place]) {
       invariant if is_order(order) { is_copy_of(places, order) }
       invariant if is_order(order) { are_walking(walkers, values, places, given, order) }
       invariant if is_order(order) { is_right_behind(walkers, values, places, given, order) }
-      invariant 0 <= unvisited <= values.size and every p in 0..unvisited { places[p] >= visited }
 
       Walker { start, at, source } = walkers[number]
       if places[source] < visited {

@@ -15,7 +15,6 @@ pub proof fn order_is_ignored(a: [[u8]], b: [[u8]]) {
   require is_permutation(a, b)
   claim sorted_bytes(a) == sorted_bytes(b)
 
-  permutation_transitive(in_order(a), a, b)
   only_one_order(in_order(a), b)
 }
 
@@ -51,7 +50,6 @@ proof fn only_one_order(sorted: [[u8]], strings: [[u8]]) {
   require is_permutation(sorted, strings), never_falls(sorted)
   claim sorted == in_order(strings)
 
-  permutation_transitive(sorted, strings, in_order(strings))
   permutation_sorted(sorted, in_order(strings), (a, b) => a.less(b))
 }
 
@@ -82,16 +80,6 @@ spec fn is_rearranged(bytes: [u8], given: [u8], bounds: [Size]) -> Bool {
       == given[..bounds[0]] + sorted_bytes(strings_of(given, bounds))
 }
 
-proof fn listed_once(numbers: [Int], number: Int) {
-  require every late in 0..numbers.size {
-    every early in 0..late { numbers[early] != numbers[late] }
-  }
-
-  claim numbers.count_of(number) == Int(numbers.has(number))
-
-  if numbers.size > 0 { listed_once(numbers[..numbers.size - 1], number) }
-}
-
 proof fn shuffle_is_permutation(order: [Int]) {
   require is_shuffle(order)
   claim is_permutation(order, range_list(0, order.size))
@@ -100,8 +88,6 @@ proof fn shuffle_is_permutation(order: [Int]) {
   pigeonhole_in_range(order, index => index, 0, order.size)
   prove every index in order + all { order.count_of(index) == all.count_of(index) } by {
     prove 0 <= index < order.size and all[index] == index
-    listed_once(order, index)
-    listed_once(all, index)
   }
 }
 
@@ -126,11 +112,9 @@ proof fn order_gives_sorted_bytes(bytes: [u8], bounds: [Size], order: [Int]) {
   claim sorted_bytes(strings).size == bounds[order.size] - bounds[0]
 
   shuffle_is_permutation(order)
-  permutation_map(order, range_list(0, order.size), index => strings.get(index) else [])
   prove picked(strings, range_list(0, order.size)) == strings
   only_one_order(picked(strings, order), strings)
   joined_size(in_order(strings))
-  permutation_sum(in_order(strings), strings, string => string.size)
   size_between_bounds(bytes, bounds, order.size)
 }
 
@@ -138,8 +122,6 @@ proof fn joined_further(strings: [[u8]], at: Int) {
   require 0 <= at < strings.size
   claim joined(strings[..at + 1]) == joined(strings[..at]) + strings[at]
   claim joined(strings[..at + 1]).size <= joined(strings).size
-
-  prove strings == strings[..at + 1] + strings[at + 1..]
 }
 
 // Whether the bounds are of strings that can be sorted, with room to read past the last.
@@ -180,30 +162,10 @@ proof fn weight_follows_bytes(bytes: [u8], bounds: [Size], i: Int, j: Int) {
     }
 
   keys = sort_keys(bytes, bounds)
-  unfold weight(bytes, bounds, i)
-  unfold weight(bytes, bounds, j)
   string_order.positions_follow_strings(keys, i, j)
-  string_order.positions_follow_strings(keys, j, i)
-  less_order(keys[i], keys[j], keys[i])
   prove keys[i][..16] == a and keys[i][16..] == bytes[bounds[i]..bounds[i + 1]]
   prove keys[j][..16] == b and keys[j][16..] == bytes[bounds[j]..bounds[j + 1]]
   if a == b { less_past(keys[i], keys[j], 16) } else { less_before(keys[i], keys[j], 16) }
-}
-
-proof fn halves_decide(a: [u8], b: [u8]) {
-  require a.size == 16, b.size == 16
-  claim (a == b) == (a.load_be64(0) == b.load_be64(0) and a.load_be64(8) == b.load_be64(8))
-  claim a.less(b)
-    == (a.load_be64(0) < b.load_be64(0)
-      or a.load_be64(0) == b.load_be64(0) and a.load_be64(8) < b.load_be64(8))
-
-  loads_64(a, 0)
-  loads_64(a, 8)
-  loads_64(b, 0)
-  loads_64(b, 8)
-  big_endian_order(a[..8], b[..8])
-  big_endian_order(a[8..], b[8..])
-  if a[..8] == b[..8] { less_past(a, b, 8) } else { less_before(a, b, 8) }
 }
 
 // If two strings differ before either ends, what follows them can't reverse their order.
@@ -299,6 +261,4 @@ proof fn insertion_is_ranked(bytes: [u8], bounds: [Size], order: [Int], rank: In
   shuffle_is_permutation(order)
   weights = order.map(index => weight(bytes, bounds, index))
   count_splits(weights, limit)
-  prove rank == order.count(index => weight(bytes, bounds, index) <= limit)
-  prove rank == weights.count(each => each <= limit)
 }

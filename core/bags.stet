@@ -72,12 +72,7 @@ inline fn order_of_three(bytes: [u8], bounds: [Size]) -> Int {
 
   (ab, ac, bc) =
     (swaps(bytes, bounds, 0, 1), swaps(bytes, bounds, 0, 2), swaps(bytes, bounds, 1, 2))
-  order = ranked(1, 1 - ab + bc) | ranked(2, 2 - ac - bc)
-  prove if is_bag(bytes, bounds) { is_ranked(bytes, bounds, indexes_in(order, 3)) } by {
-    cases ab, ac, bc
-  }
-
-  order
+  ranked(1, 1 - ab + bc) | ranked(2, 2 - ac - bc)
 }
 
 inline fn order_of_four(bytes: [u8], bounds: [Size]) -> Int {
@@ -90,11 +85,7 @@ inline fn order_of_four(bytes: [u8], bounds: [Size]) -> Int {
     (swaps(bytes, bounds, 1, 2), swaps(bytes, bounds, 1, 3), swaps(bytes, bounds, 2, 3))
   (b, c, d) = (1 - ab + bc + bd, 2 - ac - bc + cd, 3 - ad - bd - cd)
   order = ranked(1, b) | ranked(2, c) | ranked(3, d)
-  proof if is_bag(bytes, bounds) {
-    prove 0 <= b < 4 and 0 <= c < 4 and 0 <= d < 4 and b != c and b != d and c != d
-    four_are_ranked(order, b, c, d)
-  }
-
+  proof if is_bag(bytes, bounds) { four_are_ranked(order, b, c, d) }
   order
 }
 
@@ -107,6 +98,8 @@ inline fn order_of_few(bytes: [u8], bounds: [Size], count: Int) -> Int {
   var order = 0
   for own in 1..count {
     invariant 0 <= order < 1 << (4 * own)
+
+    // The strings before this one are in order.
     invariant if is_ready { is_ranked(bytes, bounds, indexes_in(order, own)) }
 
     var rank = own
@@ -170,17 +163,13 @@ inline fn swaps(bytes: [u8], bounds: [Size], early: Int, late: Int) -> Int {
   b = bytes[bounds[late]..bounds[late] + 16]
   proof if is_bag(bytes, bounds) { weight_follows_bytes(bytes, bounds, late, early) }
   (a_high, a_low, b_high, b_low) = (a.load_be64(0), a.load_be64(8), b.load_be64(0), b.load_be64(8))
-  proof halves_decide(b, a)
   prove (((a_high ^ b_high) | (a_low ^ b_low)) == 0)
     == (a_high == b_high and a_low == b_low) by bits
   if ((a_high ^ b_high) | (a_low ^ b_low)) == 0 {
-    prove b == a
     return Int(bytes[bounds[late]..bounds[late + 1]].less(bytes[bounds[early]..bounds[early + 1]]))
   }
 
-  is_less = (b_high < a_high) | ((b_high == a_high) & (b_low < a_low))
-  prove b != a and is_less == b.less(a)
-  Int(is_less)
+  Int((b_high < a_high) | ((b_high == a_high) & (b_low < a_low)))
 }
 
 inline fn rearrange_small(edit bytes: [u8], bounds: [Size], count: Int, order: Int) {
@@ -190,7 +179,6 @@ inline fn rearrange_small(edit bytes: [u8], bounds: [Size], count: Int, order: I
   claim if is_ready { is_rearranged(bytes, old bytes, bounds) }
 
   proof if is_ready { ranked_sorts(bytes, bounds, indexes_in(order, count)) }
-  prove range_list(0, count).map(at => index_in(order, at)) == indexes_in(order, count)
   rearrange(edit bytes, bounds, count, at => index_in(order, at))
 }
 

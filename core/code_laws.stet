@@ -87,6 +87,5 @@ proof fn bytes_keep_their_order(a: [u8], b: [u8], after_a: [u8], after_b: [u8]) 
   if a.size > 0 and a[0] == b[0] {
     bytes_keep_their_order(a[1..], b[1..], after_a, after_b)
     prove (text_code(a) + after_a)[1..] == text_code(a[1..]) + after_a
-    prove (text_code(b) + after_b)[1..] == text_code(b[1..]) + after_b
   }
 }

@@ -140,8 +140,6 @@ fn copy_plus_one(from: [u8], edit to: [u8]) {
   claim every k in 0..from.size { to[k] == from[k] +% 1 }
 
   for start in 0..from.size by 64 {
-    invariant every k in 0..min(start, from.size) { to[k] == from[k] +% 1 }
-
     for piece in 0..4 {
       invariant every k in 0..min(start + 16 * piece, from.size) { to[k] == from[k] +% 1 }
 

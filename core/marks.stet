@@ -32,7 +32,6 @@ pub inline fn mark_if(edit marks: [u64], index: Size, is_wanted: Bool) {
   claim marks_below(marks, 64 * marks.size)
     == marks_below(old marks, 64 * marks.size) + Int(is_wanted and not is_marked(old marks, index))
 
-  proof set_bit_if(marks[index >> 6], index & 63, is_wanted)
   marks[index >> 6] |= u64(Int(is_wanted)) << (index & 63)
   proof if is_wanted { one_more(marks, old marks, index, 64 * marks.size) }
 }
@@ -52,7 +51,6 @@ pub inline fn gather<T: Any>(edit values: [T], marks: [u64]) -> List<Int> {
   for block, bits in marks {
     invariant next == marks_below(marks, 64 * block) and before.size == block
     invariant every earlier in 0..block { before[earlier] == marks_below(marks, 64 * earlier) }
-    invariant is_gathered(values, old values, marks, 64 * block)
 
     before.push(next)
     var rest = bits
@@ -68,11 +66,6 @@ pub inline fn gather<T: Any>(edit values: [T], marks: [u64]) -> List<Int> {
       index = 64 * block + rest.trailing_zeros()
       proof lowest_bit(rest)
       proof none_between(marks, from, index)
-      prove every earlier in 0..index {
-        if is_marked(marks, earlier) { marks_below(marks, earlier) < next }
-      } by {
-        later_has_more(marks, earlier, index)
-      }
 
       values.swap(next, index)
       next += 1
@@ -80,7 +73,6 @@ pub inline fn gather<T: Any>(edit values: [T], marks: [u64]) -> List<Int> {
       spec from = index + 1
     }
 
-    proof zero_has_no_bits()
     proof none_between(marks, from, 64 * block + 64)
   }
 
@@ -107,7 +99,7 @@ spec fn is_gathered<T: Exact>(values: [T], given: [T], marks: [u64], end: Int) -
   }
 }
 
-pub proof fn later_has_more(marks: [u64], early: Int, late: Int) {
+proof fn later_has_more(marks: [u64], early: Int, late: Int) {
   require 0 <= early < late, is_marked(marks, early)
 
   about marks_below(marks, early), marks_below(marks, late)
@@ -116,7 +108,7 @@ pub proof fn later_has_more(marks: [u64], early: Int, late: Int) {
   if early + 1 < late { later_has_more(marks, early, late - 1) }
 }
 
-pub proof fn none_between(marks: [u64], start: Int, end: Int) {
+proof fn none_between(marks: [u64], start: Int, end: Int) {
   require 0 <= start <= end, every index in start..end { not is_marked(marks, index) }
   claim marks_below(marks, end) == marks_below(marks, start)
 
@@ -158,7 +150,5 @@ proof fn ones_below(marks: [u64], block: Int, bit: Int) {
 proof fn next_bit(word: u64, bit: Int) {
   require 0 <= bit < 63
   claim (word & ((u64(1) << (bit + 1)) - 1)).count_ones()
-      == (word & ((u64(1) << bit) - 1)).count_ones() + Int(has_bit(word, bit)) by {
-    cases bit
-  }
+    == (word & ((u64(1) << bit) - 1)).count_ones() + Int(has_bit(word, bit))
 }

@@ -58,11 +58,7 @@ pub fn Packer.of(discriminator: Discriminator, count: Size) -> Packer? {
   var fields = List<Field>()
   if root is :tuple(parts) {
     fields.reserve_exact(parts.size)
-    for at, part in parts {
-      invariant fields.size == at and every p in 0..at { fields[p].is_for(parts[p], is_reversed) }
-
-      fields.push(try Field.of(part, is_reversed))
-    }
+    for part in parts { fields.push(try Field.of(part, is_reversed)) }
   } else {
     fields.push(try Field.of(root, is_reversed))
   }
@@ -168,7 +164,6 @@ inline fn to_places(edit all: [u64], index_bits: Shift) {
   index_mask = (u64(1) << index_bits) - 1
   var previous = ~(all.first() else 0)
   for at, edit word in all {
-    invariant every p in at..all.size { all[p] == (old all)[p] }
     invariant at == all.size or previous == if at == 0 { ~all[0] } else { (old all)[at - 1] }
     invariant are_places_of(all[..at], (old all)[..at], index_bits)
 
@@ -200,8 +195,8 @@ inline fn Packer.pack(self, key: Key) -> u64? {
   :tuple(items) = key else return none
   if items.size != @fields.size { return none }
   for at, item in items {
+    // The fields are filled in one at a time, and none disturbs another.
     invariant is_packed(@fields, @index_bits, word, @keys.size, key, at)
-    invariant every p in 0..at { items[p] is :int(_) }
 
     bits = try @fields[at].pack(item)
     proof field_is_packed(@fields, @index_bits, word, @keys.size, key, at)
@@ -218,7 +213,6 @@ fn Packer.fitted_fields(self, key: Key) -> List<Field>? {
 
   var fields = copy @fields
   for at, edit field in fields {
-    invariant @can_use(fields)
     invariant every p in at..fields.size { fields[p] == @fields[p] }
 
     if not field.is_open { continue }
@@ -228,7 +222,6 @@ fn Packer.fitted_fields(self, key: Key) -> List<Field>? {
     for index, word in @packed {
       invariant low <= high and every p in 0..index { low <= number_at(@keys[p], at) <= high }
 
-      prove field.holds(word, number_at(@keys[index], at))
       low = min(low, field.number_in(word))
       high = max(high, field.number_in(word))
     }
@@ -247,16 +240,9 @@ fn Packer.repack(edit self, key: Key) -> Bool {
 
   fields = @fitted_fields(key) else return false
   for index, edit word in @packed {
-    invariant every p in index..@packed.size { @packed[p] == (old @packed)[p] }
-    invariant every p in 0..index {
-      is_packed(fields, @index_bits, @packed[p], p, @keys[p], fields.size)
-    }
-
     var repacked = u64(index)
     proof index_is_packed(fields, @index_bits, repacked, @keys[index])
     for at, field in fields {
-      invariant is_packed(fields, @index_bits, repacked, index, @keys[index], at)
-
       prove @fields[at].holds(word, number_at(@keys[index], at))
       proof field_is_packed(fields, @index_bits, repacked, index, @keys[index], at)
       repacked |= field.bits_of(@fields[at].number_in(word))
@@ -383,6 +369,5 @@ inline fn Field.number_in(self, word: u64) -> Int {
   claim if @is_valid() { @code(result) == field_of(word, @shift, @width()) }
 
   mask = (u64(1) << @span.bit_width()) - 1
-  proof bit_laws.flip_reverses((word >> @shift) & mask, @width())
   @low + Int(((word >> @shift) ^ @flip) & mask)
 }

@@ -156,8 +156,6 @@ proof fn index_is_packed(fields: [Field], index_bits: Int, index: u64, key: Key)
   require is_laid_out(fields, index_bits), index <= mask_of(index_bits)
   claim is_packed(fields, index_bits, index, index, key, 0)
 
-  edges_fall(fields, index_bits)
-  bit_laws.low_bits_alone(index, index_bits, edge(fields, index_bits, 0))
   prove every at in 0..fields.size { fields[at].bits_in(index) == 0 } by {
     if fields[at].width() > 0 { bit_laws.low_bits_alone(index, index_bits, fields[at].shift) }
   }
@@ -184,13 +182,7 @@ proof fn field_is_packed(
 
   field = fields[at]
   value = u64(field.code(number_at(key, at)))
-  next = word | value <<% field.shift
-  prove next == word | field.bits_of(number_at(key, at))
-  prove value <= mask_of(field.width())
   only_one_field_is_set(fields, index_bits, word, at, value)
-  prove field.holds(next, number_at(key, at))
-  prove every other in 0..at { fields[other].holds(next, number_at(key, other)) }
-  prove is_packed(fields, index_bits, next, index, key, at + 1)
 }
 
 proof fn only_one_field_is_set(fields: [Field], index_bits: Int, word: u64, at: Int, value: u64) {
@@ -210,9 +202,7 @@ proof fn only_one_field_is_set(fields: [Field], index_bits: Int, word: u64, at: 
     and above(next, top) == above(word, top)
 
   edges_fall(fields, index_bits)
-  if field.width() == 0 {
-    prove next == word
-  } else {
+  if field.width() > 0 {
     bit_laws.field_is_set(word, value, field.shift, field.width())
     bit_laws.higher_bits_stay(word, value, field.shift, field.width(), top)
     bit_laws.lower_field_stays(word, value, field.shift, 0, index_bits)

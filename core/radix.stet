@@ -93,6 +93,7 @@ fn Batch.sort_in_parallel(self, edit all: [u64]) {
   }
 }
 
+// Takes each of the long runs a step further, and returns the long runs that they split into.
 fn Batch.step_each(self, edit all: [u64], runs: [Run]) -> List<Run> {
   require runs.size > 0
   spec given = old all
@@ -107,6 +108,8 @@ fn Batch.step_each(self, edit all: [u64], runs: [Run]) -> List<Run> {
   })
 
   proof if is_ready { runs_are_even_parts(self, given, runs, edges) }
+
+  // An invariant can't name the results so far, so the proof keeps its own list of them.
   spec var seen: List<List<Run>> = []
   found = parallel.map_parts(edit all, edges, (part, edit members) => {
     invariant every at in 0..all.size { edges[0] <= at < edges[part] or all[at] == given[at] }
@@ -125,10 +128,7 @@ fn Batch.step_each(self, edit all: [u64], runs: [Run]) -> List<Run> {
 
   proof if is_ready {
     prove found == seen
-    prove all[..edges[0]] == given[..edges[0]]
-      and all[edges[found.size]..] == given[edges[found.size]..]
     join_parts(self, all, 0, edges, found, found.size)
-    join(self, all, 0, edges[found.size], found.flat_map(list => list), [], 0)
   }
 
   found.flatten()
@@ -165,21 +165,12 @@ fn Batch.step_in_parallel(self, edit members: [u64], run: Run) -> List<Run> {
 
   spec sorted = members
   edges = @piece_edges(members, run)
-  spec var seen: List<List<Run>> = []
   found = parallel.map_parts(edit members, edges, (part, edit piece) => {
     invariant every at in edges[part]..members.size { members[at] == sorted[at] }
-    invariant seen.size == part and (not is_ready or @are_pending(members, run.start, edges, seen))
 
     prove piece == sorted[edges[part]..edges[part + 1]]
-    long = @finish_piece(edit piece, run.start + edges[part], run.offset)
-    spec seen = seen + [long]
-    long
+    @finish_piece(edit piece, run.start + edges[part], run.offset)
   })
-
-  proof if is_ready {
-    prove found == seen
-    join_parts(self, members, run.start, edges, found, found.size)
-  }
 
   found.flatten()
 }
@@ -198,7 +189,6 @@ inline fn Batch.piece_edges(self, sorted: [u64], run: Run) -> List<Int> {
       and edges[0] == 0
       and edges[edges.size - 1] == end
       and are_edges(edges, sorted.size)
-    invariant if is_ready { @are_stepped(sorted, edges, run) }
     invariant if is_ready { @is_stepped(sorted[end..], run.start + end, run.offset) }
 
     last = sorted[min(end + piece_size, sorted.size) - 1]
@@ -209,8 +199,6 @@ inline fn Batch.piece_edges(self, sorted: [u64], run: Run) -> List<Int> {
       }
 
       cut(self, sorted[end..], run.start + end, run.offset, size)
-      prove sorted[end..][..size] == sorted[end..end + size]
-        and sorted[end..][size..] == sorted[end + size..]
     }
 
     end += size
@@ -228,23 +216,13 @@ inline fn Batch.finish_piece(self, edit piece: [u64], base: Size, offset: Size) 
 
   var runs = List<Run>(), long = List<Run>(), end = piece.size
   @split(edit piece, proof_only(base), 0, offset, edit runs)
-  spec before = piece
   if runs.last() is some(last) and last.end - last.start > long_run {
-    proof if is_ready { take_last(self, piece, base, runs) }
     long.push(Run { start: base + last.start, end: base + last.end, offset: last.offset })
     end = last.start
-    proof if is_ready {
-      prove piece[end..][..last.end - end] == piece[last.start..last.end]
-        and piece[end..][last.end - end..] == piece[last.end..]
-      join(self, piece[end..], base + end, last.end - end, long, [], base + end)
-    }
-
     runs.pop()
   }
 
   @sort_runs(edit piece[..end], proof_only(base), runs)
-  prove piece[end..] == before[end..]
-  proof if is_ready { join(self, piece, base, end, [], long, base) }
   long
 }
 
@@ -257,20 +235,10 @@ simd fn Batch.sort_runs(self, edit all: [u64], base: ProofOnly<Size>, take first
   while runs.pop() is some(run) {
     invariant if is_ready { @is_pending(all, base, runs, 0) }
 
-    spec earlier = runs
-    spec before = all
     proof if is_ready { take_last(self, all, base, runs + [run]) }
     edit members = all[run.start..run.end]
     @step(edit members, proof_only(base + run.start), run.offset, edit scratch)
     @split(edit members, proof_only(base + run.start), run.start, run.offset, edit runs)
-    proof if is_ready {
-      prove all[..run.end][..run.start] == before[..run.start]
-        and all[run.end..] == before[run.end..]
-      prove all[..run.end][run.start..] == all[run.start..run.end]
-      join(self, all[..run.end], base, run.start, earlier, runs[earlier.size..], 0)
-      prove earlier + runs[earlier.size..] == runs
-      join(self, all, base, run.end, runs, [], 0)
-    }
   }
 }
 
@@ -324,7 +292,6 @@ inline fn Batch.split(
   var start = 0
   while start < sorted.size {
     invariant 0 <= start <= sorted.size and sorted[start..] == given[start..]
-    invariant kept <= runs.size and runs[..kept] == old runs
     invariant if is_ready { @is_stepped(given[start..], base + start, offset) }
     invariant if is_ready { @is_pending(sorted[..start], base, runs[kept..], first) }
 
@@ -332,9 +299,7 @@ inline fn Batch.split(
     end = start + @layout.tie_count(sorted[start..])
     spec tied = given[start..][..end - start]
     spec before = sorted
-    spec earlier = runs
     proof if is_ready { cut(self, given[start..], base + start, offset, end - start) }
-    prove tied == sorted[start..end] and given[start..][end - start..] == given[end..]
     if end - start > 1 and @layout.has_more(word) {
       proof if is_ready { ties_are_a_run(self, tied, base + start, offset) }
       runs.push(Run {
@@ -359,14 +324,6 @@ inline fn Batch.split(
       }
 
       prove if is_ready { @is_done(sorted[start..end], base + start) }
-    }
-
-    proof if is_ready {
-      prove sorted[..end][..start] == before[..start]
-        and sorted[..end][start..] == sorted[start..end]
-      prove @is_pending(sorted[start..end], base + start, runs[earlier.size..], first + start)
-      join(self, sorted[..end], base, start, earlier[kept..], runs[earlier.size..], first)
-      prove earlier[kept..] + runs[earlier.size..] == runs[kept..]
     }
 
     start = end
@@ -418,9 +375,7 @@ inline fn Batch.load(self, edit run: [u64], pivot_word: u64, offset: Size) -> Bo
   var previous: u64 = 0, is_unsorted = false
   for at in 0..run.size {
     invariant every p in 0..at { @is_loaded(run[p], (old run)[p], pivot_word, offset) }
-    invariant every p in at..run.size { run[p] == (old run)[p] }
     invariant at == 0 or previous == run[at - 1]
-    invariant is_unsorted or every p in 1..at { run[p - 1] <= run[p] }
 
     // A run's strings come from all over the batch, so this loop would mostly wait for memory.
     if at + 2 * lookahead < run.size {
@@ -451,6 +406,7 @@ inline fn Batch.load(self, edit run: [u64], pivot_word: u64, offset: Size) -> Bo
 }
 
 // Returns the word for a string of `size` bytes that begins a block. The pivot begins another.
+// Only the claim reads the whole strings.
 inline fn Layout.word_for(
   self,
   index: u64,
@@ -483,8 +439,6 @@ inline fn Layout.word_for(
   proof loaded_window(own, shared, min(left, @window_size))
   proof if begins(own, string, size) and begins(pivot, pivot_string, pivot_size) {
     prove shared_at(distance) == shared and is_distance(distance, string, pivot_string)
-    prove is_window(window, @window_size, string[shared..])
-    unfold @describes(word, string, pivot_string)
   }
 
   word
@@ -497,11 +451,9 @@ inline fn shared_bytes(a: [u8], b: [u8]) -> Int {
   claim result == 32 or a[result] != b[result]
 
   var differing: u32 = 0
-  proof zero_has_no_bits()
   for k in 0..32 {
     invariant every j in 0..32 { has_bit32(differing, j) == (j < k and a[j] != b[j]) }
 
-    proof set_bit_if32(differing, k, a[k] != b[k])
     differing |= if a[k] != b[k] { u32(1) << k } else { 0 }
   }
 

@@ -128,13 +128,7 @@ proof fn whole_batch_is_a_run(batch: Batch, all: [u64]) {
   require all.size <= 1 << batch.layout.index_bits, every at in 0..all.size { all[at] == at }
   claim batch.is_run(all, 0, 0)
 
-  prove every at in 0..all.size { batch.layout.index_in(all[at]) == at } by {
-    bit_laws.low_bits_alone(all[at], batch.layout.index_bits, 64)
-  }
-
-  prove every at in 0..all.size { position(batch.strings(), at) < all.size } by {
-    string_order.position_is_inside(batch.strings(), at)
-  }
+  prove every at in 0..all.size { batch.layout.index_in(all[at]) == at }
 }
 
 proof fn loaded_ties_rise(
@@ -172,7 +166,6 @@ proof fn pair_is_in_order(batch: Batch, a: u64, b: u64, pivot: [u8], offset: Int
   claim batch.precedes(a, b, offset)
 
   (x, y) = (batch.strings()[i], batch.strings()[j])
-  prove batch.rest(i, offset) == x[offset..] and batch.rest(j, offset) == y[offset..]
   words_follow_strings(batch.layout, a, b, x[offset..], y[offset..], pivot)
   less_past(x, y, offset)
   if batch.layout.key_in(a) == batch.layout.key_in(b) { index_breaks_ties(batch.layout, a, b) }
@@ -198,7 +191,6 @@ proof fn run_is_stepped(
       if loaded[p] < loaded[q] { batch.precedes(loaded[p], loaded[q], offset) }
     }
   } by {
-    prove batch.agree(batch.layout.index_in(members[p]), batch.layout.index_in(members[q]), offset)
     pair_is_in_order(
       batch,
       loaded[p],
@@ -251,10 +243,6 @@ proof fn cut(batch: Batch, sorted: [u64], base: Int, offset: Int, at: Int) {
         < group_start(strings, layout.index_in(sorted[late]))
     }
   } by {
-    prove sorted[early] <= sorted[at - 1] < sorted[at] <= sorted[late]
-    keys_rise(layout, sorted[early], sorted[at - 1])
-    keys_rise(layout, sorted[at - 1], sorted[at])
-    keys_rise(layout, sorted[at], sorted[late])
     string_order.positions_follow_strings(
       strings,
       layout.index_in(sorted[early]),
@@ -287,11 +275,6 @@ proof fn cut(batch: Batch, sorted: [u64], base: Int, offset: Int, at: Int) {
   }
 }
 
-proof fn keys_rise(layout: Layout, a: u64, b: u64) {
-  require a <= b
-  claim layout.key_in(a) <= layout.key_in(b) by bits
-}
-
 proof fn ties_read_alike(layout: Layout, a: u64, b: u64) {
   require layout.key_in(a) == layout.key_in(b)
   claim layout.has_more(a) == layout.has_more(b)
@@ -318,7 +301,6 @@ proof fn ties_are_a_run(batch: Batch, tied: [u64], base: Int, offset: Int) {
   }
 
   prove batch.precedes(tied[0], tied[1], offset)
-  prove every at in 1..tied.size { batch.precedes(tied[0], tied[at], offset) }
 }
 
 // Any other words that tie are a group, and are where they belong.
@@ -342,8 +324,6 @@ proof fn ties_are_a_group(batch: Batch, tied: [u64], base: Int, offset: Int) {
       and group_start(strings, layout.index_in(tied[at - 1]))
         == group_start(strings, layout.index_in(tied[at]))
   } by {
-    ties_read_alike(layout, tied[at - 1], tied[0])
-    prove batch.precedes(tied[at - 1], tied[at], offset)
     string_order.positions_follow_strings(
       strings,
       layout.index_in(tied[at - 1]),
@@ -359,45 +339,6 @@ proof fn rising_fills_range(numbers: [Int], base: Int) {
   require every number in numbers { base <= number < base + numbers.size }
   require every at in 1..numbers.size { numbers[at - 1] < numbers[at] }
   claim every at in 0..numbers.size { numbers[at] == base + at }
-
-  prove every at in 0..numbers.size { numbers[at] >= base + at }
-  prove every back in 0..numbers.size {
-    numbers[numbers.size - 1 - back] <= base + numbers.size - 1 - back
-  }
-
-  prove every at in 0..numbers.size { numbers[at] <= base + at } by {
-    prove numbers[numbers.size - 1 - (numbers.size - 1 - at)] <= base + at
-  }
-}
-
-// Neighbouring slices can be joined, along with their runs.
-proof fn join(batch: Batch, all: [u64], base: Int, at: Int, early: [Run], late: [Run], first: Int) {
-  require 0 <= at <= all.size
-  require batch.is_pending(all[..at], base, early, first),
-    batch.is_pending(all[at..], base + at, late, first + at)
-  claim batch.is_pending(all, base, early + late, first)
-
-  runs = early + late
-  prove every number in 0..early.size { runs[number] == early[number] }
-  prove every number in 0..late.size { runs[early.size + number] == late[number] }
-  prove every number in 0..runs.size {
-    first <= runs[number].start < runs[number].end <= first + all.size
-      and batch.is_run(
-        all[runs[number].start - first..runs[number].end - first],
-        base + runs[number].start - first,
-        runs[number].offset,
-      )
-  } by {
-    run = runs[number]
-    if number < early.size {
-      prove run == early[number]
-      prove all[run.start - first..run.end - first] == all[..at][run.start - first..run.end - first]
-    } else {
-      prove run == late[number - early.size]
-      prove all[run.start - first..run.end - first]
-        == all[at..][run.start - first - at..run.end - first - at]
-    }
-  }
 }
 
 // The last run can be taken off, and all that's after it is done.
@@ -431,22 +372,7 @@ proof fn join_parts(
     batch.is_done(all[..edges[0]], base)
   claim batch.is_pending(all[..edges[count]], base, found[..count].flat_map(list => list), base)
 
-  if count > 0 {
-    (start, end) = (edges[count - 1], edges[count])
-    join_parts(batch, all, base, edges, found, count - 1)
-    prove all[..end][..start] == all[..start] and all[..end][start..] == all[start..end]
-    join(
-      batch,
-      all[..end],
-      base,
-      start,
-      found[..count - 1].flat_map(list => list),
-      found[count - 1],
-      base,
-    )
-    prove found[..count].flat_map(list => list)
-      == found[..count - 1].flat_map(list => list) + found[count - 1]
-  }
+  if count > 0 { join_parts(batch, all, base, edges, found, count - 1) }
 }
 
 proof fn runs_are_even_parts(batch: Batch, all: [u64], runs: [Run], edges: [Int]) {

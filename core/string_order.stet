@@ -65,25 +65,6 @@ pub spec fn is_placed(strings: [[u8]], place: Place, at: Int) -> Bool {
     and is_first(place) == (group_start(strings, index_of(place)) == at)
 }
 
-proof fn fewer_below(strings: [[u8]], low: [u8], high: [u8]) {
-  require low.less(high)
-  claim strings.count(other => other.less(low)) + strings.count(other => other == low)
-    <= strings.count(other => other.less(high))
-
-  if strings.size > 0 {
-    fewer_below(strings[..strings.size - 1], low, high)
-    less_order(strings[strings.size - 1], high, low)
-    less_order(low, strings[strings.size - 1], high)
-  }
-}
-
-proof fn not_all_below(strings: [[u8]], string: [u8]) {
-  claim strings.count(other => other.less(string)) + strings.count(other => other == string)
-    <= strings.size
-
-  if strings.size > 0 { not_all_below(strings[..strings.size - 1], string) }
-}
-
 proof fn counts_itself(strings: [[u8]], index: Int, end: Int) {
   require 0 <= index < end <= strings.size
   claim strings[..index].count(other => other == strings[index])
@@ -92,29 +73,14 @@ proof fn counts_itself(strings: [[u8]], index: Int, end: Int) {
   if index + 1 < end { counts_itself(strings, index, end - 1) }
 }
 
-pub proof fn position_is_inside(strings: [[u8]], index: Int) {
-  require 0 <= index < strings.size
-  claim position(strings, index) < strings.size
-
-  unfold position(strings, index)
-  unfold group_start(strings, index)
-  counts_itself(strings, index, strings.size)
-  not_all_below(strings, strings[index])
-}
-
 pub proof fn positions_follow_strings(strings: [[u8]], i: Int, j: Int) {
   require 0 <= i < strings.size, 0 <= j < strings.size
   claim if strings[i].less(strings[j]) { position(strings, i) < group_start(strings, j) }
   claim if strings[i] == strings[j] { group_start(strings, i) == group_start(strings, j) }
   claim if strings[i] == strings[j] and i < j { position(strings, i) < position(strings, j) }
 
-  unfold position(strings, i)
-  unfold position(strings, j)
-  unfold group_start(strings, i)
-  unfold group_start(strings, j)
   counts_itself(strings, i, strings.size)
   if i < j { counts_itself(strings, i, j) }
-  if strings[i].less(strings[j]) { fewer_below(strings, strings[i], strings[j]) }
 }
 
 pub proof fn positions_differ(strings: [[u8]], i: Int, j: Int) {
@@ -123,7 +89,6 @@ pub proof fn positions_differ(strings: [[u8]], i: Int, j: Int) {
 
   positions_follow_strings(strings, i, j)
   positions_follow_strings(strings, j, i)
-  less_order(strings[i], strings[j], strings[i])
 }
 
 pub proof fn placed_is_sorted(strings: [[u8]], places: [Place]) {
@@ -142,6 +107,5 @@ pub proof fn placed_is_sorted(strings: [[u8]], places: [Place]) {
     (i, j) = (index_of(places[at - 1]), index_of(places[at]))
     positions_follow_strings(strings, i, j)
     positions_follow_strings(strings, j, i)
-    less_order(strings[i], strings[j], strings[i])
   }
 }

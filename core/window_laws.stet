@@ -100,8 +100,6 @@ proof fn window_decides(a: u64, b: u64, size: Int, x: [u8], y: [u8]) {
     first_differing_byte(a, b, at)
     less_past(x, y, min(at, x.size))
   }
-
-  if a == b and x.size < min(y.size, size + 1) { less_past(x, y, x.size) }
 }
 
 proof fn fields_read_back(
@@ -183,8 +181,6 @@ proof fn words_follow_strings(layout: Layout, a: u64, b: u64, x: [u8], y: [u8], 
     x == y
   }
 
-  unfold layout.describes(a, x, pivot)
-  unfold layout.describes(b, y, pivot)
   fields_decide(layout, a, b)
   if distance_in(a) < distance_in(b) {
     distance_decides(distance_in(a), distance_in(b), x, y, pivot)
@@ -207,15 +203,4 @@ proof fn loaded_window(block: [u8], at: Int, count: Int) {
     byte_of(block.load_be64(at) & ~(u64.max_value() >> (8 * count)), 7 - k)
       == if k < count { block[at + k] } else { 0 }
   }
-
-  loaded_word_has_bytes(block, at)
-  kept_bytes(block.load_le64(at), count)
-}
-
-proof fn kept_bytes(word: u64, count: Int) {
-  require 0 <= count <= 6
-  claim every k in 0..8 {
-    byte_of(word.swap_bytes() & ~(u64.max_value() >> (8 * count)), 7 - k)
-      == if k < count { byte_of(word, k) } else { 0 }
-  } by bits
 }

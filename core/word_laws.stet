@@ -27,29 +27,6 @@ pub spec fn all_differ(words: [u64]) -> Bool {
 
 pub spec fn rank_in(words: [u64], word: u64) -> Int { words.count(other => other < word) }
 
-pub proof fn ranks_rise(words: [u64], low: u64, high: u64) {
-  require low <= high
-  claim rank_in(words, low) + Int(low < high and words.has(low)) <= rank_in(words, high)
-
-  if words.size > 0 { ranks_rise(words[..words.size - 1], low, high) }
-}
-
-pub proof fn ranks_are_an_order(words: [u64]) {
-  claim every a in 0..words.size {
-    0 <= rank_in(words, words[a]) < words.size and every b in 0..words.size {
-      words[a] >= words[b] or rank_in(words, words[a]) < rank_in(words, words[b])
-    }
-  }
-
-  prove every a in 0..words.size {
-    every b in 0..words.size {
-      if words[a] < words[b] { rank_in(words, words[a]) < rank_in(words, words[b]) }
-    }
-  } by {
-    ranks_rise(words, words[a], words[b])
-  }
-}
-
 pub proof fn ranked_is_sorted(sorted: [u64], given: [u64]) {
   require sorted.size == given.size, all_differ(given)
   require every word in given {
@@ -58,9 +35,7 @@ pub proof fn ranked_is_sorted(sorted: [u64], given: [u64]) {
 
   claim is_sort_of(sorted, given)
 
-  ranks_are_an_order(given)
   pigeonhole_in_range(given, word => rank_in(given, word), 0, given.size)
-  prove every at in 0..sorted.size { given.has(sorted[at]) and rank_in(given, sorted[at]) == at }
 }
 
 // The part of a word that picks one of `count` buckets.
@@ -125,22 +100,11 @@ pub spec fn is_partition(parts: [u64], given: [u64], edges: [Int], key_shift: In
     and (every edge in edges { 0 <= edge <= parts.size and is_split(parts, edge) })
 }
 
-pub proof fn next_start(digit: Digit, words: [u64], number: Int) {
+proof fn next_start(digit: Digit, words: [u64], number: Int) {
   claim digit.start(words, number + 1)
     == digit.start(words, number) + digit.bucket(words, number).size
 
   if words.size > 0 { next_start(digit, words[..words.size - 1], number) }
-}
-
-proof fn starts_rise(digit: Digit, words: [u64], low: Int, high: Int) {
-  require low <= high
-  decreases high - low
-  claim digit.start(words, low) <= digit.start(words, high)
-
-  if low < high {
-    starts_rise(digit, words, low, high - 1)
-    next_start(digit, words, high - 1)
-  }
 }
 
 // The buckets lie one after another, and fill a list as long as the words.
@@ -154,8 +118,6 @@ pub proof fn buckets_tile(digit: Digit, words: [u64]) {
 
   claim every high in 0..digit.count + 1 {
     every low in 0..high { digit.start(words, low + 1) <= digit.start(words, high) }
-  } by {
-    starts_rise(digit, words, low + 1, high)
   }
 }
 
@@ -185,13 +147,7 @@ proof fn first_buckets(digit: Digit, spread: [u64], given: [u64], count: Int) {
         < digit.start(given, digit.of(spread[at]) + 1)
   }
 
-  if count > 0 {
-    first_buckets(digit, spread, given, count - 1)
-    filter_is(given, word => digit.of(word) == count - 1)
-    prove every at in digit.start(given, count - 1)..digit.start(given, count) {
-      spread[at] == digit.bucket(given, count - 1)[at - digit.start(given, count - 1)]
-    }
-  }
+  if count > 0 { first_buckets(digit, spread, given, count - 1) }
 }
 
 pub proof fn spread_is_partition(
@@ -217,7 +173,6 @@ pub proof fn spread_is_partition(
     ties_share_a_digit(digit, spread[early], spread[late], key_shift)
     number = digit.of(spread[late])
     bucket_keeps_ties(digit, given, number, key_shift)
-    prove spread[early] == digit.bucket(given, number)[early - digit.start(given, number)]
     prove spread[late] == digit.bucket(given, number)[late - digit.start(given, number)]
   }
 
@@ -225,8 +180,6 @@ pub proof fn spread_is_partition(
     every early in 0..edges[number] {
       every late in edges[number]..spread.size { spread[early] < spread[late] }
     }
-  } by {
-    prove digit.of(spread[early]) <= number < digit.of(spread[late])
   }
 }
 
@@ -239,15 +192,6 @@ pub proof fn equal_keys_are_sorted(words: [u64], first: u64, differing: u64, key
   require 0 <= key_shift < 64, ties_rise(words, key_shift)
   require differ_within(words, first, differing), differing >> key_shift == 0
   claim is_sort_of(words, words)
-
-  prove every word in words { word >> key_shift == first >> key_shift } by {
-    same_above(word, first, differing, key_shift)
-  }
-}
-
-proof fn same_above(word: u64, first: u64, differing: u64, shift: Int) {
-  require 0 <= shift < 64, (word ^ first) & ~differing == 0, differing >> shift == 0
-  claim word >> shift == first >> shift by bits
 }
 
 pub proof fn highest_digit_leads(digit: Digit, words: [u64], first: u64, differing: u64) {
@@ -289,6 +233,4 @@ pub proof fn buckets_join(digit: Digit, words: [u64], start: Int, end: Int) {
     digit.bucket(words[..end], number)
       == digit.bucket(words[..start], number) + digit.bucket(words[start..end], number)
   }
-
-  prove words[..end] == words[..start] + words[start..end]
 }

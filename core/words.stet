@@ -72,7 +72,6 @@ pub fn sort_in_parallel(edit words: [u64], key_shift: Shift) {
 
   spec digit = Digit { shift, count: bucket_count }
   spec parts = words
-  proof word_laws.buckets_tile(digit, given)
   proof word_laws.highest_digit_leads(digit, given, first, differing)
   proof if is_stable {
     word_laws.spread_is_partition(digit, parts, given, bounds[1..], key_shift)
@@ -80,8 +79,6 @@ pub fn sort_in_parallel(edit words: [u64], key_shift: Shift) {
 
   prove if is_stable {
     every number in 0..bounds.size { is_split(parts, bounds[number]) }
-  } by {
-    prove every number in 1..bounds.size { bounds[number] == bounds[1..][number - 1] }
   }
 
   parallel.parts(edit words, bounds, (number, edit bucket) => {
@@ -104,7 +101,6 @@ inline fn differing_in_parallel(first: u64, words: [u64]) -> u64 {
   for chunk, bits in masks {
     invariant differ_within(words[..chunk_start(words, chunk)], first, differing)
 
-    prove differ_within(chunk_of(words, chunk), first, bits)
     differing |= bits
   }
 
@@ -164,15 +160,7 @@ fn distribute_in_parallel(edit words: [u64], shift: Shift, bucket_count: Size) -
       chunk_start(given, chunk),
       chunk_start(given, chunk + 1),
     )
-    prove is_distributed(digit, given, spare, ends, chunk)
-    for bucket, end in ends.chunk(chunk, bucket_count) {
-      invariant every number in 0..bounds.size {
-        bounds[number]
-          == digit.start(given[..chunk_start(given, chunk + Int(number <= bucket))], number)
-      }
-
-      bounds[bucket + 1] += end
-    }
+    for bucket, end in ends.chunk(chunk, bucket_count) { bounds[bucket + 1] += end }
   }
 
   proof word_laws.buckets_tile(digit, given)
@@ -184,15 +172,8 @@ fn distribute_in_parallel(edit words: [u64], shift: Shift, bucket_count: Size) -
     if members.is_empty() { return }
     var filled = 0
     for chunk in 0..chunk_count {
-      invariant 0 <= filled <= members.size
       invariant members[..filled] == digit.bucket(given[..chunk_start(given, chunk)], bucket)
 
-      proof word_laws.buckets_join(
-        digit,
-        given,
-        chunk_start(given, chunk),
-        chunk_start(given, chunk + 1),
-      )
       prove is_distributed(digit, given, spare, ends, chunk)
       own_ends = ends.chunk(chunk, bucket_count)
       start = if bucket == 0 { 0 } else { own_ends[bucket - 1] }
@@ -219,7 +200,6 @@ simd fn sort_short(edit words: [u64]) {
 
   var padded = [u64(0); short_run + lanes]
   for at, word in words { padded[at] = word }
-  prove padded[..words.size] == words
   place_by_rank(padded, edit words)
 }
 
@@ -230,10 +210,7 @@ inline fn place_by_rank(from: [u64], edit to: [u64]) {
   spec given = from[..(old to).size]
   claim if all_differ(given) { is_sort_of(to, given) }
 
-  proof word_laws.ranks_are_an_order(given)
   for start in 0..to.size by lanes {
-    invariant every p in 0..min(start, to.size) { to[rank_in(given, from[p])] == from[p] }
-
     var row = [0; lanes], ranks = [0; lanes]
     for k in 0..lanes { row[k] = signed(from[start + k]) }
     for at in 0..to.size {
@@ -291,7 +268,6 @@ simd fn sort_long(edit words: [u64], key_shift: Shift, edit spare: [u64], edit c
   spec digit = Digit { shift, count: bucket_count }
   spec parts = spare[..words.size]
   spec tables = counts
-  proof word_laws.buckets_tile(digit, given)
   proof word_laws.highest_digit_leads(digit, given, given[0], differing)
   proof if is_stable {
     word_laws.spread_is_partition(digit, parts, given, counts[table..], key_shift)
@@ -303,12 +279,10 @@ simd fn sort_long(edit words: [u64], key_shift: Shift, edit spare: [u64], edit c
   for bucket in table..table + bucket_count {
     invariant counts == tables and 0 <= done <= start == digit.start(given, bucket - table)
     invariant every at in done..words.size { spare[at] == parts[at] }
-    invariant every at in words.size..spare.size { spare[at] == (old spare)[at] }
     invariant if is_stable { is_split(parts, done) and is_split(parts, start) }
     invariant if is_stable { is_sort_of(words[..done], parts[..done]) }
 
     end = counts[bucket]
-    prove end == tables[table..][bucket - table] and start <= end <= words.size
     if end - done > lanes {
       prove spare[done..][..start - done] == parts[done..start]
       place_by_rank(spare[done..], edit words[done..start])
@@ -316,7 +290,6 @@ simd fn sort_long(edit words: [u64], key_shift: Shift, edit spare: [u64], edit c
       done = start
       if end - start > short_run {
         words[start..end].copy_from(spare[start..end])
-        prove words[start..end] == parts[start..end]
         sort_long(edit words[start..end], key_shift, edit spare, edit counts)
         proof if is_stable { word_laws.sorted_further(words, parts, start, end) }
         done = end
@@ -337,12 +310,7 @@ inline fn differing_from(first: u64, words: [u64]) -> u64 {
   claim differ_within(words, first, result)
 
   var differing: u64 = 0
-  for at, word in words {
-    invariant every p in 0..at { (words[p] ^ first) & ~differing == 0 }
-
-    differing |= word ^ first
-  }
-
+  for word in words { differing |= word ^ first }
   differing
 }
 
