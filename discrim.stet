@@ -7,7 +7,7 @@ import ./core/arrange
 import ./core/comparison
 import ./core/encoder { Encoder }
 import ./core/packer { Packer }
-import ./core/places { Place, is_grouping }
+import ./core/places { Place, first_value_starts_a_group, group_numbers_have_no_gaps, is_grouping }
 import ./core/plan { Plan }
 
 // Says what shape keys have, and so how they're ordered and which of them are equal.
@@ -114,7 +114,19 @@ pub fn Discriminator.deduplicate<T, E>(
   take values: List<T>,
   key_of: fn(T) -> Key fails E,
 ) -> List<T> fails E | Mismatch | BadReference {
+  // Only values of the batch are kept, and its very first is always one of them.
+  claim if succeeds {
+    every kept in result {
+      any value in old values { identical(kept, value) }
+    }
+  }
+
+  claim if succeeds and (old values).size > 0 {
+    any kept in result { identical(kept, (old values)[0]) }
+  }
+
   places = @place(values, key_of)
+  proof first_value_starts_a_group(places)
   arrange.firsts(values, places)
 }
 
@@ -122,9 +134,18 @@ pub fn Discriminator.deduplicate<T, E>(
 // Two values get the same number exactly when their keys are equal.
 pub fn Discriminator.ranks<T, E>(self, values: [T], key_of: fn(T) -> Key fails E) -> List<Int>
     fails E | Mismatch | BadReference {
+  // Each value gets a number, and the numbers count from 0 with none left out.
   claim if succeeds { result.size == values.size }
+  claim if succeeds {
+    every rank in result {
+      0 <= rank < values.size and (rank == 0 or result.has(rank - 1))
+    }
+  }
 
-  arrange.ranks(@place(values, key_of))
+  places = @place(values, key_of)
+  numbers = arrange.ranks(places)
+  proof group_numbers_have_no_gaps(places, numbers)
+  numbers
 }
 
 // Runs the discriminator. It calls `key_of` once for each value, in input order.

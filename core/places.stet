@@ -4,7 +4,12 @@
 // plain word, so that a sort can leave its result in the list that it sorted.
 pub type Place = u64
 
-pub inline fn place_of(index: u64, is_first: Bool) -> Place { (index <<% 1) | u64(Int(is_first)) }
+pub inline fn place_of(index: u64, starts_group: Bool) -> Place {
+  claim is_first(result) == starts_group
+  claim if index < 1 << 63 { index_of(result) == index }
+
+  (index <<% 1) | u64(Int(starts_group))
+}
 
 pub inline fn index_of(place: Place) -> Int { Int(place >> 1) }
 
@@ -37,11 +42,44 @@ pub proof fn order_has_every_index(places: [Place]) {
   pigeonhole_in_range(places, place => index_of(place), 0, places.size)
 }
 
+pub proof fn first_value_starts_a_group(places: [Place]) {
+  require is_grouping(places, places.size)
+  claim places.size == 0
+    or any first in places.filter(place => is_first(place)) { index_of(first) == 0 }
+
+  order_has_every_index(places)
+}
+
 // The number of the group that the place at `at` is in, counting from 0.
 pub spec fn group_at(places: [Place], at: Int) -> Int {
   require 0 <= at < places.size
 
   places[..at + 1].count(place => is_first(place)) - 1
+}
+
+proof fn earlier_groups_exist(places: [Place], at: Int) {
+  require 0 <= at < places.size, is_first(places[0])
+  claim 0 <= group_at(places, at) <= at
+  claim group_at(places, at) == 0
+    or any early in 0..at { group_at(places, early) == group_at(places, at) - 1 }
+
+  if at > 0 { earlier_groups_exist(places, at - 1) }
+}
+
+pub proof fn group_numbers_have_no_gaps(places: [Place], numbers: [Int]) {
+  require is_grouping(places, numbers.size)
+  require every at in 0..places.size { numbers[index_of(places[at])] == group_at(places, at) }
+  claim every number in numbers {
+    0 <= number < numbers.size and (number == 0 or numbers.has(number - 1))
+  }
+
+  order_has_every_index(places)
+  prove every at in 0..places.size {
+    0 <= group_at(places, at) <= at
+      and (group_at(places, at) == 0 or numbers.has(group_at(places, at) - 1))
+  } by {
+    earlier_groups_exist(places, at)
+  }
 }
 
 // Where each group from `at` on begins, and then where the last one ends.
