@@ -258,7 +258,6 @@ inline fn follow_each_cycle<T: Any>(edit values: [T], edit places: [Place]) {
 
     var at = start
     while places[at] < visited {
-      invariant 0 <= at < values.size and is_permutation(values, given)
       invariant if is_order(order) { is_copy_of(places, order) }
       invariant if is_order(order) {
         at == start or places[start] >= visited and places[at] < visited

@@ -74,11 +74,6 @@ pub proof fn agree_above(a: u64, b: u64, shift: Int) {
   claim ((a ^ b) <= mask_of(shift)) == (a >> shift == b >> shift) by bits
 }
 
-pub proof fn low_bits_alone(index: u64, width: Int, high: Int) {
-  require 0 <= width < 64, width <= high <= 64, index <= mask_of(width)
-  claim above(index, high) == 0 and index & mask_of(width) == index by bits
-}
-
 pub proof fn flip_reverses(value: u64, width: Int) {
   require 0 <= width < 64, value <= mask_of(width)
   claim value ^ mask_of(width) == mask_of(width) - value by bits

@@ -50,7 +50,6 @@ pub inline fn gather<T: Any>(edit values: [T], marks: [u64]) -> List<Int> {
   before.reserve_exact(marks.size)
   for block, bits in marks {
     invariant next == marks_below(marks, 64 * block) and before.size == block
-    invariant every earlier in 0..block { before[earlier] == marks_below(marks, 64 * earlier) }
 
     before.push(next)
     var rest = bits

@@ -156,9 +156,7 @@ proof fn index_is_packed(fields: [Field], index_bits: Int, index: u64, key: Key)
   require is_laid_out(fields, index_bits), index <= mask_of(index_bits)
   claim is_packed(fields, index_bits, index, index, key, 0)
 
-  prove every at in 0..fields.size { fields[at].bits_in(index) == 0 } by {
-    if fields[at].width() > 0 { bit_laws.low_bits_alone(index, index_bits, fields[at].shift) }
-  }
+  prove every at in 0..fields.size { fields[at].bits_in(index) == 0 }
 }
 
 proof fn field_is_packed(

@@ -57,15 +57,6 @@ pub spec fn group_at(places: [Place], at: Int) -> Int {
   places[..at + 1].count(place => is_first(place)) - 1
 }
 
-proof fn earlier_groups_exist(places: [Place], at: Int) {
-  require 0 <= at < places.size, is_first(places[0])
-  claim 0 <= group_at(places, at) <= at
-  claim group_at(places, at) == 0
-    or any early in 0..at { group_at(places, early) == group_at(places, at) - 1 }
-
-  if at > 0 { earlier_groups_exist(places, at - 1) }
-}
-
 pub proof fn group_numbers_have_no_gaps(places: [Place], numbers: [Int]) {
   require is_grouping(places, numbers.size)
   require every at in 0..places.size { numbers[index_of(places[at])] == group_at(places, at) }
@@ -77,8 +68,6 @@ pub proof fn group_numbers_have_no_gaps(places: [Place], numbers: [Int]) {
   prove every at in 0..places.size {
     0 <= group_at(places, at) <= at
       and (group_at(places, at) == 0 or numbers.has(group_at(places, at) - 1))
-  } by {
-    earlier_groups_exist(places, at)
   }
 }
 

@@ -168,7 +168,6 @@ fn Batch.step_in_parallel(self, edit members: [u64], run: Run) -> List<Run> {
   found = parallel.map_parts(edit members, edges, (part, edit piece) => {
     invariant every at in edges[part]..members.size { members[at] == sorted[at] }
 
-    prove piece == sorted[edges[part]..edges[part + 1]]
     @finish_piece(edit piece, run.start + edges[part], run.offset)
   })
 

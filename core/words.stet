@@ -77,6 +77,7 @@ pub fn sort_in_parallel(edit words: [u64], key_shift: Shift) {
     word_laws.spread_is_partition(digit, parts, given, bounds[1..], key_shift)
   }
 
+  // No word belongs on the other side of a bound, so each bucket can be sorted by itself.
   prove if is_stable {
     every number in 0..bounds.size { is_split(parts, bounds[number]) }
   }
@@ -85,7 +86,6 @@ pub fn sort_in_parallel(edit words: [u64], key_shift: Shift) {
     invariant every at in bounds[number]..words.size { words[at] == parts[at] }
     invariant if is_stable { is_sort_of(words[..bounds[number]], parts[..bounds[number]]) }
 
-    prove bucket == parts[bounds[number]..bounds[number + 1]]
     sort_in_parallel(edit bucket, key_shift)
   })
 }
