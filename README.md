@@ -79,12 +79,32 @@ bench/main.stet times seven kinds of key. Each int, text or tree node took 5 to 
 `compare` isn't linear: it reads all of both keys, and sorts their bags by comparing.
 
 ## What's proved, and what's tested
-**Proved:** the bytes that are written for a small integer, a variant's case number or an int sort as those values do, whatever bytes follow them. So two different values of one kind never get the same bytes, and one field never runs into the next (core/code_laws.stet). The same is proved of the code for a text, but that the package writes that code is only tested. So are joining codes into whole keys, reversing them, packing ints into words, sorting bags, the sort itself and moving the values.
+The stages of a sort are proved one by one. That a whole call agrees with `compare` is only tested.
+
+**Proved of a call that succeeds,** whatever its discriminator is (discrim.stet):
+- `sort` loses and repeats no value.
+- `group` puts each value in just one group, and no group is empty.
+- `deduplicate` returns only values of the batch, and always keeps its very first.
+- `ranks` gives each value a number, and the numbers count from 0 with none left out.
+
+**Proved of each stage,** on one core or several:
+
+| Stage | What's proved | Where the proof stops, and tests take over |
+|-|-|-|
+| Writing a leaf (core/codes.stet, core/code_laws.stet) | The bytes that are written for a small integer, a case number, an int or a text sort as those values do, whatever bytes follow them. So two different values of one kind never get the same bytes, and one field never runs into the next. | Choosing the code for each part of a key, joining the codes, and reversing them for `:descending`. |
+| Packing ints (core/packer.stet) | An int or a tuple of ints that's packed into a word fits its discriminator, and reads back as it was given, however often the words are packed again. Sorting the words is a stable sort of those keys, `:descending` included, and marks just the first of each group. | That keys are packed whenever they should be, that the packer is given the keys that `key_of` returned, and the change to strings when they outgrow a word. |
+| Sorting strings (core/radix.stet, core/words.stet) | The result is a stable sort of the strings, with each there once, and marks just the first of each group. | That the strings are the right ones for the keys. |
+| Sorting a bag (core/bags.stet) | A bag's bytes become its elements' strings in order, so they don't depend on the order that those were given in. | The proof assumes that it's given the bounds of the elements, and that no element's string is the start of a different one. It doesn't cover bags below the 32nd level (core/layers.stet). |
+| Moving values (core/arrange.stet) | Each value goes where the sort placed it. Groups are cut at just the marks, deduplication keeps just the marked values, and ranks count the marks. | That each public call returns this stage's answer as it is. |
+
+The claims on generic functions are proved for the types and `key_of` functions that this repository's programs use. All of the claims on code are about calls that return, so none rules out a panic, or says that a good batch is accepted. They take the standard library's claims as given, and that work on several cores has a plain loop's result.
 
 **Tested:**
-- Every call agrees with a plain model that sorts by comparing and gathers neighbours, on random discriminators and keys. That covers input order within a group, and keeping the first. Grouping is also compared with the model on both sides of the 32nd level, and on ints whose ranges outgrow a word.
+- Every call, `compare` included, agrees with a plain model that sorts by comparing and gathers neighbours, on random discriminators and keys. That covers input order within a group, and keeping the first. Grouping is also compared with the model on both sides of the 32nd level, and on ints whose ranges outgrow a word.
+- Random batches and bags large enough to be shared among cores, of 70,000 or so, give the right answers (tests/scale.tests). Their keys are ints, or are built from a small sample that the model has ranked.
 - Shuffling bags changes nothing, and unordered trees of up to eight nodes fall into the known numbers of groups.
-- Keys that don't fit, and bad references, are refused.
-- Batches of a million values, bags of a million elements and keys half a million deep give the right answers (test/large.stet). Those would take hours in quadratic time. That time is linear is measured, and not proved.
+- Bad references are refused. Random keys with a part replaced are refused just when the model says that they don't fit, and the first such part is named.
+- Batches of a million values, bags of a million elements and keys half a million deep give the right answers (test/large.stet).
+- Time is linear. test/linear.stet runs 19 awkward kinds of batch at sizes from 512 to 262,144, and fails if the time for each int, byte or node grows 40 times. That catches quadratic time, but not an extra logarithm. core/packer.tests counts how often drifting ints are packed again.
 
-**Checked at run time:** the indexes and sums that the compiler couldn't prove safe, and the stack. Reading a discriminator takes stack for each of its levels, but a key takes it for 32 at most, however deep it is.
+**Checked at run time:** the indexes, sums and preconditions that the compiler couldn't prove safe, and the stack. Reading a discriminator takes stack for each of its levels, but a key takes it for 32 at most, however deep it is.
