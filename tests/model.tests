@@ -1,6 +1,6 @@
 // A slow and plain version of the package, written from the spec. It calls none of its code.
 
-import discrim { Discriminator, Key, Ordering }
+import discrim { BadReference, Discriminator, Key, Ordering }
 
 // Compares two keys that fit the discriminator.
 pub fn compare(shape: Discriminator, a: Key, b: Key) -> Ordering {
@@ -77,6 +77,22 @@ fn described(key: Key) -> Text {
     :tuple(items) => "a tuple of {items.size}"
     :case(tag, _) => "case {tag}"
     :list(_) => "a list"
+  }
+}
+
+// Returns the first `again` that stands for nothing. `names` are defined around the shape, and
+// `adjacent` are those of them that have only names and reversals between them and it.
+pub fn bad_reference(shape: Discriminator, names: [Text], adjacent: [Text]) -> BadReference? {
+  match shape {
+    :ignored | :small(_) | :int | :text => none
+    :tuple(parts) | :variant(parts) => {
+      parts.filter_map(part => bad_reference(part, names, [])).first()
+    }
+    :list(element) | :bag(element) => bad_reference(element, names, [])
+    :descending(inner) => bad_reference(inner, names, adjacent)
+    :recursive(name, body) => bad_reference(body, names + [name], adjacent + [name])
+    :again(name) if adjacent.has(name) => BadReference.circular(name)
+    :again(name) => if names.has(name) { none } else { BadReference.unknown(name) }
   }
 }
 
