@@ -37,6 +37,7 @@ type Workload =
   | deep_reversed_lists
   | deep_cases
   | many_deep_parts
+  | many_names
 
 data Batch { shape: Discriminator, keys: List<Key> }
 data NotLinear { workload: Text, size: Int, slowdown: Int }
@@ -93,6 +94,11 @@ fn Workload.batch(self, size: Size) -> Batch {
       key
     })
     :many_deep_parts => batch(tree, size / 128, _ => chain(64))
+    :many_names => {
+      var shape: Discriminator = :int
+      for at in 0..size { shape = :recursive("name {at}", shape) }
+      batch(shape, 2, at => :int(at))
+    }
   }
 }
 
