@@ -1,10 +1,12 @@
 // Checks that the time for each unit of key stays level as batches grow, in the forms that strain
-// each part of the package. A unit is an int, a byte of text or a node of a tree.
+// each part of the package. A unit is an int, a byte of text, a node of a tree or a part of a
+// discriminator.
 //
 // Times are only compared with others from the same run, so a slow machine passes too.
 
 import discrim { Discriminator, Key }
 import random
+import ./support/nesting { Level, Nesting }
 
 const base_size = 1 << 9
 const larger_sizes: List<Size> = [1 << 12, 1 << 15, 1 << 18]
@@ -124,17 +126,29 @@ fn Batch.least_time(self, enough: Duration) -> Duration {
   least
 }
 
-fn main() {
-  for workload in Workload.all {
-    base = max(workload.batch(base_size).least_time(0s), 1us)
+fn check_growth(workload: Str, batch_of: fn(Size) -> Batch) {
+  base = max(batch_of(base_size).least_time(0s), 1us)
 
-    // The sizes rise, so that quadratic time fails at one that it can finish.
-    for size in larger_sizes {
-      linear = base * (size / base_size)
-      time = workload.batch(size).least_time(linear * max_slowdown)
-      slowdown = time.micros() / linear.micros()
-      if slowdown >= max_slowdown { fail NotLinear { workload: workload.name, size, slowdown } }
-      Console.print("{workload.name}, {size} units: {time}, against {linear} if it were level")
+  // The sizes rise, so that quadratic time fails at one that it can finish.
+  for size in larger_sizes {
+    linear = base * (size / base_size)
+    time = batch_of(size).least_time(linear * max_slowdown)
+    slowdown = time.micros() / linear.micros()
+    if slowdown >= max_slowdown { fail NotLinear { workload, size, slowdown } }
+    Console.print("{workload}, {size} units: {time}, against {linear} if it were level")
+  }
+}
+
+fn main() {
+  for workload in Workload.all { check_growth(workload.name, size => workload.batch(size)) }
+
+  // Here it's the discriminator that grows, by each kind of level and by each two in turn.
+  for at, inner in Level.all {
+    for outer in Level.all[at..] {
+      check_growth("{inner} in {outer}", size => {
+        nesting = Nesting { levels: [inner, outer], depth: size / 2, references: size / 2 }
+        batch(nesting.shape(), 1, number => nesting.key(number))
+      })
     }
   }
 }
