@@ -1,5 +1,6 @@
 // A discriminator, laid out as a table, so that a walk over a key can keep its place by an index.
 
+import sorted { SortedMap }
 import ../discrim { BadReference, Discriminator, Key, Mismatch }
 
 // A shape's index in its plan, and whether its order is reversed from that of the part around it.
@@ -22,31 +23,40 @@ pub type Shape =
 
 pub type Plan { pub readonly shapes: List<Shape>, pub readonly root: Link }
 
-// The name of a `recursive`, and what it stands for.
-type Definition { name: Text, link: Link }
+// What each name stands for, at some point in a discriminator.
+type Scope = SortedMap<Text, Link>
 
 pub fn Plan.of(discriminator: Discriminator) -> Plan {
-  var plan = Plan { shapes: [], root: Link { index: 0 } }, scope = List<Definition>()
+  var plan = Plan { shapes: [], root: Link { index: 0 } }, scope = Scope()
   plan.root = plan.add(discriminator, edit scope)
   plan
 }
 
+fn Plan.add(edit self, discriminator: Discriminator, edit scope: Scope) -> Link {
+  @add_directed(discriminator, is_reversed(discriminator), edit scope)
+}
+
 // Names and reversals become links, and get no shape. So however many of them there are, each step
 // of a walk uses up a part of the key.
-fn Plan.add(edit self, discriminator: Discriminator, edit scope: List<Definition>) -> Link {
+fn Plan.add_directed(
+  edit self,
+  discriminator: Discriminator,
+  is_reversed: Bool,
+  edit scope: Scope,
+) -> Link {
   next = @shapes.size
   match discriminator {
-    :descending(inner) => return @add(inner, edit scope).within(true)
+    :descending(inner) => return @add_directed(inner, not is_reversed, edit scope).within(true)
     :recursive(name, body) => {
-      scope.push(Definition { name, link: Link { index: next, is_reversed: is_reversed(body) } })
-      link = @add(body, edit scope)
-      scope.pop()
+      hidden = scope.put(name, Link { index: next, is_reversed })
+      link = @add_directed(body, is_reversed, edit scope)
+      _ = if hidden is some(outer) { scope.put(name, outer) } else { scope.remove(name) }
       return link
     }
     :again(name) => {
-      definition = scope.last_where(each => each.name == name) else fail BadReference.unknown(name)
-      if definition.link.index == next { fail BadReference.circular(name) }
-      return definition.link
+      link = scope.get(name) else fail BadReference.unknown(name)
+      if link.index == next { fail BadReference.circular(name) }
+      return link
     }
     else => {}
   }
