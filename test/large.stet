@@ -104,4 +104,10 @@ fn main() {
   verify("a comparison half a million deep", () => {
     tree.compare(deep_tree(true, 1), deep_tree(false, 1)) == :equal
   })
+
+  verify("a discriminator a million deep", () => {
+    var shape: Discriminator = :int
+    for _ in 0..million { shape = :list(shape) }
+    shape.ranks([1, 0], size => :list(List.filled(size, Key.list([])))) == [1, 0]
+  })
 }
