@@ -1,0 +1,38 @@
+// Checks that no call takes stack for each level of a discriminator or a key, whatever the levels
+// are.
+
+import discrim { Discriminator, Key, Ordering }
+import ./support/nesting { Level, Nesting }
+
+// The stack holds a few hundred thousand calls of an ordinary function. One that only counts
+// reversals takes so little that it needs far more levels, but those are cheap to make.
+const depth = 2_000_000
+const reversal_count = 20_000_001
+
+data WrongAnswer { name: Text }
+
+// `order` is how the key of 0 should compare with that of 1. The other calls on a batch read
+// their discriminator and keys by the same code as `ranks`.
+fn verify(name: Str, shape: Discriminator, order: Ordering, key_of: fn(Int) -> Key) {
+  start = Clock.monotonic()
+  ranks: List<Int> = if order == :less { [0, 1] } else { [1, 0] }
+  if shape.ranks([0, 1], number => key_of(number)) != ranks
+      or shape.compare(key_of(0), key_of(1)) != order {
+    fail WrongAnswer { name }
+  }
+
+  Console.print("{name}: right, in {Clock.monotonic() - start}")
+}
+
+fn main() {
+  // Ints and tuples of ints have their own way in, which only reversals can make deep.
+  var reversed: Discriminator = :int
+  for _ in 0..reversal_count { reversed = :descending(reversed) }
+  verify("a reversed int", reversed, :greater, number => :int(number))
+  verify("a reversed field", :tuple([reversed]), :greater, number => :tuple([:int(number)]))
+
+  for level in Level.all {
+    nesting = Nesting { levels: [level], depth, references: 1 }
+    verify(level.name, nesting.shape(), :less, number => nesting.key(number))
+  }
+}
