@@ -308,13 +308,19 @@ fn lay_out(edit fields: [Field], index_bits: Shift) -> Bool {
 }
 
 // Returns what's inside any reversals, and whether their number is odd.
-// allow(deep-input): it's as deep as the discriminator, which a plan reads in the same way.
 fn undirected(discriminator: Discriminator) -> (read Discriminator, Bool) {
   claim result.0 == bare(discriminator) and result.1 == is_flipped(discriminator)
 
-  :descending(inner) = discriminator else return (discriminator, false)
-  (root, is_reversed) = undirected(inner)
-  (root, not is_reversed)
+  var root: read Discriminator = discriminator, is_reversed = false
+  while root is :descending(inner) {
+    invariant bare(root) == bare(discriminator)
+    invariant is_flipped(discriminator) == (is_flipped(root) != is_reversed)
+
+    root = inner
+    is_reversed = not is_reversed
+  }
+
+  (root, is_reversed)
 }
 
 fn Field.of(discriminator: Discriminator, is_tuple_reversed: Bool) -> Field? {

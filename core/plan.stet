@@ -23,60 +23,93 @@ pub type Shape =
 
 pub type Plan { pub readonly shapes: List<Shape>, pub readonly root: Link }
 
-// What each name stands for, at some point in a discriminator.
-type Scope = SortedMap<Text, Link>
+// What's left to do in reading a discriminator, which may be too deep to read by recursion.
+type Step =
+  // Read the next part of the shape that has this index.
+  | part(Size, read Discriminator)
+  // A definition has ended, so its name stands for what it did before, if anything.
+  | restore(Str, Link?)
+
+// `scope` has what each name stands for so far. The last of `steps` is the next.
+type Reader { shapes: List<Shape> = [], scope: SortedMap<Str, Link>, steps: List<Step> = [] }
 
 pub fn Plan.of(discriminator: Discriminator) -> Plan {
-  var plan = Plan { shapes: [], root: Link { index: 0 } }, scope = Scope()
-  plan.root = plan.add(discriminator, edit scope)
-  plan
+  var reader = Reader { scope: SortedMap() }
+  root = reader.begin(discriminator)
+  while reader.steps.pop() is some(step) {
+    match step {
+      :part(owner, part) => {
+        link = reader.begin(part)
+        reader.shapes[owner].add_part(link)
+      }
+      :restore(name, some(link)) => _ = reader.scope.put(name, link)
+      :restore(name, none) => _ = reader.scope.remove(name)
+    }
+  }
+
+  Plan { shapes: take reader.shapes, root }
 }
 
-fn Plan.add(edit self, discriminator: Discriminator, edit scope: Scope) -> Link {
-  @add_directed(discriminator, is_reversed(discriminator), edit scope)
-}
-
+// Reads a discriminator as far as its first shape, whose parts it leaves for later steps.
+//
 // Names and reversals become links, and get no shape. So however many of them there are, each step
 // of a walk uses up a part of the key.
-fn Plan.add_directed(
-  edit self,
-  discriminator: Discriminator,
-  is_reversed: Bool,
-  edit scope: Scope,
-) -> Link {
-  next = @shapes.size
-  match discriminator {
-    :descending(inner) => return @add_directed(inner, not is_reversed, edit scope).within(true)
-    :recursive(name, body) => {
-      hidden = scope.put(name, Link { index: next, is_reversed })
-      link = @add_directed(body, is_reversed, edit scope)
-      _ = if hidden is some(outer) { scope.put(name, outer) } else { scope.remove(name) }
-      return link
+fn Reader.begin(edit self, discriminator: Discriminator) -> Link {
+  from discriminator
+
+  whole = Link { index: @shapes.size, is_reversed: is_reversed(discriminator) }
+
+  // `link` is what a name would stand for if it were defined around `rest`.
+  var rest: read Discriminator = discriminator, link = whole
+  loop {
+    match rest {
+      :descending(inner) => {
+        link = link.within(true)
+        rest = inner
+      }
+      :recursive(name, body) => {
+        @steps.push(:restore(name, @scope.put(name, link)))
+        rest = body
+      }
+      :again(name) => {
+        target = @scope.get(name) else fail BadReference.unknown(name)
+        if target.index == whole.index { fail BadReference.circular(name) }
+        return target.within(whole.is_reversed)
+      }
+      else => break
     }
-    :again(name) => {
-      link = scope.get(name) else fail BadReference.unknown(name)
-      if link.index == next { fail BadReference.circular(name) }
-      return link
+  }
+
+  match rest {
+    :tuple(parts) | :variant(parts) => for part in reverse parts {
+      @steps.push(:part(whole.index, part))
     }
+    :list(element) | :bag(element) => @steps.push(:part(whole.index, element))
     else => {}
   }
 
-  // The shape takes its index before its parts are added, since they may refer to it.
-  @shapes.push(:tuple([]))
-  shape: Shape = match discriminator {
+  // A list's or a bag's link only holds the place until its element has been read.
+  @shapes.push(match rest {
     :ignored => :ignored
     :small(bound) => :small(bound)
     :int => :int
     :text => :text
-    :tuple(fields) => :tuple(fields.map(field => @add(field, edit scope)))
-    :variant(cases) => :variant(cases.map(payload => @add(payload, edit scope)))
-    :list(element) => :list(@add(element, edit scope))
-    :bag(element) => :bag(@add(element, edit scope))
+    :tuple(_) => :tuple([])
+    :variant(_) => :variant([])
+    :list(_) => :list(whole)
+    :bag(_) => :bag(whole)
     :descending(_) | :recursive(_, _) | :again(_) => panic("these have no shape of their own")
-  }
+  })
 
-  @shapes[next] = shape
-  Link { index: next }
+  whole
+}
+
+fn Shape.add_part(edit self, link: Link) {
+  match edit self {
+    :tuple(parts) | :variant(parts) => parts.push(link)
+    :list(element) | :bag(element) => element = link
+    :ignored | :small(_) | :int | :text => panic("a leaf has no parts")
+  }
 }
 
 // Whether the keys are leaves, or tuples of leaves.
@@ -90,10 +123,11 @@ fn Shape.is_leaf(self) -> Bool { self is :ignored | :small(_) | :int | :text }
 
 // Whether an odd number of reversals lie around the outermost shape.
 fn is_reversed(discriminator: Discriminator) -> Bool {
-  match discriminator {
-    :descending(inner) => not is_reversed(inner)
-    :recursive(_, body) => is_reversed(body)
-    else => false
+  var rest: read Discriminator = discriminator, is_odd = false
+  loop {
+    if rest is :descending(_) { is_odd = not is_odd }
+    (:descending(inner) | :recursive(_, inner)) = rest else return is_odd
+    rest = inner
   }
 }
 
