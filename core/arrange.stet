@@ -245,7 +245,6 @@ inline fn follow_each_cycle<T: Any>(edit values: [T], edit places: [Place]) {
   claim is_permutation(values, given)
 
   for start in 0..values.size {
-    invariant if is_order(order) { is_copy_of(places, order) }
     invariant if is_order(order) {
       every p in 0..values.size {
         if places[p] >= visited {

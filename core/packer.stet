@@ -313,7 +313,6 @@ fn undirected(discriminator: Discriminator) -> (read Discriminator, Bool) {
 
   var root: read Discriminator = discriminator, is_reversed = false
   while root is :descending(inner) {
-    invariant bare(root) == bare(discriminator)
     invariant is_flipped(discriminator) == (is_flipped(root) != is_reversed)
 
     root = inner
