@@ -58,7 +58,9 @@ A discriminator is plain data, so it can be a constant, be built at run time, be
 So a Bool is `:small(2)`, an optional is `:variant([:ignored, d])`, and a map is a bag of tuples.
 
 ## Speed
-Each key becomes a string of bytes, with its bags in order, and the strings are radix sorted. An int or a tuple of ints is packed into one word instead, for as long as the batch's ranges allow. Bags are sorted as they're written, down to 32 levels. Below that they're ranked one level of nesting at a time, so they're linear however deep they go. Each call also reads its discriminator. A key is a tree, so a part that your own values share counts each time that it's presented.
+Each key becomes a string of bytes, with its bags in order, and the strings are radix sorted. An int or a tuple of ints is packed into one word instead, for as long as the batch's ranges allow. Bags are sorted as they're written, down to 32 levels. Below that they're ranked one level of nesting at a time, so they're linear however deep they go. A key is a tree, so a part that your own values share counts each time that it's presented.
+
+Each call, `compare` included, also reads all of its discriminator. That takes time in proportion to its size, times the logarithm of the number of names in scope. So with a large discriminator, one batch is much quicker than many small ones.
 
 A batch or a bag of more than about 32,000 is sorted on several cores, with the same answer. `key_of` always runs on your thread. A program that imports the package links the runtime for threads, which is about 1 MB.
 
@@ -79,7 +81,7 @@ bench/main.stet times seven kinds of key. Each int, text or tree node took 5 to 
 `compare` isn't linear: it reads all of both keys, and sorts their bags by comparing.
 
 ## What's proved, and what's tested
-The stages of a sort are proved one by one. That a whole call agrees with `compare` is only tested.
+The stages of a sort are proved one by one. That a whole call agrees with `compare` is only tested, and so are its order, which values it groups, and that it drops every duplicate. Nothing is proved of `compare` itself, or of what an `:again` stands for.
 
 **Proved of a call that succeeds,** whatever its discriminator is (discrim.stet):
 - `sort` loses and repeats no value.
@@ -103,8 +105,9 @@ The claims on generic functions are proved for the types and `key_of` functions 
 - Every call, `compare` included, agrees with a plain model that sorts by comparing and gathers neighbours, on random discriminators and keys. That covers input order within a group, and keeping the first. Grouping is also compared with the model on both sides of the 32nd level, and on ints whose ranges outgrow a word.
 - Random batches and bags large enough to be shared among cores, of 70,000 or so, give the right answers (tests/scale.tests). Their keys are ints, or are built from a small sample that the model has ranked.
 - Shuffling bags changes nothing, and unordered trees of up to eight nodes fall into the known numbers of groups.
-- Bad references are refused. Random keys with a part replaced are refused just when the model says that they don't fit, and the first such part is named.
-- Batches of a million values, bags of a million elements and keys half a million deep give the right answers (test/large.stet).
-- Time is linear. test/linear.stet runs 19 awkward kinds of batch at sizes from 512 to 262,144, and fails if the time for each int, byte or node grows 40 times. That catches quadratic time, but not an extra logarithm. core/packer.tests counts how often drifting ints are packed again.
+- Names and reversals stand for what the model says, wherever they are, and the first bad reference is refused.
+- Random keys with a part replaced are refused just when the model says that they don't fit, and the first such part is named.
+- Batches of a million values, bags of a million elements and keys half a million deep give the right answers (test/large.stet). So do discriminators two million deep, of each kind of level, without running out of stack (test/stack.stet).
+- Time is linear. test/linear.stet runs 20 awkward kinds of batch and 28 of discriminator at sizes from 512 to 262,144, and fails if the time for each int, byte or node grows 40 times. That catches quadratic time, but not an extra logarithm. core/packer.tests counts how often drifting ints are packed again.
 
-**Checked at run time:** the indexes, sums and preconditions that the compiler couldn't prove safe, and the stack. Reading a discriminator takes stack for each of its levels, but a key takes it for 32 at most, however deep it is.
+**Checked at run time:** the indexes, sums and preconditions that the compiler couldn't prove safe, and the stack. A key takes stack for 32 levels at most, however deep it is, and a discriminator's levels take none.
