@@ -2,7 +2,7 @@
 // that distributes keys into buckets. Nothing here recurses, since a key may be of any depth.
 
 import ../discrim { Key, Ordering }
-import ./plan { Link, Plan }
+import ./plan { Plan, Ref }
 
 // A part of a key. Two nodes compare by their numbers, their texts, and then their children in
 // turn.
@@ -16,7 +16,7 @@ type Node {
 }
 
 // A part of a key that hasn't been made into a node yet.
-type Part { key: read Key, link: Link }
+type Part { key: read Key, ref: Ref }
 
 // Two nodes whose children are equal up to `next`. `is_reversed` takes in the reversals of the
 // nodes around them too.
@@ -31,16 +31,16 @@ pub fn compare(plan: Plan, a: Key, b: Key) -> Ordering {
 // Lists a key's nodes breadth first, which puts the root first and keeps siblings together.
 fn nodes_of(plan: Plan, root: Key, position: Int) -> List<Node> {
   var nodes = List<Node>(), waiting = Deque<Part>()
-  waiting.push_back(Part { key: root, link: plan.root })
+  waiting.push_back(Part { key: root, ref: plan.root })
   while waiting.pop_front() is some(part) {
-    shape = plan.shapes[part.link.index]
+    shape = plan.shapes[part.ref.index]
     if not shape.fits(part.key) { fail shape.mismatch(part.key, position) }
 
     ahead = waiting.size
     var node = Node {
       first_child: nodes.size + 1 + ahead,
       is_bag: shape is :bag(_),
-      is_reversed: part.link.is_reversed,
+      is_reversed: part.ref.is_reversed,
     }
 
     match (shape, part.key) {
@@ -48,14 +48,14 @@ fn nodes_of(plan: Plan, root: Key, position: Int) -> List<Node> {
       (_, :int(number)) => node.number = number
       (_, :text(text)) => node.text = text
       (:tuple(fields), :tuple(items)) => for at, item in items {
-        waiting.push_back(Part { key: item, link: fields[at] })
+        waiting.push_back(Part { key: item, ref: fields[at] })
       }
       (:variant(cases), :case(tag, payload)) => {
         node.number = tag
-        waiting.push_back(Part { key: payload, link: cases[tag] })
+        waiting.push_back(Part { key: payload, ref: cases[tag] })
       }
       (:list(element) | :bag(element), :list(items)) => for item in items {
-        waiting.push_back(Part { key: item, link: element })
+        waiting.push_back(Part { key: item, ref: element })
       }
       else => panic("a key that fits a shape is of that shape's kind")
     }

@@ -4,11 +4,11 @@
 import ../discrim { Key }
 import ./codes { Buffer }
 import ./layers { Layers }
-import ./plan { Link, Plan, Shape }
+import ./plan { Plan, Ref, Shape }
 
 // A tuple, a list or a bag that's partly written. `rest` has its remaining items, last first.
 // `next` is a tuple's next field, or a bag's next slot.
-type Open { link: Link, next: Size, rest: List<Key> }
+type Open { ref: Ref, next: Size, rest: List<Key> }
 
 // `unsorted` has the key with its bags in the order that they were given. `depth` counts the bags
 // that are open, and `position` is the key's in its batch.
@@ -20,20 +20,20 @@ type Writer {
   open: List<Open> = [],
 }
 
-pub fn write(plan: Plan, take key: Key, link: Link, position: Size, edit out: Buffer) {
+pub fn write(plan: Plan, take key: Key, ref: Ref, position: Size, edit out: Buffer) {
   claim out.size >= old out.size
 
   var writer = Writer { position, layers: Layers() }
-  writer.write(plan, key, link)
+  writer.write(plan, key, ref)
   writer.layers.write_sorted(writer.unsorted.written(), edit out)
 }
 
-fn Writer.write(edit self, plan: Plan, take key: Key, root: Link) {
+fn Writer.write(edit self, plan: Plan, take key: Key, root: Ref) {
   @begin(plan, key, root)
   while edit @open.last() is some(open) {
     is_done = open.rest.is_empty()
-    is_reversed = open.link.is_reversed
-    link = match plan.shapes[open.link.index] {
+    is_reversed = open.ref.is_reversed
+    ref = match plan.shapes[open.ref.index] {
       :tuple(fields) => fields.get(open.next).map(field => field.within(is_reversed))
       :list(element) => {
         @unsorted.put_marker(not is_done, is_reversed)
@@ -50,7 +50,7 @@ fn Writer.write(edit self, plan: Plan, take key: Key, root: Link) {
 
     if open.rest.pop() is some(item) {
       open.next += 1
-      @begin(plan, item, link else panic("a tuple that fits has a field for each item"))
+      @begin(plan, item, ref else panic("a tuple that fits has a field for each item"))
     } else {
       @open.pop()
     }
@@ -58,33 +58,33 @@ fn Writer.write(edit self, plan: Plan, take key: Key, root: Link) {
 }
 
 // Writes a part of a key as far as its first tuple, list or bag, which it leaves open.
-fn Writer.begin(edit self, plan: Plan, take part: Key, first_link: Link) {
-  var key = part, link = first_link
+fn Writer.begin(edit self, plan: Plan, take part: Key, first_ref: Ref) {
+  var key = part, ref = first_ref
   loop {
-    shape = plan.shapes[link.index]
+    shape = plan.shapes[ref.index]
     if shape is :ignored { return }
     if not shape.fits(key) { fail shape.mismatch(key, @position) }
 
     start = @unsorted.size
     put_outermost(edit @unsorted, shape, key)
-    if link.is_reversed { @unsorted.invert_from(start) }
+    if ref.is_reversed { @unsorted.invert_from(start) }
 
     match take key {
       :nothing | :int(_) | :text(_) => return
       :tuple(items) | :list(items) => {
         var rest = items, next: Size = 0
         if shape is :bag(_) {
-          next = @layers.open_bag(@depth, rest.size, link.is_reversed)
+          next = @layers.open_bag(@depth, rest.size, ref.is_reversed)
           @depth += 1
         }
 
         rest.reverse()
-        return @open.push(Open { link, next, rest })
+        return @open.push(Open { ref, next, rest })
       }
       :case(tag, payload) => {
         :variant(cases) = shape else panic("a case fits only a variant")
         key = payload
-        link = cases[tag].within(link.is_reversed)
+        ref = cases[tag].within(ref.is_reversed)
       }
     }
   }

@@ -11,7 +11,7 @@ import ./bags
 import ./codes { Buffer }
 import ./deep
 import ./places { Place, is_grouping }
-import ./plan { Link, Plan, Shape }
+import ./plan { Plan, Ref, Shape }
 import ./radix
 import ./string_order { are_bounds }
 
@@ -61,8 +61,8 @@ pub fn Encoder.add_flat(edit self, plan: Plan, key: Key) {
   root = plan.shapes[plan.root.index]
   if root is :tuple(fields) and key is :tuple(items) and items.size == fields.size {
     for at, item in items {
-      link = fields[at].within(plan.root.is_reversed)
-      @write_leaf(plan.shapes[link.index], item, link.is_reversed)
+      ref = fields[at].within(plan.root.is_reversed)
+      @write_leaf(plan.shapes[ref.index], item, ref.is_reversed)
     }
   } else {
     @write_leaf(root, key, plan.root.is_reversed)
@@ -106,64 +106,58 @@ inline fn Encoder.write_text(edit self, shape: Shape, text: Str, is_reversed: Bo
 
 // Writes a part of a key that's inside `depth` tuples, lists and bags.
 // allow(may-not-terminate): it stops at recursion_limit.
-inline fn Encoder.write(edit self, plan: Plan, take part: Key, first_link: Link, depth: Int) {
+inline fn Encoder.write(edit self, plan: Plan, take part: Key, first_ref: Ref, depth: Int) {
   claim @continues(old self)
 
-  var key = part, link = first_link
+  var key = part, ref = first_ref
   while key is :case(tag, _)
-      and plan.shapes[link.index] is :variant(cases)
+      and plan.shapes[ref.index] is :variant(cases)
       and 0 <= tag < cases.size {
-    @out.put_below(if link.is_reversed { cases.size - 1 - tag } else { tag }, cases.size)
-    link = cases[tag].within(link.is_reversed)
+    @out.put_below(if ref.is_reversed { cases.size - 1 - tag } else { tag }, cases.size)
+    ref = cases[tag].within(ref.is_reversed)
     :case(_, payload) = take key else panic("it's a case")
     key = payload
   }
 
-  shape = plan.shapes[link.index]
+  shape = plan.shapes[ref.index]
   match take key {
-    :int(number) => @write_int(shape, number, link.is_reversed)
-    :text(text) => @write_text(shape, text, link.is_reversed)
-    :tuple(items) => @write_tuple(plan, items, link, depth)
-    :list(items) => @write_list(plan, items, link, depth)
+    :int(number) => @write_int(shape, number, ref.is_reversed)
+    :text(text) => @write_text(shape, text, ref.is_reversed)
+    :tuple(items) => @write_tuple(plan, items, ref, depth)
+    :list(items) => @write_list(plan, items, ref, depth)
     :nothing => @skip(shape, :nothing)
     :case(tag, _) => @skip(shape, :case(tag, :nothing))
   }
 }
 
 // This is the copy that `write` calls, since an inline function can't call itself.
-fn Encoder.write_tuple(edit self, plan: Plan, take given: List<Key>, link: Link, depth: Int) {
+fn Encoder.write_tuple(edit self, plan: Plan, take given: List<Key>, ref: Ref, depth: Int) {
   claim @continues(old self)
 
-  @write_fields(plan, given, link, depth)
+  @write_fields(plan, given, ref, depth)
 }
 
-inline fn Encoder.write_fields(
-  edit self,
-  plan: Plan,
-  take given: List<Key>,
-  link: Link,
-  depth: Int,
-) {
+inline fn Encoder.write_fields(edit self, plan: Plan, take given: List<Key>, ref: Ref, depth: Int) {
   claim @continues(old self)
 
-  if depth == recursion_limit { return @write_deep(plan, :tuple(given), link) }
-  shape = plan.shapes[link.index]
+  if depth == recursion_limit { return @write_deep(plan, :tuple(given), ref) }
+  shape = plan.shapes[ref.index]
   var items = given
   if shape is :tuple(fields) and items.size == fields.size {
     for at in 0..items.size {
       item = replace(edit items[at], :nothing)
-      @write(plan, item, fields[at].within(link.is_reversed), depth + 1)
+      @write(plan, item, fields[at].within(ref.is_reversed), depth + 1)
     }
   } else {
     @skip(shape, :tuple(items))
   }
 }
 
-fn Encoder.write_list(edit self, plan: Plan, take given: List<Key>, link: Link, depth: Int) {
+fn Encoder.write_list(edit self, plan: Plan, take given: List<Key>, ref: Ref, depth: Int) {
   claim @continues(old self)
 
-  if depth == recursion_limit { return @write_deep(plan, :list(given), link) }
-  shape = plan.shapes[link.index]
+  if depth == recursion_limit { return @write_deep(plan, :list(given), ref) }
+  shape = plan.shapes[ref.index]
   (:list(element) | :bag(element)) = shape else return @skip(shape, :list(given))
 
   var items = given
@@ -188,11 +182,11 @@ fn Encoder.write_list(edit self, plan: Plan, take given: List<Key>, link: Link, 
   }
 
   @out.put_marker(false, false)
-  if link.is_reversed { @out.invert_from(start) }
+  if ref.is_reversed { @out.invert_from(start) }
 }
 
-fn Encoder.write_deep(edit self, plan: Plan, take key: Key, link: Link) {
-  deep.write(plan, key, link, @position(), edit @out)
+fn Encoder.write_deep(edit self, plan: Plan, take key: Key, ref: Ref) {
+  deep.write(plan, key, ref, @position(), edit @out)
 }
 
 // Deals with a part that there's nothing to write for. Either it's ignored or it doesn't fit.

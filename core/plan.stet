@@ -4,11 +4,11 @@ import sorted { SortedMap }
 import ../discrim { BadReference, Discriminator, Key, Mismatch }
 
 // A shape's index in its plan, and whether its order is reversed from that of the part around it.
-pub data Link { index: Size, is_reversed: Bool = false }
+pub data Ref { index: Size, is_reversed: Bool = false }
 
-// Returns the link as it's seen from outside a part, which may be reversed itself.
-pub fn Link.within(self, is_reversed: Bool) -> Link {
-  Link { index: @index, is_reversed: @is_reversed != is_reversed }
+// Returns the ref as it's seen from outside a part, which may be reversed itself.
+pub fn Ref.within(self, is_reversed: Bool) -> Ref {
+  Ref { index: @index, is_reversed: @is_reversed != is_reversed }
 }
 
 pub type Shape =
@@ -16,22 +16,22 @@ pub type Shape =
   | small(Int)
   | int
   | text
-  | tuple(List<Link>)
-  | variant(List<Link>)
-  | list(Link)
-  | bag(Link)
+  | tuple(List<Ref>)
+  | variant(List<Ref>)
+  | list(Ref)
+  | bag(Ref)
 
-pub type Plan { pub readonly shapes: List<Shape>, pub readonly root: Link }
+pub type Plan { pub readonly shapes: List<Shape>, pub readonly root: Ref }
 
 // What's left to do in reading a discriminator, which may be too deep to read by recursion.
 type Step =
   // Read the next part of the shape that has this index.
   | part(Size, read Discriminator)
   // A definition has ended, so its name stands for what it did before, if anything.
-  | restore(Str, Link?)
+  | restore(Str, Ref?)
 
 // `scope` has what each name stands for so far. The last of `steps` is the next.
-type Reader { shapes: List<Shape> = [], scope: SortedMap<Str, Link>, steps: List<Step> = [] }
+type Reader { shapes: List<Shape> = [], scope: SortedMap<Str, Ref>, steps: List<Step> = [] }
 
 pub fn Plan.of(discriminator: Discriminator) -> Plan {
   var reader = Reader { scope: SortedMap() }
@@ -39,10 +39,10 @@ pub fn Plan.of(discriminator: Discriminator) -> Plan {
   while reader.steps.pop() is some(step) {
     match step {
       :part(owner, part) => {
-        link = reader.begin(part)
-        reader.shapes[owner].add_part(link)
+        ref = reader.begin(part)
+        reader.shapes[owner].add_part(ref)
       }
-      :restore(name, some(link)) => _ = reader.scope.put(name, link)
+      :restore(name, some(ref)) => _ = reader.scope.put(name, ref)
       :restore(name, none) => _ = reader.scope.remove(name)
     }
   }
@@ -52,23 +52,23 @@ pub fn Plan.of(discriminator: Discriminator) -> Plan {
 
 // Reads a discriminator as far as its first shape, whose parts it leaves for later steps.
 //
-// Names and reversals become links, and get no shape. So however many of them there are, each step
+// Names and reversals become refs, and get no shape. So however many of them there are, each step
 // of a walk uses up a part of the key.
-fn Reader.begin(edit self, discriminator: Discriminator) -> Link {
+fn Reader.begin(edit self, discriminator: Discriminator) -> Ref {
   from discriminator
 
-  whole = Link { index: @shapes.size, is_reversed: is_reversed(discriminator) }
+  whole = Ref { index: @shapes.size, is_reversed: is_reversed(discriminator) }
 
-  // `link` is what a name would stand for if it were defined around `rest`.
-  var rest: read Discriminator = discriminator, link = whole
+  // `ref` is what a name would stand for if it were defined around `rest`.
+  var rest: read Discriminator = discriminator, ref = whole
   loop {
     match rest {
       :descending(inner) => {
-        link = link.within(true)
+        ref = ref.within(true)
         rest = inner
       }
       :recursive(name, body) => {
-        @steps.push(:restore(name, @scope.put(name, link)))
+        @steps.push(:restore(name, @scope.put(name, ref)))
         rest = body
       }
       :again(name) => {
@@ -88,7 +88,7 @@ fn Reader.begin(edit self, discriminator: Discriminator) -> Link {
     else => {}
   }
 
-  // A list's or a bag's link only holds the place until its element has been read.
+  // A list's or a bag's ref only holds the place until its element has been read.
   @shapes.push(match rest {
     :ignored => :ignored
     :small(bound) => :small(bound)
@@ -104,10 +104,10 @@ fn Reader.begin(edit self, discriminator: Discriminator) -> Link {
   whole
 }
 
-fn Shape.add_part(edit self, link: Link) {
+fn Shape.add_part(edit self, ref: Ref) {
   match edit self {
-    :tuple(parts) | :variant(parts) => parts.push(link)
-    :list(element) | :bag(element) => element = link
+    :tuple(parts) | :variant(parts) => parts.push(ref)
+    :list(element) | :bag(element) => element = ref
     :ignored | :small(_) | :int | :text => panic("a leaf has no parts")
   }
 }

@@ -17,7 +17,7 @@ fn verify<E>(name: Str, is_right: fn() -> Bool fails E) fails E | WrongAnswer {
 
 fn ints(numbers: [Int]) -> Key { :list(numbers.map(n => :int(n))) }
 
-// A chain of bags with a leaf beside each link, and `extra` leaves at the bottom.
+// A chain of bags with a leaf beside each, and `extra` leaves at the bottom.
 fn deep_tree(is_leaf_first: Bool, extra: Size) -> Key {
   leaf: Key = :list([])
   var key: Key = :list(List.filled(extra, leaf))
