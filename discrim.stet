@@ -34,6 +34,9 @@ pub type Discriminator =
   | recursive(Text, Discriminator)
   // Stands for the nearest `recursive` around it that has this name.
   | again(Text)
+  // A link to a value of the same batch. Two links are equal when those values' keys are. Links
+  // have no order, so only the merging calls take a key that has one.
+  | link
 
 // A user's key, presented in the shapes that a discriminator takes apart.
 pub type Key =
@@ -46,6 +49,8 @@ pub type Key =
   | case(Int, Key)
   // The elements of a list or of a bag. The discriminator says whether their order matters.
   | list(List<Key>)
+  // The position of a value in the same batch, counting from 0. It may be earlier or later.
+  | link(Int)
 
 pub type Ordering = less | equal | greater
 

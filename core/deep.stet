@@ -70,7 +70,7 @@ fn Writer.begin(edit self, plan: Plan, take part: Key, first_ref: Ref) {
     if ref.is_reversed { @unsorted.invert_from(start) }
 
     match take key {
-      :nothing | :int(_) | :text(_) => return
+      :nothing | :int(_) | :text(_) | :link(_) => return
       :tuple(items) | :list(items) => {
         var rest = items, next: Size = 0
         if shape is :bag(_) {

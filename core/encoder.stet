@@ -125,6 +125,7 @@ inline fn Encoder.write(edit self, plan: Plan, take part: Key, first_ref: Ref, d
     :text(text) => @write_text(shape, text, ref.is_reversed)
     :tuple(items) => @write_tuple(plan, items, ref, depth)
     :list(items) => @write_list(plan, items, ref, depth)
+    :link(target) => @skip(shape, :link(target))
     :nothing => @skip(shape, :nothing)
     :case(tag, _) => @skip(shape, :case(tag, :nothing))
   }

@@ -109,6 +109,7 @@ inline fn rebuilt(key: Key) -> Key {
     :tuple(items) => :tuple(items)
     :case(tag, payload) => :case(tag, payload)
     :list(items) => :list(items)
+    :link(target) => :link(target)
   }
 }
 

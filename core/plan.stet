@@ -20,6 +20,7 @@ pub type Shape =
   | variant(List<Ref>)
   | list(Ref)
   | bag(Ref)
+  | link
 
 pub type Plan { pub readonly shapes: List<Shape>, pub readonly root: Ref }
 
@@ -98,6 +99,7 @@ fn Reader.begin(edit self, discriminator: Discriminator) -> Ref {
     :variant(_) => :variant([])
     :list(_) => :list(whole)
     :bag(_) => :bag(whole)
+    :link => :link
     :descending(_) | :recursive(_, _) | :again(_) => panic("these have no shape of their own")
   })
 
@@ -108,7 +110,7 @@ fn Shape.add_part(edit self, ref: Ref) {
   match edit self {
     :tuple(parts) | :variant(parts) => parts.push(ref)
     :list(element) | :bag(element) => element = ref
-    :ignored | :small(_) | :int | :text => panic("a leaf has no parts")
+    :ignored | :small(_) | :int | :text | :link => panic("a leaf has no parts")
   }
 }
 
@@ -141,6 +143,7 @@ pub fn Shape.fits(self, key: Key) -> Bool {
     :tuple(fields) => key is :tuple(items) and items.size == fields.size
     :variant(cases) => key is :case(tag, _) and 0 <= tag < cases.size
     :list(_) | :bag(_) => key is :list(_)
+    :link => false
   }
 }
 
@@ -154,6 +157,8 @@ pub fn Shape.mismatch(self, key: Key, position: Int) -> Mismatch {
     :tuple(fields) => "a tuple of {fields.size}"
     :variant(cases) => "a case in 0..{cases.size}"
     :list(_) | :bag(_) => "a list"
+    :link if key is :link(_) => "a part that has an order"
+    :link => "a link"
   }
 
   found: Text = match key {
@@ -163,6 +168,7 @@ pub fn Shape.mismatch(self, key: Key, position: Int) -> Mismatch {
     :tuple(items) => "a tuple of {items.size}"
     :case(tag, _) => "case {tag}"
     :list(_) => "a list"
+    :link(_) => "a link (links need a merging call)"
   }
 
   Mismatch { position, expected, found }

@@ -26,10 +26,11 @@ fn damaged(edit rng: Rng, key: Key) -> Key {
     ]
     :list(items) => [:tuple(items), :list(items + [Key.nothing])]
     :case(tag, payload) => [:case(tag + 1, payload), :case(-1, payload), payload]
+    :link(target) => [:int(target), :link(-1)]
     :nothing | :text(_) => [:int(0), :list([])]
   }
 
-  choices = near + [Key.nothing, Key.text("a")]
+  choices = near + [Key.nothing, Key.text("a"), Key.link(0)]
   choices[rng.below(choices.size)]
 }
 

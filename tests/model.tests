@@ -56,6 +56,8 @@ pub fn misfit(shape: Discriminator, key: Key) -> (Text, Text)? {
     (:tuple(fields), _) => "a tuple of {fields.size}"
     (:variant(cases), _) => "a case in 0..{cases.size}"
     (:list(_) | :bag(_), _) => "a list"
+    (:link, :link(_)) => "a part that has an order"
+    (:link, _) => "a link"
   }
 
   (expected, described(key))
@@ -77,6 +79,7 @@ fn described(key: Key) -> Text {
     :tuple(items) => "a tuple of {items.size}"
     :case(tag, _) => "case {tag}"
     :list(_) => "a list"
+    :link(_) => "a link (links need a merging call)"
   }
 }
 
@@ -84,7 +87,7 @@ fn described(key: Key) -> Text {
 // `adjacent` are those of them that have only names and reversals between them and it.
 pub fn bad_reference(shape: Discriminator, names: [Text], adjacent: [Text]) -> BadReference? {
   match shape {
-    :ignored | :small(_) | :int | :text => none
+    :ignored | :small(_) | :int | :text | :link => none
     :tuple(parts) | :variant(parts) => {
       parts.filter_map(part => bad_reference(part, names, [])).first()
     }
@@ -104,7 +107,7 @@ pub fn unrolled(shape: Discriminator) -> Discriminator {
 
 fn substituted(shape: Discriminator, name: Str, whole: Discriminator) -> Discriminator {
   match shape {
-    :ignored | :small(_) | :int | :text => shape
+    :ignored | :small(_) | :int | :text | :link => shape
     :tuple(fields) => :tuple(fields.map(field => substituted(field, name, whole)))
     :variant(cases) => :variant(cases.map(payload => substituted(payload, name, whole)))
     :list(element) => :list(substituted(element, name, whole))

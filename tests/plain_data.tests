@@ -1,11 +1,28 @@
+import bytes { Bytes }
+import codec
 import discrim { Discriminator }
 import json { Json }
 
 data Settings { order: Discriminator }
 
-Settings is Json
+Settings is Json, Bytes
 
 test "a discriminator can be saved, read back and compared" (order: Discriminator) {
   saved = json.encode_deep(Settings { order })
   expect json.decode<Settings>(saved).order == order
+}
+
+test "a discriminator that was saved before there were links still loads" {
+  order: Discriminator = :recursive("t", :variant([
+    :ignored,
+    :small(3),
+    :tuple([:int, :descending(:text)]),
+    :list(:bag(:again("t"))),
+  ]))
+  as_json = `{"order":{"recursive":["t",{"variant":["ignored",{"small":3},`
+    + `{"tuple":["int",{"descending":"text"}]},{"list":{"bag":{"again":"t"}}}]}]}}`
+  as_hex =
+    "81bb63c299674174c1939e64c036e1c1485603c143b162c0b7ebc1a8a1c0d8f3c17a54c1863cc170" + "564174"
+  expect json.decode<Settings>(as_json).order == order
+  expect bytes.try_decode<Settings>(try codec.from_hex(as_hex)) == Settings { order }
 }

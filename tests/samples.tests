@@ -94,6 +94,7 @@ fn random_key(edit rng: Rng, shape: Discriminator, depth: Int) -> Key {
     :small(bound) => :int(pick(edit rng, [0, 1 % bound, bound / 2, bound - 1]))
     :int => :int(pick(edit rng, ints))
     :text => :text(pick(edit rng, texts))
+    :link => :link(0)
     :tuple(fields) => :tuple(fields.map(field => random_key(edit rng, field, depth)))
     :list(element) | :bag(element) => {
       size = if depth == 0 { 0 } else { rng.below(4) }
