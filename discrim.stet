@@ -80,6 +80,13 @@ BadReference is Shown {
   }
 }
 
+// Some of a batch's links form a cycle. `position` is the lowest that lies on one.
+pub data Cycle { position: Int }
+
+Cycle is Shown {
+  fn text(self) -> Text { "key {@position} lies on a cycle of links" }
+}
+
 // The comparison that every other call agrees with. It checks all of both keys.
 pub fn Discriminator.compare(self, a: Key, b: Key) -> Ordering fails Mismatch | BadReference {
   comparison.compare(Plan.of(self), a, b)
