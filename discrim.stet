@@ -6,6 +6,7 @@ pub module
 import ./core/arrange
 import ./core/comparison
 import ./core/encoder { Encoder }
+import ./core/merger { Merger }
 import ./core/packer { Packer }
 import ./core/places { Place, first_value_starts_a_group, group_numbers_have_no_gaps, is_grouping }
 import ./core/plan { Plan }
@@ -158,6 +159,20 @@ pub fn Discriminator.ranks<T, E>(self, values: [T], key_of: fn(T) -> Key fails E
   numbers = arrange.ranks(places)
   proof group_numbers_have_no_gaps(places, numbers)
   numbers
+}
+
+// Returns each value's class, in input order. Two values share a class exactly when their keys are
+// equal, and classes count from 0 in order of first appearance. It's a merging call, so the keys
+// may have links.
+pub fn Discriminator.class_numbers<T, E>(
+  self,
+  values: [T],
+  key_of: fn(T) -> Key fails E,
+) -> List<Int> fails E | Mismatch | BadReference | Cycle {
+  plan = Plan.of(self)
+  var merger = Merger(values.size)
+  for value in values { merger.add(plan, key_of(value)) }
+  merger.numbers(plan)
 }
 
 // Runs the discriminator. It calls `key_of` once for each value, in input order.

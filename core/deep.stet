@@ -11,19 +11,27 @@ import ./plan { Plan, Ref, Shape }
 type Open { ref: Ref, next: Size, rest: List<Key> }
 
 // `unsorted` has the key with its bags in the order that they were given. `depth` counts the bags
-// that are open, and `position` is the key's in its batch.
+// that are open, and `position` is the key's in its batch. `classes` are the encoder's.
 type Writer {
   position: Size,
+  classes: [Int],
   unsorted: Buffer = Buffer {},
   layers: Layers,
   depth: Size = 0,
   open: List<Open> = [],
 }
 
-pub fn write(plan: Plan, take key: Key, ref: Ref, position: Size, edit out: Buffer) {
+pub fn write(
+  plan: Plan,
+  take key: Key,
+  ref: Ref,
+  position: Size,
+  classes: [Int],
+  edit out: Buffer,
+) {
   claim out.size >= old out.size
 
-  var writer = Writer { position, layers: Layers() }
+  var writer = Writer { position, classes, layers: Layers() }
   writer.write(plan, key, ref)
   writer.layers.write_sorted(writer.unsorted.written(), edit out)
 }
@@ -63,10 +71,10 @@ fn Writer.begin(edit self, plan: Plan, take part: Key, first_ref: Ref) {
   loop {
     shape = plan.shapes[ref.index]
     if shape is :ignored { return }
-    if not shape.fits(key) { fail shape.mismatch(key, @position) }
+    if not shape.fits(key, @classes.size) { fail shape.mismatch(key, @position) }
 
     start = @unsorted.size
-    put_outermost(edit @unsorted, shape, key)
+    put_outermost(edit @unsorted, shape, key, @classes)
     if ref.is_reversed { @unsorted.invert_from(start) }
 
     match take key {
@@ -91,12 +99,13 @@ fn Writer.begin(edit self, plan: Plan, take part: Key, first_ref: Ref) {
 }
 
 // Writes what a key that fits its shape says by itself, without the parts inside it.
-fn put_outermost(edit out: Buffer, shape: Shape, key: Key) {
+fn put_outermost(edit out: Buffer, shape: Shape, key: Key, classes: [Int]) {
   match (shape, key) {
     (:small(bound), :int(number)) => out.put_below(number, bound)
     (:variant(cases), :case(tag, _)) => out.put_below(tag, cases.size)
     (:int, :int(number)) => out.put_int(number)
     (:text, :text(text)) => out.put_text(text)
+    (:link, :link(target)) => out.put_below(classes[target], classes.size)
     else => {}
   }
 }

@@ -20,7 +20,14 @@ const recursion_limit = 32
 
 // Key number i is between `bounds[i]` and `bounds[i + 1]`. `elements` has the same for each bag
 // that's being written, outermost first.
-pub type Encoder { out: Buffer = Buffer {}, bounds: List<Size> = [0], elements: List<Size> = [] }
+//
+// A link to position i is written as `classes[i]`. Unless the call merges, there are none.
+pub type Encoder {
+  out: Buffer = Buffer {},
+  bounds: List<Size> = [0],
+  elements: List<Size> = [],
+  pub classes: List<Int> = [],
+}
 
 // Whether the encoder has the strings of this many keys.
 pub spec fn Encoder.has_keys(self, count: Int) -> Bool {
@@ -79,6 +86,12 @@ pub fn Encoder.sort(edit self) -> List<Place> {
   radix.sort(edit @out, @bounds)
 }
 
+// Forgets the keys that were added, and keeps the classes.
+pub fn Encoder.clear(edit self) {
+  @out.size = 0
+  @bounds.truncate(1)
+}
+
 inline fn Encoder.write_leaf(edit self, shape: Shape, key: Key, is_reversed: Bool) {
   match key {
     :int(number) => @write_int(shape, number, is_reversed)
@@ -104,6 +117,15 @@ inline fn Encoder.write_text(edit self, shape: Shape, text: Str, is_reversed: Bo
   if is_reversed { @out.invert_from(start) }
 }
 
+// Classes have no order, so there's nothing to reverse.
+fn Encoder.write_link(edit self, shape: Shape, target: Int) {
+  if shape is :link and @classes.get(target) is some(class) {
+    @out.put_below(class, @classes.size)
+  } else {
+    @skip(shape, :link(target))
+  }
+}
+
 // Writes a part of a key that's inside `depth` tuples, lists and bags.
 // allow(may-not-terminate): it stops at recursion_limit.
 inline fn Encoder.write(edit self, plan: Plan, take part: Key, first_ref: Ref, depth: Int) {
@@ -125,7 +147,7 @@ inline fn Encoder.write(edit self, plan: Plan, take part: Key, first_ref: Ref, d
     :text(text) => @write_text(shape, text, ref.is_reversed)
     :tuple(items) => @write_tuple(plan, items, ref, depth)
     :list(items) => @write_list(plan, items, ref, depth)
-    :link(target) => @skip(shape, :link(target))
+    :link(target) => @write_link(shape, target)
     :nothing => @skip(shape, :nothing)
     :case(tag, _) => @skip(shape, :case(tag, :nothing))
   }
@@ -187,7 +209,7 @@ fn Encoder.write_list(edit self, plan: Plan, take given: List<Key>, ref: Ref, de
 }
 
 fn Encoder.write_deep(edit self, plan: Plan, take key: Key, ref: Ref) {
-  deep.write(plan, key, ref, @position(), edit @out)
+  deep.write(plan, key, ref, @position(), @classes, edit @out)
 }
 
 // Deals with a part that there's nothing to write for. Either it's ignored or it doesn't fit.

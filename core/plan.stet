@@ -134,7 +134,8 @@ fn is_reversed(discriminator: Discriminator) -> Bool {
 }
 
 // Whether the outermost part of a key has this shape. The parts inside it aren't looked at.
-pub fn Shape.fits(self, key: Key) -> Bool {
+// `linkable` is how many values a link may point to, which is 0 unless the call merges.
+pub fn Shape.fits(self, key: Key, linkable: Size = 0) -> Bool {
   match self {
     :ignored => true
     :small(bound) => key is :int(number) and 0 <= number < bound
@@ -143,12 +144,12 @@ pub fn Shape.fits(self, key: Key) -> Bool {
     :tuple(fields) => key is :tuple(items) and items.size == fields.size
     :variant(cases) => key is :case(tag, _) and 0 <= tag < cases.size
     :list(_) | :bag(_) => key is :list(_)
-    :link => false
+    :link => key is :link(target) and 0 <= target < linkable
   }
 }
 
 // Describes a part of the key at `position` that doesn't have this shape.
-pub fn Shape.mismatch(self, key: Key, position: Int) -> Mismatch {
+pub fn Shape.mismatch(self, key: Key, position: Int, linkable: Size = 0) -> Mismatch {
   expected: Text = match self {
     :ignored => "any key"
     :small(bound) => "an int in 0..{bound}"
@@ -157,6 +158,7 @@ pub fn Shape.mismatch(self, key: Key, position: Int) -> Mismatch {
     :tuple(fields) => "a tuple of {fields.size}"
     :variant(cases) => "a case in 0..{cases.size}"
     :list(_) | :bag(_) => "a list"
+    :link if linkable > 0 => "a link in 0..{linkable}"
     :link if key is :link(_) => "a part that has an order"
     :link => "a link"
   }
@@ -168,6 +170,7 @@ pub fn Shape.mismatch(self, key: Key, position: Int) -> Mismatch {
     :tuple(items) => "a tuple of {items.size}"
     :case(tag, _) => "case {tag}"
     :list(_) => "a list"
+    :link(target) if linkable > 0 => "a link to {target}"
     :link(_) => "a link (links need a merging call)"
   }
 

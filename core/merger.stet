@@ -1,0 +1,102 @@
+// Finds which of a batch's keys are equal, when they may link to each other.
+//
+// Equal keys have the same height, which is the length of their longest chain of links. So the keys
+// are sorted one height at a time, from those with no links up. By then each link's target has its
+// class, and the link is written as that one number. Every key is written and sorted just once.
+
+import ../discrim { Key }
+import ./encoder { Encoder }
+import ./links { Links }
+import ./places { index_of, is_first }
+import ./plan { Plan, Ref }
+
+// `waiting` has the keys that have links, by position. The others go straight to the encoder, where
+// they take far less memory.
+pub type Merger { count: Size, encoder: Encoder, links: Links = Links {}, waiting: List<Key?> = [] }
+
+// A part of a key that hasn't been checked yet.
+type Part { key: read Key, ref: Ref }
+
+// Makes a merger for a batch of this size. After a failure, it's of no more use.
+pub fn Merger.new(count: Size) -> Merger {
+  var encoder = Encoder(count)
+  encoder.classes = List.filled(count, 0)
+  Merger { count, encoder }
+}
+
+// Adds the batch's next key.
+pub fn Merger.add(edit self, plan: Plan, take key: Key) {
+  earlier = @links.targets.size
+  @check(plan, key)
+  @links.bounds.push(@links.targets.size)
+  if @links.targets.size == earlier {
+    @encoder.add(plan, key)
+    @waiting.push(none)
+  } else {
+    @waiting.push(key)
+  }
+}
+
+// Refuses the first part of a key that doesn't fit, and notes the links that aren't ignored.
+fn Merger.check(edit self, plan: Plan, whole: Key) {
+  var parts: List<Part> = [Part { key: whole, ref: plan.root }]
+  while parts.pop() is some(part) {
+    shape = plan.shapes[part.ref.index]
+    if not shape.fits(part.key, @count) { fail shape.mismatch(part.key, @waiting.size, @count) }
+
+    match (shape, part.key) {
+      (:link, :link(target)) => @links.targets.push(target)
+      (:tuple(fields), :tuple(items)) => for at, item in reverse items {
+        parts.push(Part { key: item, ref: fields[at] })
+      }
+      (:variant(cases), :case(tag, payload)) => parts.push(Part { key: payload, ref: cases[tag] })
+      (:list(element) | :bag(element), :list(items)) => for item in reverse items {
+        parts.push(Part { key: item, ref: element })
+      }
+      else => {}
+    }
+  }
+}
+
+// Returns each key's class, counting from 0 in order of first appearance.
+pub fn Merger.numbers(edit self, plan: Plan) -> List<Int> {
+  for level in levels(@links.heights()) {
+    for position in level {
+      if @waiting[position].take() is some(key) { @encoder.add(plan, key) }
+    }
+
+    // Until the end, a class is known by the position of its first value.
+    var class = 0
+    for place in @encoder.sort() {
+      position = level[index_of(place)]
+      if is_first(place) { class = position }
+      @encoder.classes[position] = class
+    }
+
+    @encoder.clear()
+  }
+
+  renumbered(@encoder.classes)
+}
+
+// Returns the positions that have each height, in input order.
+fn levels(heights: [Size]) -> List<List<Size>> {
+  var found = List<List<Size>>()
+  for position, height in heights {
+    found.grow_to(height + 1, [])
+    found[height].push(position)
+  }
+
+  found
+}
+
+fn renumbered(classes: [Int]) -> List<Int> {
+  var numbers = List<Int>(), next = 0
+  numbers.reserve_exact(classes.size)
+  for position, first in classes {
+    numbers.push(if first == position { next } else { numbers[first] })
+    next += Int(first == position)
+  }
+
+  numbers
+}

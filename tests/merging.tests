@@ -1,0 +1,106 @@
+import discrim { BadReference, Cycle, Discriminator, Key, Mismatch }
+import ./terms { minus, nine_nodes, node, num, sum }
+
+type NoKey { position: Int }
+
+test "equal nodes share a number, wherever their operands are" {
+  expect node.class_numbers(nine_nodes(), key => key) == [0, 1, 2, 0, 2, 3, 3, 4, 5]
+}
+
+test "links may point to later values" {
+  keys = [minus(1, 2), sum([3, 4]), sum([4, 3]), num(7), sum([]), minus(2, 2)]
+  expect node.class_numbers(keys, key => key) == [0, 1, 1, 2, 3, 0]
+}
+
+test "without links, the classes are the groups in order of arrival" {
+  (tea, jam) = (Key.text("tea"), Key.text("jam"))
+  keys: List<Key> = [:list([tea]), :list([tea, jam]), :list([]), :list([jam, tea]), :list([tea])]
+  bag: Discriminator = :bag(:text)
+  expect bag.class_numbers(keys, key => key) == [0, 1, 2, 1, 0]
+  expect Discriminator.descending(bag).class_numbers(keys, key => key) == [0, 1, 2, 1, 0]
+  expect bag.ranks(keys, key => key) == [2, 1, 0, 1, 2]
+}
+
+test "an empty batch has no classes" {
+  expect node.class_numbers(List<Key>(), key => key).is_empty()
+}
+
+fn to(target: Int) -> Key { :case(1, :link(target)) }
+
+fn braces(take keys: List<Key>) -> Key { :case(2, :list(keys)) }
+
+test "links may be reversed, and lie in nested bags" {
+  shape: Discriminator = :recursive("t", :variant([:int, :descending(:link), :bag(:again("t"))]))
+  keys = [
+    num(4),
+    to(0),
+    num(4),
+    braces([to(0), braces([to(1), num(4)])]),
+    braces([braces([num(4), to(5)]), to(2)]),
+    to(2),
+  ]
+  expect shape.class_numbers(keys, key => key) == [0, 1, 0, 2, 2, 1]
+}
+
+// Runs the merging calls, and returns the message of each that fails.
+fn refusals(shape: Discriminator, keys: [Key]) -> List<Text> {
+  var found = List<Text>()
+  _ = shape.class_numbers(keys, key => key) catch e { found.push("{e}") }
+  found
+}
+
+fn all_refuse(shape: Discriminator, keys: [Key], message: Str) -> Bool {
+  refusals(shape, keys) == List.filled(1, "{message}")
+}
+
+test "a cycle is refused by the lowest position that lies on one" {
+  expect node.class_numbers([sum([0])], key => key) fails Cycle { position: 0 }
+  expect all_refuse(node, [sum([0])], "key 0 lies on a cycle of links")
+  expect all_refuse(node, [sum([3]), num(1), minus(1, 3), sum([2])], "{Cycle { position: 2 }}")
+  expect all_refuse(node, [sum([3]), sum([2, 0]), sum([1]), sum([3])], "{Cycle { position: 1 }}")
+}
+
+test "a link outside the batch is a misfit, which stops the call and comes before a cycle" {
+  outside = each(3, -1, Int.min_value(), Int.max_value())
+  var seen = List<Int>()
+  expect node.class_numbers([0, outside, -1], target => {
+    seen.push(target)
+    sum([target])
+  }) fails Mismatch { position: 1, expected: "a link in 0..3", .. }
+
+  expect seen == [0, outside]
+}
+
+test "an int doesn't fit a link, nor a link an int" {
+  start = "key 0 doesn't fit its discriminator: expected"
+  expect all_refuse(:link, [:int(0)], "{start} a link in 0..1, but found the int 0")
+  expect all_refuse(:int, [:link(0)], "{start} an int, but found a link to 0")
+}
+
+test "an ignored link is never checked or followed" {
+  shape: Discriminator = :tuple([:int, :ignored])
+  expect shape.class_numbers([0, 99], at => :tuple([:int(5), :link(at)])) == [0, 0]
+}
+
+test "a bad reference comes first, even for an empty batch" {
+  shape: Discriminator = :tuple([:link, :again("t")])
+  expect all_refuse(shape, [], "{BadReference.unknown("t")}")
+  expect all_refuse(shape, [:nothing], "{BadReference.unknown("t")}")
+}
+
+test "keys are presented once each, in input order, up to the first that fails" {
+  keys = [sum([2]), sum([0]), num(1), sum([1])]
+  var seen = List<Int>()
+  _ = node.class_numbers([0, 1, 2, 3], at => {
+    seen.push(at)
+    keys[at]
+  })
+
+  expect node.class_numbers([0, 1, 2, 3], at => {
+    seen.push(at)
+    if at == 1 { fail NoKey { position: at } }
+    sum([at])
+  }) fails NoKey { position: 1 }
+
+  expect seen == [0, 1, 2, 3, 0, 1]
+}
