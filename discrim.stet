@@ -4,6 +4,7 @@
 pub module
 
 import ./core/arrange
+import ./core/classes
 import ./core/comparison
 import ./core/encoder { Encoder }
 import ./core/merger { Merger }
@@ -54,6 +55,9 @@ pub type Key =
   | link(Int)
 
 pub type Ordering = less | equal | greater
+
+// The value that was at position i is in the same class as `kept[numbers[i]]`.
+pub data Compacted<T> { kept: List<T>, numbers: List<Int> }
 
 // A key doesn't fit its discriminator. `position` is the value's index in the batch. For `compare`,
 // it's 0 for the first key and 1 for the second. The rest describes the part that doesn't fit.
@@ -173,6 +177,28 @@ pub fn Discriminator.class_numbers<T, E>(
   var merger = Merger(values.size)
   for value in values { merger.add(plan, key_of(value)) }
   merger.numbers(plan)
+}
+
+// Gathers the values of each class. The classes are in the order of their `class_numbers`, and the
+// values in each keep their input order.
+pub fn Discriminator.classes<T, E>(
+  self,
+  take values: List<T>,
+  key_of: fn(T) -> Key fails E,
+) -> List<List<T>> fails E | Mismatch | BadReference | Cycle {
+  numbers = @class_numbers(values, key_of)
+  classes.gathered(values, numbers)
+}
+
+// Returns the first value of each class, unchanged, and the batch's `class_numbers`. So a link to
+// position i of the batch belongs at position `numbers[i]` of the values that are kept.
+pub fn Discriminator.compact<T, E>(
+  self,
+  take values: List<T>,
+  key_of: fn(T) -> Key fails E,
+) -> Compacted<T> fails E | Mismatch | BadReference | Cycle {
+  numbers = @class_numbers(values, key_of)
+  Compacted { kept: classes.firsts(values, numbers), numbers }
 }
 
 // Runs the discriminator. It calls `key_of` once for each value, in input order.

@@ -1,10 +1,33 @@
 import discrim { BadReference, Cycle, Discriminator, Key, Mismatch }
+import ./samples { positions }
 import ./terms { minus, nine_nodes, node, num, sum }
 
+unique type Ticket { seat: Int }
 type NoKey { position: Int }
 
 test "equal nodes share a number, wherever their operands are" {
   expect node.class_numbers(nine_nodes(), key => key) == [0, 1, 2, 0, 2, 3, 3, 4, 5]
+}
+
+test "grouping and compacting follow the numbers" {
+  keys = nine_nodes()
+  expect node.classes(positions(keys), at => keys[at]) == [[0, 3], [1], [2, 4], [5, 6], [7], [8]]
+
+  compacted = node.compact(positions(keys), at => keys[at])
+  expect compacted.kept == [0, 1, 2, 5, 7, 8]
+  expect compacted.numbers == [0, 1, 2, 0, 2, 3, 3, 4, 5]
+}
+
+test "values may be borrowed, or impossible to copy" {
+  words = "to be or not to be".words().list()
+  expect Discriminator.text.compact(words, word => :text(word)).kept == ["to", "be", "or", "not"]
+  expect Discriminator.text.classes(words, word => :text(word))[1] == ["be", "be"]
+
+  seats = [2, 1, 2]
+  kept = Discriminator.int.compact(seats.map(seat => Ticket { seat }), own => :int(own.seat)).kept
+  expect kept.map(ticket => ticket.seat) == [2, 1]
+  classes = Discriminator.int.classes(seats.map(seat => Ticket { seat }), own => :int(own.seat))
+  expect classes.map(class => class.size) == [2, 1]
 }
 
 test "links may point to later values" {
@@ -23,6 +46,9 @@ test "without links, the classes are the groups in order of arrival" {
 
 test "an empty batch has no classes" {
   expect node.class_numbers(List<Key>(), key => key).is_empty()
+  expect node.classes(List<Key>(), key => key).is_empty()
+  compacted = node.compact(List<Key>(), key => key)
+  expect compacted.kept.is_empty() and compacted.numbers.is_empty()
 }
 
 fn to(target: Int) -> Key { :case(1, :link(target)) }
@@ -46,11 +72,13 @@ test "links may be reversed, and lie in nested bags" {
 fn refusals(shape: Discriminator, keys: [Key]) -> List<Text> {
   var found = List<Text>()
   _ = shape.class_numbers(keys, key => key) catch e { found.push("{e}") }
+  _ = shape.classes(keys, key => key) catch e { found.push("{e}") }
+  _ = shape.compact(keys, key => key) catch e { found.push("{e}") }
   found
 }
 
 fn all_refuse(shape: Discriminator, keys: [Key], message: Str) -> Bool {
-  refusals(shape, keys) == List.filled(1, "{message}")
+  refusals(shape, keys) == List.filled(3, "{message}")
 }
 
 test "a cycle is refused by the lowest position that lies on one" {
