@@ -3,7 +3,7 @@
 
 import discrim { Discriminator, Key, Mismatch }
 import ./model
-import ./samples { Sample, positions, sample, wrapped_key, wrapped_shape }
+import ./samples { Sample, linked_sample, positions, sample, wrapped_key, wrapped_shape }
 
 // Returns the words with which a key is refused at a depth, or none if it fits.
 fn refusal(shape: Discriminator, key: Key, depth: Int) -> Text? {
@@ -20,6 +20,15 @@ test "keys group as the model says at any depth" (seed: u32) {
   for depth in [1, 30, 31, 32] {
     outer = wrapped_shape(shape, depth)
     expect outer.group(positions(keys), at => wrapped_key(keys[at], depth)) == groups
+  }
+}
+
+test "linked keys merge as the model says at any depth" (seed: u32) {
+  Sample { shape, keys } = linked_sample(seed)
+  classes = model.classes(shape, keys)
+  for depth in [30, 31, 32, 33] {
+    outer = wrapped_shape(shape, depth)
+    expect outer.classes(positions(keys), at => wrapped_key(keys[at], depth)) == classes
   }
 }
 

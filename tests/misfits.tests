@@ -1,10 +1,10 @@
 // Keys that nearly fit: each is a random key that fits, with a part or two replaced. Wholly random
 // keys are nearly always refused at their outermost part.
 
-import discrim { Discriminator, Key, Mismatch }
+import discrim { Cycle, Discriminator, Key, Mismatch }
 import random { Rng }
 import ./model
-import ./samples { Sample, positions, sample, wrapped_key, wrapped_shape }
+import ./samples { Sample, linked_sample, positions, sample, wrapped_key, wrapped_shape }
 
 // Returns a key with one of its parts replaced, often by something of nearly the same form.
 fn damaged(edit rng: Rng, key: Key) -> Key {
@@ -82,5 +82,34 @@ test "a comparison is refused just if the model finds a misfit" (seed: u32) {
       expect shape.compare(other, key) fails Mismatch { position: 0, .. }
       expect shape.compare(key, other) fails Mismatch { position: 1, .. }
     }
+  }
+}
+
+test "a merge is refused just if the model finds a misfit, and the first is named" (seed: u32) {
+  Sample { shape, keys: fitting } = linked_sample(seed)
+  var rng = random.new(seed), keys = fitting
+  for _ in 0..2 {
+    at = rng.below(keys.size)
+    for _ in 0..=rng.below(3) { keys[at] = damaged(edit rng, keys[at]) }
+  }
+
+  misfits = positions(keys).filter_map(position => {
+    (expected, found) = try model.misfit(shape, keys[position], keys.size)
+    some(Mismatch { position, expected, found })
+  })
+
+  // A part that was replaced by a link may fit, and close a cycle.
+  on_cycle = if misfits.is_empty() { model.lowest_on_cycle(shape, keys) } else { none }
+  for depth in [0, 33] {
+    var refusal: Mismatch? = none, named: Int? = none
+    _ = wrapped_shape(shape, depth).class_numbers(keys, key => wrapped_key(key, depth)) catch e {
+      match e {
+        Mismatch(mismatch) => refusal = mismatch
+        Cycle(cycle) => named = cycle.position
+        else => fail e
+      }
+    }
+
+    expect refusal == misfits.first() and named == on_cycle
   }
 }

@@ -34,21 +34,23 @@ pub fn compare(shape: Discriminator, a: Key, b: Key) -> Ordering {
 }
 
 // Describes the first part of a key that doesn't fit: what was expected there, and what was found.
-pub fn misfit(shape: Discriminator, key: Key) -> (Text, Text)? {
+// `merged` is the size of the batch, if the call is a merging one.
+pub fn misfit(shape: Discriminator, key: Key, merged: Int? = none) -> (Text, Text)? {
   expected: Text = match (shape, key) {
     (:ignored, _) | (:int, :int(_)) | (:text, :text(_)) => return none
     (:small(bound), :int(number)) if 0 <= number < bound => return none
+    (:link, :link(target)) if merged is some(size) and 0 <= target < size => return none
     (:tuple(fields), :tuple(items)) if fields.size == items.size => {
-      return first_misfit(fields, items)
+      return first_misfit(fields, items, merged)
     }
     (:variant(cases), :case(tag, payload)) if 0 <= tag < cases.size => {
-      return misfit(cases[tag], payload)
+      return misfit(cases[tag], payload, merged)
     }
     (:list(element) | :bag(element), :list(items)) => {
-      return first_misfit(items.map(_ => element), items)
+      return first_misfit(items.map(_ => element), items, merged)
     }
-    (:descending(inner), _) => return misfit(inner, key)
-    (:recursive(_, _), _) => return misfit(unrolled(shape), key)
+    (:descending(inner), _) => return misfit(inner, key, merged)
+    (:recursive(_, _), _) => return misfit(unrolled(shape), key, merged)
     (:again(_), _) => panic("the model was given a bad reference")
     (:small(bound), _) => "an int in 0..{bound}"
     (:int, _) => "an int"
@@ -56,22 +58,23 @@ pub fn misfit(shape: Discriminator, key: Key) -> (Text, Text)? {
     (:tuple(fields), _) => "a tuple of {fields.size}"
     (:variant(cases), _) => "a case in 0..{cases.size}"
     (:list(_) | :bag(_), _) => "a list"
+    (:link, _) if merged is some(size) => "a link in 0..{size}"
     (:link, :link(_)) => "a part that has an order"
     (:link, _) => "a link"
   }
 
-  (expected, described(key))
+  (expected, described(key, merged))
 }
 
-fn first_misfit(shapes: [Discriminator], keys: [Key]) -> (Text, Text)? {
+fn first_misfit(shapes: [Discriminator], keys: [Key], merged: Int?) -> (Text, Text)? {
   for at, key in keys {
-    if misfit(shapes[at], key) is some(found) { return found }
+    if misfit(shapes[at], key, merged) is some(found) { return found }
   }
 
   none
 }
 
-fn described(key: Key) -> Text {
+fn described(key: Key, merged: Int?) -> Text {
   match key {
     :nothing => "nothing"
     :int(number) => "the int {number}"
@@ -79,6 +82,7 @@ fn described(key: Key) -> Text {
     :tuple(items) => "a tuple of {items.size}"
     :case(tag, _) => "case {tag}"
     :list(_) => "a list"
+    :link(target) if merged is not none => "a link to {target}"
     :link(_) => "a link (links need a merging call)"
   }
 }
@@ -152,4 +156,79 @@ pub fn group(shape: Discriminator, keys: [Key]) -> List<List<Int>> {
   }
 
   groups
+}
+
+// Returns where a key's links point, apart from those that are ignored.
+fn targets(shape: Discriminator, key: Key) -> List<Int> {
+  match (unrolled(shape), key) {
+    (:link, :link(target)) => [target]
+    (:tuple(fields), :tuple(items)) =>
+      List.filled_by(items.size, at => targets(fields[at], items[at])).flatten()
+    (:variant(cases), :case(tag, payload)) => targets(cases[tag], payload)
+    (:list(element) | :bag(element), :list(items)) => items.flat_map(item => targets(element, item))
+    (:descending(inner), _) => targets(inner, key)
+    else => []
+  }
+}
+
+// Returns the lowest position that its own links lead back to.
+pub fn lowest_on_cycle(shape: Discriminator, keys: [Key]) -> Int? {
+  links = keys.map(key => targets(shape, key))
+  for start in 0..keys.size {
+    var reached = Set.of(links[start])
+    for _ in keys { reached.extend(reached.keys().flat_map(at => links[at])) }
+    if reached.has(start) { return start }
+  }
+
+  none
+}
+
+// Replaces each link with a tuple of its target's whole key.
+fn written_out(whole: Discriminator, keys: [Key], shape: Discriminator, key: Key) -> Key {
+  match (unrolled(shape), key) {
+    (:link, :link(target)) => :tuple([written_out(whole, keys, whole, keys[target])])
+    (:tuple(fields), :tuple(items)) => {
+      :tuple(List.filled_by(items.size, at => written_out(whole, keys, fields[at], items[at])))
+    }
+    (:variant(cases), :case(tag, payload)) =>
+      :case(tag, written_out(whole, keys, cases[tag], payload))
+    (:list(element) | :bag(element), :list(items)) => {
+      :list(items.map(item => written_out(whole, keys, element, item)))
+    }
+    (:descending(inner), _) => written_out(whole, keys, inner, key)
+    else => key
+  }
+}
+
+// Replaces each link in a shape.
+fn with_links_as(shape: Discriminator, part: Discriminator) -> Discriminator {
+  match shape {
+    :link => part
+    :ignored | :small(_) | :int | :text | :again(_) => shape
+    :tuple(fields) => :tuple(fields.map(field => with_links_as(field, part)))
+    :variant(cases) => :variant(cases.map(payload => with_links_as(payload, part)))
+    :list(element) => :list(with_links_as(element, part))
+    :bag(element) => :bag(with_links_as(element, part))
+    :descending(inner) => :descending(with_links_as(inner, part))
+    :recursive(name, body) => :recursive(name, with_links_as(body, part))
+  }
+}
+
+// Returns the positions in each class, in order of first appearance, by comparing the keys with
+// every link written out in full. The keys have to fit, and have no cycle.
+pub fn classes(shape: Discriminator, keys: [Key]) -> List<List<Int>> {
+  full_shape: Discriminator =
+    :recursive("the whole", with_links_as(shape, :tuple([:again("the whole")])))
+  full = keys.map(key => written_out(shape, keys, shape, key))
+  var found = List<List<Int>>()
+  for at, key in full {
+    if found.find_where(class => compare(full_shape, full[class[0]], key) == :equal)
+        is some(number) {
+      found[number].push(at)
+    } else {
+      found.push([at])
+    }
+  }
+
+  found
 }

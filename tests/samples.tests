@@ -18,6 +18,60 @@ pub fn sample(seed: u32) -> Sample {
   Sample { shape, keys: List.filled_by(count, _ => random_key(edit rng, shape, 3)) }
 }
 
+// Makes keys with links and no cycle. They're made in tiers that link to those below, and then put
+// in a random order. Each has a twin, whose bags are shuffled and whose links may point to the
+// twins of its own targets.
+pub fn linked_sample(seed: u32) -> Sample {
+  var rng = random.new(seed)
+  linked = with_links(edit rng, random_shape(edit rng, 1 + rng.below(3), []))
+  shape: Discriminator = :variant([:small(2), linked])
+
+  var keys = List.filled_by(4, _ => Key.case(0, :int(rng.below(2))))
+  for _ in 0..3 {
+    below = positions(keys)
+    twins = below.map(at => [at, at ^ 1].list())
+    for _ in 0..2 {
+      // The keys of one form differ only in their links.
+      form: Key = :case(1, random_key(edit rng, linked, 2))
+      for _ in 0..=rng.below(2) {
+        key = repointed(edit rng, form, [below])
+        keys.push(key)
+        keys.push(repointed(edit rng, shuffled(edit rng, shape, key), twins))
+      }
+    }
+  }
+
+  var order = positions(keys)
+  rng.shuffle(edit order)
+  moved = positions(keys).map(at => positions(keys).filter(place => order[place] == at))
+  Sample { shape, keys: order.map(at => repointed(edit rng, keys[at], moved)) }
+}
+
+// Points each link to position i at one of `choices[i]` instead, if there's such a list.
+pub fn repointed(edit rng: Rng, key: Key, choices: [List<Int>]) -> Key {
+  match key {
+    :link(target) if choices.get(target) is some(targets) => :link(pick(edit rng, targets))
+    :tuple(items) => :tuple(items.map(item => repointed(edit rng, item, choices)))
+    :case(tag, payload) => :case(tag, repointed(edit rng, payload, choices))
+    :list(items) => :list(items.map(item => repointed(edit rng, item, choices)))
+    else => key
+  }
+}
+
+// Turns most of a shape's ints and texts into links.
+fn with_links(edit rng: Rng, shape: Discriminator) -> Discriminator {
+  match shape {
+    :small(_) | :int | :text => if rng.below(4) == 0 { shape } else { :link }
+    :ignored | :again(_) | :link => shape
+    :tuple(fields) => :tuple(fields.map(field => with_links(edit rng, field)))
+    :variant(cases) => :variant(cases.map(payload => with_links(edit rng, payload)))
+    :list(element) => :list(with_links(edit rng, element))
+    :bag(element) => :bag(with_links(edit rng, element))
+    :descending(inner) => :descending(with_links(edit rng, inner))
+    :recursive(name, body) => :recursive(name, with_links(edit rng, body))
+  }
+}
+
 pub fn positions(keys: [Key]) -> List<Int> { List.filled_by(keys.size, at => at) }
 
 // Returns the key with the elements of each of its bags in a random order.
@@ -90,7 +144,8 @@ fn random_element(edit rng: Rng, depth: Int, names: [Text]) -> Discriminator {
 // `depth` is how many more lists and bags may have elements, one inside another.
 fn random_key(edit rng: Rng, shape: Discriminator, depth: Int) -> Key {
   match unrolled(shape) {
-    :ignored => pick(edit rng, [:nothing, :int(7), :text("a"), :list([:nothing])])
+    :ignored =>
+      pick(edit rng, [:nothing, :int(7), :text("a"), :list([:nothing]), :link(0), :link(-1)])
     :small(bound) => :int(pick(edit rng, [0, 1 % bound, bound / 2, bound - 1]))
     :int => :int(pick(edit rng, ints))
     :text => :text(pick(edit rng, texts))
