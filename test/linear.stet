@@ -1,10 +1,10 @@
 // Checks that the time for each unit of key stays level as batches grow, in the forms that strain
-// each part of the package. A unit is an int, a byte of text, a node of a tree or a part of a
-// discriminator.
+// each part of the package. A unit is an int, a byte of text, a link, a node of a tree or a part of
+// a discriminator.
 //
 // Times are only compared with others from the same run, so a slow machine passes too.
 
-import discrim { Discriminator, Key }
+import discrim { Cycle, Discriminator, Key }
 import random
 import ./support/nesting { Level, Nesting }
 
@@ -18,6 +18,7 @@ const max_slowdown = 40
 const max_runs = 8
 
 const tree: Discriminator = :recursive("tree", :bag(:again("tree")))
+const linked: Discriminator = :recursive("t", :variant([:bag(:link), :bag(:again("t"))]))
 
 type Workload =
   | rising_ints
@@ -41,7 +42,20 @@ type Workload =
   | many_deep_parts
   | many_names
 
-data Batch { shape: Discriminator, keys: List<Key> }
+// These are for the merging calls.
+type Linking =
+  | chain_to_earlier
+  | chain_to_later
+  | shared_operands
+  | random_operands
+  | one_wide_level
+  | huge_bags_of_links
+  | deep_links
+  | unused_cases
+  | ring
+  | many_cycles
+
+data Batch { shape: Discriminator, keys: List<Key>, is_merged: Bool = false }
 data NotLinear { workload: Text, size: Int, slowdown: Int }
 
 fn batch(shape: Discriminator, count: Size, key_at: fn(Int) -> Key) -> Batch {
@@ -104,14 +118,64 @@ fn Workload.batch(self, size: Size) -> Batch {
   }
 }
 
+// A key for `linked`, which is a bag of links.
+fn links(targets: [Int]) -> Key { :case(0, :list(targets.map(target => :link(target)))) }
+
+// Returns a batch of about `size` units.
+fn Linking.batch(self, size: Size) -> Batch {
+  var rng = random.new(1)
+  count = size / 4
+  leaf = links([])
+  made = match self {
+    :chain_to_earlier => batch(linked, count, at => if at == 0 { leaf } else { links([at - 1]) })
+    :chain_to_later =>
+      batch(linked, count + 1, at => if at == count { leaf } else { links([at + 1]) })
+    :shared_operands => batch(linked, count, at => {
+      if at < 2 { leaf } else { links([at - 1, at - 1, at - 2]) }
+    })
+    :random_operands => batch(linked, count, at => {
+      if at == 0 { leaf } else { links([rng.below(at), rng.below(at)]) }
+    })
+    :one_wide_level => batch(linked, count, at => if at == 0 { leaf } else { links([0]) })
+    :huge_bags_of_links => batch(linked, count + 2, at => {
+      if at < count {
+        links(List.filled(min(at, 1), at - 1))
+      } else {
+        links(List.filled_by(count, _ => rng.below(count)))
+      }
+    })
+    :deep_links => batch(linked, 3, at => {
+      var key = leaf
+      for _ in 0..at * count / 2 { key = :case(1, :list([key, links([at - 1])])) }
+      key
+    })
+    :unused_cases => batch(:variant(List.filled(count, Discriminator.bag(:link))), count, at => {
+      if at == 0 { leaf } else { links([at - 1]) }
+    })
+    :ring => batch(linked, count, at => links([(at + 1) % count]))
+    // A long chain leads to them, so the lowest position on one is far from 0.
+    :many_cycles =>
+      batch(linked, count, at => links([min(at + 1, count - 1), max(at - 1, count / 2)]))
+  }
+
+  Batch { ..made, is_merged: true }
+}
+
 // Times each call that moves or numbers values, and not the making of the batch.
 fn Batch.time(self) -> Duration {
   positions = List.filled_by(@keys.size, at => at)
   start = Clock.monotonic()
-  _ = @shape.sort(positions, at => @keys[at])
-  _ = @shape.group(positions, at => @keys[at])
-  _ = @shape.deduplicate(positions, at => @keys[at])
-  _ = @shape.ranks(positions, at => @keys[at])
+  if @is_merged {
+    _ = @shape.class_numbers(positions, at => @keys[at]) catch Cycle(_) {}
+    _ = @shape.classes(positions, at => @keys[at]) catch Cycle(_) {}
+    _ = @shape.compact(positions, at => @keys[at]) catch Cycle(_) {}
+  } else {
+    _ = @shape.sort(positions, at => @keys[at])
+    _ = @shape.group(positions, at => @keys[at])
+    _ = @shape.deduplicate(positions, at => @keys[at])
+    _ = @shape.ranks(positions, at => @keys[at])
+  }
+
   Clock.monotonic() - start
 }
 
@@ -141,6 +205,7 @@ fn check_growth(workload: Str, batch_of: fn(Size) -> Batch) {
 
 fn main() {
   for workload in Workload.all { check_growth(workload.name, size => workload.batch(size)) }
+  for linking in Linking.all { check_growth(linking.name, size => linking.batch(size)) }
 
   // Here it's the discriminator that grows, by each kind of level and by each two in turn.
   for at, inner in Level.all {

@@ -1,0 +1,84 @@
+// Merges tables of a million nodes, whose chains are far too long to recurse over or to write out.
+// Each call has to give the right answer in under ten seconds.
+
+import discrim { Cycle, Discriminator, Key }
+
+const million = 1_000_000
+const time_limit = 10s
+
+const cases: List<Discriminator> = [:int, :text, :bag(:link), :tuple([:link, :link])]
+const node: Discriminator = :variant(cases)
+const x: Key = :case(1, :text("x"))
+
+data WrongAnswer { name: Text }
+data TooSlow { name: Text, time: Duration }
+
+fn sum(operands: [Int]) -> Key { :case(2, :list(operands.map(at => :link(at)))) }
+
+fn minus(left: Int, right: Int) -> Key { :case(3, :tuple([:link(left), :link(right)])) }
+
+fn verify<E>(name: Str, is_right: fn() -> Bool fails E) fails E | WrongAnswer | TooSlow {
+  start = Clock.monotonic()
+  if not is_right() { fail WrongAnswer { name } }
+  time = Clock.monotonic() - start
+  if time >= time_limit { fail TooSlow { name, time } }
+  Console.print("{name}: right, in {time}")
+}
+
+// Checks that each value's class is half its position.
+fn verify_pairs(name: Str, shape: Discriminator, key_at: fn(Int) -> Key) {
+  positions = List.filled_by(million, at => at)
+  halves = positions.map(at => at / 2)
+  evens = positions.filter(at => at % 2 == 0)
+  verify("{name}, numbered", () => shape.class_numbers(positions, at => key_at(at)) == halves)
+  verify("{name}, grouped", () => {
+    shape.classes(positions, at => key_at(at)) == evens.map(at => [at, at + 1].list())
+  })
+
+  verify("{name}, compacted", () => {
+    compacted = shape.compact(positions, at => key_at(at))
+    compacted.kept == evens and compacted.numbers == halves
+  })
+}
+
+fn main() {
+  for unused in [0, 1000] {
+    shape: Discriminator = :variant((copy cases) + List.filled(unused, Discriminator.bag(:link)))
+    verify_pairs("links to earlier nodes, {unused} unused cases", shape, at => {
+      if at < 2 { x } else { minus(at - 2, at - 2) }
+    })
+
+    verify_pairs("links to later nodes, {unused} unused cases", shape, at => {
+      if at >= million - 2 { x } else { minus(at + 2, at + 2) }
+    })
+  }
+
+  positions = List.filled_by(million, at => at)
+  verify("a ring, refused by all three calls", () => {
+    nexts = positions.map(at => (at + 1) % million)
+    var named = List<Int>()
+    _ = node.class_numbers(nexts, next => sum([next])) catch Cycle(e) { named.push(e.position) }
+    _ = node.classes(nexts, next => sum([next])) catch Cycle(e) { named.push(e.position) }
+    _ = node.compact(nexts, next => sum([next])) catch Cycle(e) { named.push(e.position) }
+    named == [0, 0, 0]
+  })
+
+  verify("bags of a million links", () => {
+    bags = [positions, positions[1..].list(), positions.reversed()]
+    numbers = node.class_numbers(List.filled_by(million + 3, at => at), at => {
+      if at < million { :case(0, :int(at)) } else { sum(bags[at - million]) }
+    })
+
+    numbers == positions + [million, million + 1, million]
+  })
+
+  verify("links under half a million bags", () => {
+    shape: Discriminator = :recursive("t", :variant([:int, :link, :bag(:again("t"))]))
+    shape.class_numbers([0, 1, 2, 3, 4, 5], at => {
+      if at >= 3 { return :case(0, :int(at % 2)) }
+      var key: Key = :case(1, :link(at + 3))
+      for _ in 0..million / 2 { key = :case(2, :list([key, :case(1, :link(3))])) }
+      key
+    }) == [0, 1, 0, 2, 3, 2]
+  })
+}
