@@ -105,6 +105,12 @@ test "an int doesn't fit a link, nor a link an int" {
   expect all_refuse(:int, [:link(0)], "{start} an int, but found a link to 0")
 }
 
+test "the first part that doesn't fit is named" {
+  start = "key 1 doesn't fit its discriminator: expected a link in 0..2, but found"
+  expect all_refuse(node, [num(1), minus(5, 6)], "{start} a link to 5")
+  expect all_refuse(node, [num(1), sum([0, 6, 5])], "{start} a link to 6")
+}
+
 test "an ignored link is never checked or followed" {
   shape: Discriminator = :tuple([:int, :ignored])
   expect shape.class_numbers([0, 99], at => :tuple([:int(5), :link(at)])) == [0, 0]
