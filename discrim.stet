@@ -4,7 +4,7 @@
 pub module
 
 import ./core/arrange
-import ./core/classes
+import ./core/classes { are_firsts, is_numbering }
 import ./core/comparison
 import ./core/encoder { Encoder }
 import ./core/merger { Merger }
@@ -173,6 +173,8 @@ pub fn Discriminator.class_numbers<T, E>(
   values: [T],
   key_of: fn(T) -> Key fails E,
 ) -> List<Int> fails E | Mismatch | BadReference | Cycle {
+  claim if succeeds { result.size == values.size and is_numbering(result) }
+
   plan = Plan.of(self)
   var merger = Merger(values.size)
   for value in values { merger.add(plan, key_of(value)) }
@@ -186,6 +188,12 @@ pub fn Discriminator.classes<T, E>(
   take values: List<T>,
   key_of: fn(T) -> Key fails E,
 ) -> List<List<T>> fails E | Mismatch | BadReference | Cycle {
+  // Each value is in just one class, and no class is empty.
+  claim if succeeds { is_permutation(result.flat_map(class => class), old values) }
+  claim if succeeds {
+    every class in result { class.size > 0 }
+  }
+
   numbers = @class_numbers(values, key_of)
   classes.gathered(values, numbers)
 }
@@ -197,6 +205,9 @@ pub fn Discriminator.compact<T, E>(
   take values: List<T>,
   key_of: fn(T) -> Key fails E,
 ) -> Compacted<T> fails E | Mismatch | BadReference | Cycle {
+  claim if succeeds { is_numbering(result.numbers) }
+  claim if succeeds { are_firsts(result.kept, old values, result.numbers) }
+
   numbers = @class_numbers(values, key_of)
   Compacted { kept: classes.firsts(values, numbers), numbers }
 }

@@ -5,6 +5,7 @@
 // class, and the link is written as that one number. Every key is written and sorted just once.
 
 import ../discrim { Key }
+import ./classes { class_count, is_numbering }
 import ./encoder { Encoder }
 import ./links { Links }
 import ./places { index_of, is_first }
@@ -90,13 +91,33 @@ fn levels(heights: [Size]) -> List<List<Size>> {
   found
 }
 
-fn renumbered(classes: [Int]) -> List<Int> {
+// Numbers the classes, given the position of the first value in each value's class.
+fn renumbered(firsts: [Int]) -> List<Int> {
+  spec is_ready = every at in 0..firsts.size {
+    0 <= firsts[at] <= at and firsts[firsts[at]] == firsts[at]
+  }
+
+  claim result.size == firsts.size and is_numbering(result)
+  claim if is_ready { are_alike(result, firsts) }
+
   var numbers = List<Int>(), next = 0
-  numbers.reserve_exact(classes.size)
-  for position, first in classes {
+  numbers.reserve_exact(firsts.size)
+  for position, first in firsts {
+    invariant numbers.size == position
+      and is_numbering(numbers)
+      and next == class_count(numbers, position)
+    invariant if is_ready { are_alike(numbers, firsts) }
+
     numbers.push(if first == position { next } else { numbers[first] })
     next += Int(first == position)
   }
 
   numbers
+}
+
+// Whether two of the numbers are equal just where the firsts are.
+spec fn are_alike(numbers: [Int], firsts: [Int]) -> Bool {
+  numbers.size <= firsts.size and every a in 0..numbers.size {
+    every b in 0..numbers.size { (numbers[a] == numbers[b]) == (firsts[a] == firsts[b]) }
+  }
 }
