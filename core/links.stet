@@ -31,11 +31,26 @@ type Search {
 
 // Returns the number of links in the longest chain from each value.
 pub fn Links.heights(self) -> List<Size> {
+  // Every link points to a lower value, so none that's accepted is on a cycle.
+  claim if succeeds {
+    result.size == @bounds.size - 1 and every position in 0..result.size {
+      every link in @bounds[position]..@bounds[position + 1] {
+        link < @targets.size
+          and @targets[link] < result.size
+          and result[@targets[link]] < result[position]
+      }
+    }
+  }
+
   count = @bounds.size - 1
   var search = Search { states: List.filled(count, State.unseen) }
   for root in 0..count {
+    invariant search.states.size == count and search.is_sound(self, search.path)
+
     if search.states[root] is :unseen { search.enter(self, root) }
     while search.path.pop() is some(visit) {
+      invariant search.states.size == count and search.is_sound(self, search.path)
+
       if visit.next < @bounds[visit.position + 1] {
         search.follow(self, visit)
       } else {
@@ -52,6 +67,10 @@ pub fn Links.heights(self) -> List<Size> {
 }
 
 fn Search.enter(edit self, links: Links, position: Size) {
+  claim if (old self).is_sound(links, old @path) and (old @states)[position] is :unseen {
+    @is_sound(links, @path)
+  }
+
   index = @unsettled.size
   @states[position] = :open(index)
   @unsettled.push(position)
@@ -61,6 +80,8 @@ fn Search.enter(edit self, links: Links, position: Size) {
 // Follows the next link of a visit that was taken off the path, and puts the visit back. A link to
 // an unseen value is followed again once that has been searched.
 fn Search.follow(edit self, links: Links, visit: Visit) {
+  claim if (old self).is_sound(links, old @path + [visit]) { @is_sound(links, @path) }
+
   target = links.targets[visit.next]
   match @states[target] {
     :unseen => {
@@ -85,5 +106,35 @@ fn Search.leave(edit self, visit: Visit) {
   } else {
     for position in @unsettled[visit.index..] { @states[position] = :settled(visit.height) }
     @unsettled.truncate(visit.index)
+  }
+}
+
+// Until a cycle is met, the open values are those on the path, and each link that has been followed
+// points to a lower value.
+spec fn Search.is_sound(self, links: Links, path: [Visit]) -> Bool {
+  @lowest_on_cycle is not none
+    or links.bounds.size == @states.size + 1
+      and path.size == @unsettled.size
+      and (every position in 0..@states.size {
+        if @states[position] is :settled(height) {
+          @are_below(links, links.bounds[position], links.bounds[position + 1], height)
+        }
+      })
+      and every index, visit in path {
+        visit.index == visit.earliest == index
+          and @unsettled[index] == visit.position < @states.size
+          and @states[visit.position] is :open(own)
+          and own == index
+          and @are_below(links, links.bounds[visit.position], visit.next, visit.height)
+      }
+}
+
+// Whether the links in `start..end` point to settled values, which are below this height.
+spec fn Search.are_below(self, links: Links, start: Int, end: Int, height: Int) -> Bool {
+  every link in start..end {
+    0 <= link < links.targets.size
+      and links.targets[link] < @states.size
+      and @states[links.targets[link]] is :settled(lower)
+      and lower < height
   }
 }
