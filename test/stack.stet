@@ -12,11 +12,12 @@ const reversal_count = 20_000_001
 data WrongAnswer { name: Text }
 
 // `order` is how the key of 0 should compare with that of 1. The other calls on a batch read
-// their discriminator and keys by the same code as `ranks`.
+// their discriminator and keys by the same code as `ranks` or `class_numbers`.
 fn verify(name: Str, shape: Discriminator, order: Ordering, key_of: fn(Int) -> Key) {
   start = Clock.monotonic()
   ranks: List<Int> = if order == :less { [0, 1] } else { [1, 0] }
   if shape.ranks([0, 1], number => key_of(number)) != ranks
+      or shape.class_numbers([0, 1], number => key_of(number)) != [0, 1]
       or shape.compare(key_of(0), key_of(1)) != order {
     fail WrongAnswer { name }
   }
