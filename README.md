@@ -1,5 +1,5 @@
 # discrim
-A Stet package that groups, deduplicates and sorts a whole batch by structured keys: tuples, variants, lists, bags and trees. It takes the keys apart and distributes the pieces into buckets, with no hashing, in time that's linear in their total size.
+A Stet package that groups, deduplicates and sorts a whole batch by structured keys: tuples, variants, lists, bags and trees. It takes the keys apart and distributes the pieces into buckets, with no hashing, in time that's linear in their total size. It also merges the equal nodes of a table in which they link to each other.
 
 Add it with `stet add path/to/discrim me/discrim`. Then describe your keys' shape with a `Discriminator`, and pass each call a function that presents one of your values as a `Key`.
 
@@ -35,9 +35,17 @@ demo/main.stet also finds a compiler's identical terms, with a discriminator tha
 | `group(values, key_of)` | The same, with a list for each run of equal keys. |
 | `deduplicate(values, key_of)` | The first value of each group, so these too are in the order of their keys. |
 | `ranks(values, key_of)` | The number of each value's group, from 0, in input order. |
-| `compare(a, b)` | `:less`, `:equal` or `:greater`, for two keys. The other calls agree with a stable sort by this. |
+| `compare(a, b)` | `:less`, `:equal` or `:greater`, for two keys. The four calls above agree with a stable sort by this. |
 
-A call fails with `Mismatch` if a key doesn't fit the discriminator, with `BadReference` if an `again` stands for nothing, and with whatever `key_of` fails with.
+Three *merging calls* put values with equal keys in one class, and count the classes from 0 in order of first appearance, so `:descending` changes nothing. Their keys may have [links](#links). Without links, the classes are `group`'s groups in order of arrival.
+
+| Merging call | What it returns |
+|-|-|
+| `class_numbers(values, key_of)` | The number of each value's class, in input order. |
+| `classes(values, key_of)` | A list for each class, with its values in input order. |
+| `compact(values, key_of)` | A `Compacted`, whose `kept` has the first value of each class, unchanged, and whose `numbers` are the class numbers. |
+
+A call fails with `Mismatch` if a key doesn't fit the discriminator, with `BadReference` if an `again` stands for nothing, and with whatever `key_of` fails with. If every key fits but some links form a cycle, a merging call fails with `Cycle`, which names the lowest position that lies on one.
 
 ## Discriminators
 A discriminator is plain data, so it can be a constant, be built at run time, be compared or be saved.
@@ -51,14 +59,67 @@ A discriminator is plain data, so it can be a constant, be built at run time, be
 | `:variant([d, …])` | `:case(position, key)` | By case, and then by payload |
 | `:list(d)` | `:list([key, …])` | By the first element that differs, and else the shorter first |
 | `:bag(d)` | `:list([key, …])` | As lists, once each is sorted. Repeats count |
+| `:link` | `:link(position)`, in the same batch | None. Two are equal if the values that they point to have equal keys |
 | `:ignored` | Any, such as `:nothing` | All are equal |
 | `:descending(d)` | That of `d` | The reverse of `d`'s |
 | `:recursive(name, d)` | That of `d` | That of `d`, in which `:again(name)` stands for the whole |
 
-So a Bool is `:small(2)`, an optional is `:variant([:ignored, d])`, and a map is a bag of tuples.
+So a Bool is `:small(2)`, an optional is `:variant([:ignored, d])`, and a map is a bag of tuples. For kinds that all refer to each other, such as expressions and statements, use one `:recursive` variant with a case for each kind.
+
+## Links
+A link may stand wherever any other part can, and point to any other value of its batch, earlier or later, counting from 0. Two values share a class exactly when their keys would be equal with every link written out in full, under the call's whole discriminator. The positions themselves never matter. This is demo/compact.stet:
+
+```stet
+import me/discrim { Discriminator, Key }
+
+// A node names its operands by their positions in the table.
+type Node = number(Int) | variable(Text) | sum(List<Int>) | minus(Int, Int)
+
+const by_structure: Discriminator = :variant([:int, :text, :bag(:link), :tuple([:link, :link])])
+
+fn node_key(node: Node) -> Key {
+  match node {
+    :number(value) => :case(0, :int(value))
+    :variable(name) => :case(1, :text(name))
+    :sum(operands) => :case(2, :list(operands.map(at => :link(at))))
+    :minus(left, right) => :case(3, :tuple([:link(left), :link(right)]))
+  }
+}
+
+// A link's new position is its old target's number.
+fn repointed(node: Node, numbers: [Int]) -> Node {
+  match node {
+    :number(_) | :variable(_) => node
+    :sum(operands) => :sum(operands.map(at => numbers[at]))
+    :minus(left, right) => :minus(numbers[left], numbers[right])
+  }
+}
+
+fn main() {
+  // This is (x + 1) - (1 + x).
+  nodes: List<Node> = [
+    :variable("x"),
+    :number(1),
+    :sum([0, 1]),
+    :variable("x"),
+    :sum([1, 3]),
+    :minus(2, 4),
+  ]
+
+  // This prints variable("x"), number(1), sum([0, 1]) and minus(2, 2).
+  compacted = by_structure.compact(nodes, node_key)
+  for node in compacted.kept { Console.print("{repointed(node, compacted.numbers)}") }
+}
+```
+
+- A link outside the batch is a `Mismatch`, and a link to its own value is a `Cycle`. An int doesn't fit `:link`, nor a link `:int`.
+- A link in an `:ignored` part is never checked or followed.
+- Links have no order, so `sort`, `group`, `deduplicate`, `ranks` and `compare` refuse any that isn't ignored, with a `Mismatch` that says that links need a merging call. They accept a discriminator with links if no key uses one.
 
 ## Speed
-Each key becomes a string of bytes, with its bags in order, and the strings are radix sorted. An int or a tuple of ints is packed into one word instead, for as long as the batch's ranges allow. Bags are sorted as they're written, down to 32 levels. Below that they're ranked one level of nesting at a time, so they're linear however deep they go. A key is a tree, so a part that your own values share counts each time that it's presented.
+Each key becomes a string of bytes, with its bags in order, and the strings are radix sorted. An int or a tuple of ints is packed into one word instead, for as long as the batch's ranges allow. Bags are sorted as they're written, down to 32 levels. Below that they're ranked one level of nesting at a time, so they're linear however deep they go. A key is a tree, so a part that your own values share counts each time that it's presented. Links are the way to share it.
+
+A merging call is linear too, with each link counting as one. It sorts the keys one height at a time, from those with no links up, and writes a link as its target's class. So it holds each `Key` that has a link until the whole batch has been presented. A million nodes in chains half a million long take about 0.3 s (test/large_links.stet).
 
 Each call, `compare` included, also reads all of its discriminator. That takes time in proportion to its size, times the logarithm of the number of names in scope. So with a large discriminator, one batch is much quicker than many small ones.
 
@@ -81,13 +142,16 @@ bench/main.stet times seven kinds of key. Each int, text or tree node took 5 to 
 `compare` isn't linear: it reads all of both keys, and sorts their bags by comparing.
 
 ## What's proved, and what's tested
-The stages of a sort are proved one by one. That a whole call agrees with `compare` is only tested, and so are its order, which values it groups, and that it drops every duplicate. Nothing is proved of `compare` itself, or of what an `:again` stands for.
+The stages of a sort are proved one by one. That a whole call agrees with `compare` is only tested, and so are its order, which values it groups, and that it drops every duplicate. Which values a merging call puts in one class is only tested too. Nothing is proved of `compare` itself, or of what an `:again` stands for.
 
 **Proved of a call that succeeds,** whatever its discriminator is (discrim.stet):
 - `sort` loses and repeats no value.
 - `group` puts each value in just one group, and no group is empty.
 - `deduplicate` returns only values of the batch, and always keeps its very first.
 - `ranks` gives each value a number, and the numbers count from 0 with none left out.
+- `class_numbers` and `compact` give each value a number, and the numbers count from 0 in order of first appearance.
+- `classes` puts each value in just one class, and no class is empty.
+- `compact` keeps just the first value that has each of its numbers, unchanged and in that order.
 
 **Proved of each stage,** on one core or several:
 
@@ -98,16 +162,20 @@ The stages of a sort are proved one by one. That a whole call agrees with `compa
 | Sorting strings (core/radix.stet, core/words.stet) | The result is a stable sort of the strings, with each there once, and marks just the first of each group. | That the strings are the right ones for the keys. |
 | Sorting a bag (core/bags.stet) | A bag's bytes become its elements' strings in order, so they don't depend on the order that those were given in. | The proof assumes that it's given the bounds of the elements, and that no element's string is the start of a different one. It doesn't cover bags below the 32nd level (core/layers.stet). |
 | Moving values (core/arrange.stet) | Each value goes where the sort placed it. Groups are cut at just the marks, deduplication keeps just the marked values, and ranks count the marks. | That each public call returns this stage's answer as it is. |
+| Following links (core/links.stet) | If the links are accepted, each points to a value with a lower height, so they have no cycle. | Finding a key's links, that equal keys get the same height, that links with no cycle are accepted, and which position a `Cycle` names. |
+| Numbering and gathering classes (core/merger.stet, core/classes.stet) | Given the first value in each value's class, two values get one number just if they have the same first. Each class's list has the values with its number, in input order. | Finding those first values, one height at a time, and that `classes` gathers by the numbers of `class_numbers`. |
 
 The claims on generic functions are proved for the types and `key_of` functions that this repository's programs use. All of the claims on code are about calls that return, so none rules out a panic, or says that a good batch is accepted. They take the standard library's claims as given, and that work on several cores has a plain loop's result.
 
 **Tested:**
 - Every call, `compare` included, agrees with a plain model that sorts by comparing and gathers neighbours, on random discriminators and keys. That covers input order within a group, and keeping the first. Grouping is also compared with the model on both sides of the 32nd level, and on ints whose ranges outgrow a word.
+- The merging calls agree with a model that writes every link out in full, on random discriminators and linked keys. `classes` is also compared on both sides of the 32nd level. Random links are refused just when the model finds a cycle, and by the same position.
+- Chains and a ring of a million nodes, bags of a million links and links half a million deep give the right answers, each in under ten seconds (test/large_links.stet).
 - Random batches and bags large enough to be shared among cores, of 70,000 or so, give the right answers (tests/scale.tests). Their keys are ints, or are built from a small sample that the model has ranked.
 - Shuffling bags changes nothing, and unordered trees of up to eight nodes fall into the known numbers of groups.
 - Names and reversals stand for what the model says, wherever they are, and the first bad reference is refused.
 - Random keys with a part replaced are refused just when the model says that they don't fit, and the first such part is named.
 - Batches of a million values, bags of a million elements and keys half a million deep give the right answers (test/large.stet). So do discriminators two million deep, of each kind of level, without running out of stack (test/stack.stet).
-- Time is linear. test/linear.stet runs 20 awkward kinds of batch and 28 of discriminator at sizes from 512 to 262,144, and fails if the time for each int, byte or node grows 40 times. That catches quadratic time, but not an extra logarithm. core/packer.tests counts how often drifting ints are packed again.
+- Time is linear. test/linear.stet runs 20 awkward kinds of batch, 10 of linked batch and 28 of discriminator at sizes from 512 to 262,144, and fails if the time for each int, byte, link or node grows 40 times. That catches quadratic time, but not an extra logarithm. core/packer.tests counts how often drifting ints are packed again.
 
-**Checked at run time:** the indexes, sums and preconditions that the compiler couldn't prove safe, and the stack. A key takes stack for 32 levels at most, however deep it is, and a discriminator's levels take none.
+**Checked at run time:** the indexes, sums and preconditions that the compiler couldn't prove safe, and the stack. A key takes stack for 32 levels at most, however deep it is, and a discriminator's levels and chains of links take none.
