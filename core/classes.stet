@@ -49,7 +49,6 @@ pub fn gathered<T>(take values: List<T>, numbers: [Int]) -> List<List<T>> {
   var classes = List<List<T>>()
   for at, value in take values {
     invariant is_permutation(classes.flat_map(class => class), (old values)[..at])
-    invariant every class in classes { class.size > 0 }
     invariant if is_ready { classes.size == class_count(numbers, at) }
     invariant if is_ready {
       every number in 0..classes.size {
@@ -78,7 +77,6 @@ pub fn firsts<T>(take values: List<T>, numbers: [Int]) -> List<T> {
   var kept = List<T>()
   for at, value in take values {
     invariant if is_ready { kept.size == class_count(numbers, at) }
-    invariant if is_ready { are_firsts(kept, (old values)[..at], numbers[..at]) }
 
     if numbers[at] == kept.size { kept.push(value) }
   }

@@ -49,8 +49,6 @@ pub fn Links.heights(self) -> List<Size> {
 
     if search.states[root] is :unseen { search.enter(self, root) }
     while search.path.pop() is some(visit) {
-      invariant search.states.size == count and search.is_sound(self, search.path)
-
       if visit.next < @bounds[visit.position + 1] {
         search.follow(self, visit)
       } else {

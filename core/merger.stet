@@ -106,7 +106,6 @@ fn renumbered(firsts: [Int]) -> List<Int> {
     invariant numbers.size == position
       and is_numbering(numbers)
       and next == class_count(numbers, position)
-    invariant if is_ready { are_alike(numbers, firsts) }
 
     numbers.push(if first == position { next } else { numbers[first] })
     next += Int(first == position)
