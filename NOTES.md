@@ -1,6 +1,7 @@
 # Notes
 ## Open questions about the spec
-None.
+1. **Which are a bag's first elements?** A bag is presented as a list, so a limit can go around one, but taking its elements as presented would break rules 3 and 10. For now they're its least ones, by their own discriminator, since bags compare as sorted lists.
+2. **May a limit choose among a bag's elements if they have links?** Links have no order. Choosing by position or by class would break rule 8, and no way is known to order the keys as if they were written out in full within rule 5. So for now a merging call refuses such a key as a misfit, even if the elements differ before their links, as `sort` does. If you'd allow an extra logarithm there, those keys could be accepted.
 
 ## Rules that must always hold
 1. `sort` and `group` give what a stable sort by `compare` would, with equal neighbours gathered. No value of mine is lost or repeated, and values keep their input order within a group.
@@ -12,6 +13,8 @@ None.
 7. No depth of key or discriminator overflows the stack.
 8. In a merging call, two values share a class exactly when their keys would be equal with every link written out in full. No value of mine is lost or repeated by grouping, and compacting keeps just the first of each class.
 9. A cycle is always refused, and no links make a call hang or overflow the stack.
+10. Keys that are equal without a limit are never told apart with it.
+11. A limit never lets through a batch that would be refused without it.
 
 ## Other rules that a user would notice
 - `key_of` is called once for each value, in input order, and a batch stops at the first key that doesn't fit.
@@ -22,3 +25,4 @@ None.
 - An `:again` stands for the nearest `:recursive` around it that has its name.
 - Ranks only mean something within the batch that they came from.
 - A call that doesn't merge says that links need a merging call even where the discriminator has no link. If it meets another misfit first, it names that one.
+- If one of two limits on the same elements is negative, no key fits. Nor does any fit a limit of 0 around something other than a list or a bag.
