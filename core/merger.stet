@@ -5,18 +5,16 @@
 // class, and the link is written as that one number. Every key is written and sorted just once.
 
 import ../discrim { Key }
+import ./checker
 import ./classes { class_count, is_numbering }
 import ./encoder { Encoder }
 import ./links { Links }
 import ./places { index_of, is_first }
-import ./plan { Plan, Ref }
+import ./plan { Plan }
 
 // `waiting` has the keys that have links, by position. The others go straight to the encoder, where
 // they take far less memory.
 pub type Merger { count: Size, encoder: Encoder, links: Links = Links {}, waiting: List<Key?> = [] }
-
-// A part of a key that hasn't been checked yet.
-type Part { key: read Key, ref: Ref }
 
 // Makes a merger for a batch of this size. After a failure, it's of no more use.
 pub fn Merger.new(count: Size) -> Merger {
@@ -28,34 +26,13 @@ pub fn Merger.new(count: Size) -> Merger {
 // Adds the batch's next key.
 pub fn Merger.add(edit self, plan: Plan, take key: Key) {
   earlier = @links.targets.size
-  @check(plan, key)
+  checker.check(plan, key, plan.root, @waiting.size, @count, target => @links.targets.push(target))
   @links.bounds.push(@links.targets.size)
   if @links.targets.size == earlier {
     @encoder.add(plan, key)
     @waiting.push(none)
   } else {
     @waiting.push(key)
-  }
-}
-
-// Refuses the first part of a key that doesn't fit, and notes the links that aren't ignored.
-fn Merger.check(edit self, plan: Plan, whole: Key) {
-  var parts: List<Part> = [Part { key: whole, ref: plan.root }]
-  while parts.pop() is some(part) {
-    shape = plan.shapes[part.ref.index]
-    if not shape.fits(part.key, @count) { fail shape.mismatch(part.key, @waiting.size, @count) }
-
-    match (shape, part.key) {
-      (:link, :link(target)) => @links.targets.push(target)
-      (:tuple(fields), :tuple(items)) => for at, item in reverse items {
-        parts.push(Part { key: item, ref: fields[at] })
-      }
-      (:variant(cases), :case(tag, payload)) => parts.push(Part { key: payload, ref: cases[tag] })
-      (:list(element) | :bag(element), :list(items)) => for item in reverse items {
-        parts.push(Part { key: item, ref: element })
-      }
-      else => {}
-    }
   }
 }
 
