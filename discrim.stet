@@ -39,6 +39,9 @@ pub type Discriminator =
   // A link to a value of the same batch. Two links are equal when those values' keys are. Links
   // have no order, so only the merging calls take a key that has one.
   | link
+  // The same keys as a list, but only this many of its first elements count. The rest still have to
+  // fit. No key fits a negative count, or a limit around any other shape.
+  | limit(Int, Discriminator)
 
 // A user's key, presented in the shapes that a discriminator takes apart.
 pub type Key =
@@ -73,7 +76,8 @@ Mismatch is Shown {
 pub type BadReference =
   // No `recursive` around it has this name.
   | unknown(Text)
-  // It's all that its `recursive` holds, so the name is defined as itself.
+  // Only names, reversals and limits lie between it and its `recursive`, so the name is defined as
+  // itself.
   | circular(Text)
 
 BadReference is Shown {

@@ -19,7 +19,7 @@ pub fn check(
 ) {
   var parts: List<Part> = [Part { key: whole, ref }]
   while parts.pop() is some(part) {
-    shape = plan.shapes[part.ref.index]
+    (shape, _) = plan.unlimited(part.ref)
     if not shape.fits(part.key, linkable) { fail shape.mismatch(part.key, position, linkable) }
 
     match (shape, part.key) {

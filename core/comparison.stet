@@ -5,7 +5,7 @@ import ../discrim { Key, Ordering }
 import ./plan { Plan, Ref }
 
 // A part of a key. Two nodes compare by their numbers, their texts, and then their children in
-// turn.
+// turn. The children past a limit are listed, but left out of `child_count`.
 type Node {
   number: Int = 0,
   text: Str = "",
@@ -33,7 +33,7 @@ fn nodes_of(plan: Plan, root: Key, position: Int) -> List<Node> {
   var nodes = List<Node>(), waiting = Deque<Part>()
   waiting.push_back(Part { key: root, ref: plan.root })
   while waiting.pop_front() is some(part) {
-    shape = plan.shapes[part.ref.index]
+    (shape, limit) = plan.unlimited(part.ref)
     if not shape.fits(part.key) { fail shape.mismatch(part.key, position) }
 
     ahead = waiting.size
@@ -60,7 +60,7 @@ fn nodes_of(plan: Plan, root: Key, position: Int) -> List<Node> {
       else => panic("a key that fits a shape is of that shape's kind")
     }
 
-    node.child_count = waiting.size - ahead
+    node.child_count = min(waiting.size - ahead, limit)
     nodes.push(node)
   }
 

@@ -2,12 +2,13 @@
 // of two keys sort as the keys compare, and are equal only if the keys are.
 
 import ../discrim { Key }
+import ./checker
 import ./codes { Buffer }
 import ./layers { Layers }
 import ./plan { Plan, Ref, Shape }
 
 // A tuple, a list or a bag that's partly written. `rest` has its remaining items, last first.
-// `next` is a tuple's next field, or a bag's next slot.
+// `next` is a tuple's next field, a list's next element or a bag's next slot.
 type Open { ref: Ref, next: Size, rest: List<Key> }
 
 // `unsorted` has the key with its bags in the order that they were given. `depth` counts the bags
@@ -39,9 +40,15 @@ pub fn write(
 fn Writer.write(edit self, plan: Plan, take key: Key, root: Ref) {
   @begin(plan, key, root)
   while edit @open.last() is some(open) {
+    (shape, limit) = plan.unlimited(open.ref)
+    if shape is :list(_) and open.next == limit {
+      open.rest.reverse()
+      checker.check(plan, :list(open.rest.take()), open.ref, @position, @classes.size, _ => {})
+    }
+
     is_done = open.rest.is_empty()
     is_reversed = open.ref.is_reversed
-    ref = match plan.shapes[open.ref.index] {
+    ref = match shape {
       :tuple(fields) => fields.get(open.next).map(field => field.within(is_reversed))
       :list(element) => {
         @unsorted.put_marker(not is_done, is_reversed)
@@ -69,7 +76,7 @@ fn Writer.write(edit self, plan: Plan, take key: Key, root: Ref) {
 fn Writer.begin(edit self, plan: Plan, take part: Key, first_ref: Ref) {
   var key = part, ref = first_ref
   loop {
-    shape = plan.shapes[ref.index]
+    (shape, _) = plan.unlimited(ref)
     if shape is :ignored { return }
     if not shape.fits(key, @classes.size) { fail shape.mismatch(key, @position) }
 

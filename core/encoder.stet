@@ -8,6 +8,7 @@
 
 import ../discrim { Key }
 import ./bags
+import ./checker
 import ./codes { Buffer }
 import ./deep
 import ./places { Place, is_grouping }
@@ -181,7 +182,7 @@ fn Encoder.write_list(edit self, plan: Plan, take given: List<Key>, ref: Ref, de
 
   if depth == recursion_limit { return @write_deep(plan, :list(given), ref) }
   shape = plan.shapes[ref.index]
-  (:list(element) | :bag(element)) = shape else return @skip(shape, :list(given))
+  (:list(element) | :bag(element)) = shape else return @write_limited(plan, given, ref, depth)
 
   var items = given
   start = @out.size
@@ -206,6 +207,21 @@ fn Encoder.write_list(edit self, plan: Plan, take given: List<Key>, ref: Ref, de
 
   @out.put_marker(false, false)
   if ref.is_reversed { @out.invert_from(start) }
+}
+
+// Writes a list whose shape isn't a plain list or bag.
+fn Encoder.write_limited(edit self, plan: Plan, take given: List<Key>, ref: Ref, depth: Int) {
+  claim @continues(old self)
+
+  shape = plan.shapes[ref.index]
+  :limit(count, index) = shape else return @skip(shape, :list(given))
+
+  var items = given
+  surplus = items.split_off(min(count, items.size))
+  @write_list(plan, items, Ref { ..ref, index }, depth)
+  if not surplus.is_empty() {
+    checker.check(plan, :list(surplus), ref, @position(), @classes.size, _ => {})
+  }
 }
 
 fn Encoder.write_deep(edit self, plan: Plan, take key: Key, ref: Ref) {

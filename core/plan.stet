@@ -21,6 +21,10 @@ pub type Shape =
   | list(Ref)
   | bag(Ref)
   | link
+  // How many elements count, and the index of the shape that has them, which is never a limit.
+  | limit(Int, Size)
+  // A limit that can't be applied, so no key fits it.
+  | bad_limit
 
 pub type Plan { pub readonly shapes: List<Shape>, pub readonly root: Ref }
 
@@ -51,10 +55,12 @@ pub fn Plan.of(discriminator: Discriminator) -> Plan {
   Plan { shapes: take reader.shapes, root }
 }
 
-// Reads a discriminator as far as its first shape, whose parts it leaves for later steps.
+// Reads a discriminator as far as its first shape that isn't a limit, whose parts it leaves for
+// later steps.
 //
-// Names and reversals become refs, and get no shape. So however many of them there are, each step
-// of a walk uses up a part of the key.
+// Names and reversals become refs, and get no shape. Each limit gets one, since a name may stand
+// for it, but it leads straight to the elements. So however many of these there are, each step of a
+// walk uses up a part of the key.
 fn Reader.begin(edit self, discriminator: Discriminator) -> Ref {
   from discriminator
 
@@ -72,10 +78,17 @@ fn Reader.begin(edit self, discriminator: Discriminator) -> Ref {
         @steps.push(:restore(name, @scope.put(name, ref)))
         rest = body
       }
+      :limit(count, inner) => {
+        ref.index += 1
+        @shapes.push(:limit(count, ref.index))
+        rest = inner
+      }
       :again(name) => {
         target = @scope.get(name) else fail BadReference.unknown(name)
-        if target.index == whole.index { fail BadReference.circular(name) }
-        return target.within(whole.is_reversed)
+        if target.index >= whole.index { fail BadReference.circular(name) }
+        if ref.index == whole.index { return target.within(whole.is_reversed) }
+        @join_limits(whole.index, ref.index, target.index)
+        return whole.within(target.is_reversed)
       }
       else => break
     }
@@ -83,9 +96,9 @@ fn Reader.begin(edit self, discriminator: Discriminator) -> Ref {
 
   match rest {
     :tuple(parts) | :variant(parts) => for part in reverse parts {
-      @steps.push(:part(whole.index, part))
+      @steps.push(:part(ref.index, part))
     }
-    :list(element) | :bag(element) => @steps.push(:part(whole.index, element))
+    :list(element) | :bag(element) => @steps.push(:part(ref.index, element))
     else => {}
   }
 
@@ -100,10 +113,28 @@ fn Reader.begin(edit self, discriminator: Discriminator) -> Ref {
     :list(_) => :list(whole)
     :bag(_) => :bag(whole)
     :link => :link
-    :descending(_) | :recursive(_, _) | :again(_) => panic("these have no shape of their own")
+    :descending(_) | :recursive(_, _) | :again(_) | :limit(_, _) => panic("these were read above")
   })
 
+  @join_limits(whole.index, ref.index, ref.index)
   whole
+}
+
+// The shapes in `start..end` are limits, each around the next, and the last around the shape at
+// `innermost`. This makes each of them take in those inside it.
+fn Reader.join_limits(edit self, start: Size, end: Size, innermost: Size) {
+  var inner = innermost
+  for index in reverse start..end {
+    :limit(count, _) = @shapes[index] else panic("only limits are joined")
+    @shapes[index] = match @shapes[inner] {
+      _ if count < 0 => :bad_limit
+      :list(_) => :limit(count, inner)
+      :limit(other, elements) => :limit(min(count, other), elements)
+      else => :bad_limit
+    }
+
+    inner = index
+  }
 }
 
 fn Shape.add_part(edit self, ref: Ref) {
@@ -111,7 +142,14 @@ fn Shape.add_part(edit self, ref: Ref) {
     :tuple(parts) | :variant(parts) => parts.push(ref)
     :list(element) | :bag(element) => element = ref
     :ignored | :small(_) | :int | :text | :link => panic("a leaf has no parts")
+    :limit(_, _) | :bad_limit => panic("a limit has no parts of its own")
   }
+}
+
+// Returns a shape without its limit, and how many of a key's elements count.
+pub fn Plan.unlimited(self, ref: Ref) -> (read Shape, Int) {
+  if @shapes[ref.index] is :limit(count, inner) { return (@shapes[inner], count) }
+  (@shapes[ref.index], Int.max_value())
 }
 
 // Whether the keys are leaves, or tuples of leaves.
@@ -128,7 +166,7 @@ fn is_reversed(discriminator: Discriminator) -> Bool {
   var rest: read Discriminator = discriminator, is_odd = false
   loop {
     if rest is :descending(_) { is_odd = not is_odd }
-    (:descending(inner) | :recursive(_, inner)) = rest else return is_odd
+    (:descending(inner) | :recursive(_, inner) | :limit(_, inner)) = rest else return is_odd
     rest = inner
   }
 }
@@ -143,8 +181,9 @@ pub fn Shape.fits(self, key: Key, linkable: Size = 0) -> Bool {
     :text => key is :text(_)
     :tuple(fields) => key is :tuple(items) and items.size == fields.size
     :variant(cases) => key is :case(tag, _) and 0 <= tag < cases.size
-    :list(_) | :bag(_) => key is :list(_)
+    :list(_) | :bag(_) | :limit(_, _) => key is :list(_)
     :link => key is :link(target) and 0 <= target < linkable
+    :bad_limit => false
   }
 }
 
@@ -157,10 +196,11 @@ pub fn Shape.mismatch(self, key: Key, position: Int, linkable: Size = 0) -> Mism
     :text => "a text"
     :tuple(fields) => "a tuple of {fields.size}"
     :variant(cases) => "a case in 0..{cases.size}"
-    :list(_) | :bag(_) => "a list"
+    :list(_) | :bag(_) | :limit(_, _) => "a list"
     :link if linkable > 0 => "a link in 0..{linkable}"
     :link if key is :link(_) => "a part that has an order"
     :link => "a link"
+    :bad_limit => "no key (the limit can't be applied)"
   }
 
   found: Text = match key {

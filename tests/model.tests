@@ -29,7 +29,21 @@ pub fn compare(shape: Discriminator, a: Key, b: Key) -> Ordering {
     }
     (:descending(inner), _, _) => compare(inner, b, a)
     (:recursive(_, _), _, _) => compare(unrolled(shape), a, b)
+    (:limit(count, inner), :list(xs), :list(ys)) => {
+      compare(inner, :list(xs.first_items(count)), :list(ys.first_items(count)))
+    }
     else => panic("the model was given a key that doesn't fit")
+  }
+}
+
+// Returns the list that's under any reversals, names and limits. There's none if one of
+// those limits can't be applied.
+fn collection(shape: Discriminator) -> Discriminator? {
+  match unrolled(shape) {
+    :list(element) => :list(element)
+    :descending(inner) => collection(inner)
+    :limit(count, inner) if count >= 0 => collection(inner)
+    else => none
   }
 }
 
@@ -51,6 +65,8 @@ pub fn misfit(shape: Discriminator, key: Key, merged: Int? = none) -> (Text, Tex
     }
     (:descending(inner), _) => return misfit(inner, key, merged)
     (:recursive(_, _), _) => return misfit(unrolled(shape), key, merged)
+    (:limit(_, _), _) if collection(shape) is none => "no key (the limit can't be applied)"
+    (:limit(_, inner), _) => return misfit(inner, key, merged)
     (:again(_), _) => panic("the model was given a bad reference")
     (:small(bound), _) => "an int in 0..{bound}"
     (:int, _) => "an int"
@@ -88,7 +104,7 @@ fn described(key: Key, merged: Int?) -> Text {
 }
 
 // Returns the first `again` that stands for nothing. `names` are defined around the shape, and
-// `adjacent` are those of them that have only names and reversals between them and it.
+// `adjacent` are those of them that have only names, reversals and limits between them and it.
 pub fn bad_reference(shape: Discriminator, names: [Text], adjacent: [Text]) -> BadReference? {
   match shape {
     :ignored | :small(_) | :int | :text | :link => none
@@ -96,7 +112,7 @@ pub fn bad_reference(shape: Discriminator, names: [Text], adjacent: [Text]) -> B
       parts.filter_map(part => bad_reference(part, names, [])).first()
     }
     :list(element) | :bag(element) => bad_reference(element, names, [])
-    :descending(inner) => bad_reference(inner, names, adjacent)
+    :descending(inner) | :limit(_, inner) => bad_reference(inner, names, adjacent)
     :recursive(name, body) => bad_reference(body, names + [name], adjacent + [name])
     :again(name) if adjacent.has(name) => BadReference.circular(name)
     :again(name) => if names.has(name) { none } else { BadReference.unknown(name) }
@@ -117,6 +133,7 @@ fn substituted(shape: Discriminator, name: Str, whole: Discriminator) -> Discrim
     :list(element) => :list(substituted(element, name, whole))
     :bag(element) => :bag(substituted(element, name, whole))
     :descending(inner) => :descending(substituted(inner, name, whole))
+    :limit(count, inner) => :limit(count, substituted(inner, name, whole))
     :recursive(other, body) => if other == name {
       shape
     } else {
@@ -166,7 +183,7 @@ fn targets(shape: Discriminator, key: Key) -> List<Int> {
       List.filled_by(items.size, at => targets(fields[at], items[at])).flatten()
     (:variant(cases), :case(tag, payload)) => targets(cases[tag], payload)
     (:list(element) | :bag(element), :list(items)) => items.flat_map(item => targets(element, item))
-    (:descending(inner), _) => targets(inner, key)
+    (:descending(inner) | :limit(_, inner), _) => targets(inner, key)
     else => []
   }
 }
@@ -195,7 +212,7 @@ fn written_out(whole: Discriminator, keys: [Key], shape: Discriminator, key: Key
     (:list(element) | :bag(element), :list(items)) => {
       :list(items.map(item => written_out(whole, keys, element, item)))
     }
-    (:descending(inner), _) => written_out(whole, keys, inner, key)
+    (:descending(inner) | :limit(_, inner), _) => written_out(whole, keys, inner, key)
     else => key
   }
 }
@@ -210,6 +227,7 @@ fn with_links_as(shape: Discriminator, part: Discriminator) -> Discriminator {
     :list(element) => :list(with_links_as(element, part))
     :bag(element) => :bag(with_links_as(element, part))
     :descending(inner) => :descending(with_links_as(inner, part))
+    :limit(count, inner) => :limit(count, with_links_as(inner, part))
     :recursive(name, body) => :recursive(name, with_links_as(body, part))
   }
 }

@@ -68,6 +68,7 @@ fn with_links(edit rng: Rng, shape: Discriminator) -> Discriminator {
     :list(element) => :list(with_links(edit rng, element))
     :bag(element) => :bag(with_links(edit rng, element))
     :descending(inner) => :descending(with_links(edit rng, inner))
+    :limit(count, inner) => :limit(count, with_links(edit rng, inner))
     :recursive(name, body) => :recursive(name, with_links(edit rng, body))
   }
 }
@@ -81,7 +82,7 @@ pub fn shuffled(edit rng: Rng, shape: Discriminator, key: Key) -> Key {
     (:tuple(fields), :tuple(items)) => {
       :tuple(List.filled_by(items.size, at => shuffled(edit rng, fields[at], items[at])))
     }
-    (:descending(inner), _) => shuffled(edit rng, inner, key)
+    (:descending(inner) | :limit(_, inner), _) => shuffled(edit rng, inner, key)
     (:variant(cases), :case(tag, payload)) => :case(tag, shuffled(edit rng, cases[tag], payload))
     (:list(element) | :bag(element), :list(items)) => {
       var elements = items.map(item => shuffled(edit rng, element, item))
@@ -159,7 +160,7 @@ fn random_key(edit rng: Rng, shape: Discriminator, depth: Int) -> Key {
       tag = rng.below(cases.size)
       :case(tag, random_key(edit rng, cases[tag], depth))
     }
-    :descending(inner) => random_key(edit rng, inner, depth)
+    :descending(inner) | :limit(_, inner) => random_key(edit rng, inner, depth)
     :recursive(_, _) | :again(_) => panic("unrolling leaves no name outermost")
   }
 }

@@ -1,0 +1,124 @@
+import discrim { BadReference, Discriminator, Key, Mismatch }
+import ./samples { positions, wrapped_key, wrapped_shape }
+
+const pages: Discriminator = :list(:text)
+const first_int: Discriminator = :limit(1, :list(:int))
+
+fn ints(numbers: [Int]) -> Key { :list(numbers.map(n => :int(n))) }
+
+fn visits() -> List<Key> {
+  ["home cart pay", "home", "home cart", "about home cart", "home cart help", ""].map(
+    visit => Key.list(visit.words().map(page => Key.text(page)))
+  )
+}
+
+// Whether the keys have these ranks on both sides of the 32nd level, and compare as the ranks do.
+fn has_ranks(shape: Discriminator, keys: [Key], ranks: [Int]) -> Bool {
+  for a, left in keys {
+    for b, right in keys {
+      if (shape.compare(left, right) == :less) != (ranks[a] < ranks[b]) { return false }
+      if (shape.compare(left, right) == :equal) != (ranks[a] == ranks[b]) { return false }
+    }
+  }
+
+  [0, 31, 32].all(depth => {
+    wrapped_shape(shape, depth).ranks(keys, key => wrapped_key(key, depth)) == ranks
+  })
+}
+
+test "only the first elements count, and values come back whole" {
+  shape: Discriminator = :limit(2, pages)
+  keys = visits()
+  expect has_ranks(shape, keys, [3, 2, 3, 1, 3, 0])
+  expect shape.sort(keys, key => key) == [5, 3, 1, 0, 2, 4].map(at => keys[at])
+  expect shape.group(positions(keys), at => keys[at]) == [[5], [3], [1], [0, 2, 4]]
+  expect shape.deduplicate(keys, key => key) == [5, 3, 1, 0].map(at => keys[at])
+  expect shape.class_numbers(keys, key => key) == [0, 1, 0, 2, 0, 3]
+  expect shape.compare(keys[0], keys[4]) == :equal
+}
+
+test "a reversal may be on either side of a limit" {
+  shape =
+    each(Discriminator.descending(:limit(2, pages)), Discriminator.limit(2, :descending(pages)))
+  keys = visits()
+  expect has_ranks(shape, keys, [0, 1, 0, 2, 0, 3])
+  expect shape.sort(positions(keys), at => keys[at]) == [0, 2, 4, 1, 3, 5]
+}
+
+test "a count of 0 makes all keys equal, and a shorter key counts whole" {
+  expect has_ranks(:limit(0, pages), visits(), [0, 0, 0, 0, 0, 0])
+  expect has_ranks(:limit(each(3, Int.max_value()), pages), visits(), [5, 2, 3, 1, 4, 0])
+}
+
+test "of two limits on the same elements, the smaller applies" {
+  (outer, inner) = each((1, 2), (2, 1))
+  expect has_ranks(:limit(outer, :limit(inner, pages)), visits(), [2, 2, 2, 1, 2, 0])
+}
+
+test "the field after a limited one still counts" {
+  keys: List<Key> = [
+    :tuple([ints([1, 9]), :int(2)]),
+    :tuple([ints([1, 0]), :int(3)]),
+    :tuple([ints([1]), :int(2)]),
+    :tuple([ints([]), :int(7)]),
+  ]
+
+  expect has_ranks(:tuple([first_int, :int]), keys, [1, 2, 1, 0])
+}
+
+test "a name takes in just the limits that its definition holds" {
+  leaf: Key = :list([])
+  (one, two) = (Key.list([leaf]), Key.list([leaf, leaf]))
+  keys: List<Key> = [:list([two]), :list([one, leaf]), :list([one]), :list([two, leaf])]
+  expect has_ranks(:limit(1, :recursive("tree", :list(:again("tree")))), keys, [1, 0, 0, 1])
+  expect has_ranks(:recursive("tree", :limit(1, :list(:again("tree")))), keys, [0, 0, 0, 0])
+  expect has_ranks(:recursive("tree", :list(:limit(1, :again("tree")))), keys, [0, 1, 0, 1])
+}
+
+test "a name that's just a limit around itself is a bad reference" {
+  shape: Discriminator = :recursive("tree", :limit(each(1, 0, -1), :again("tree")))
+  expect shape.ranks(List<Key>(), key => key) fails BadReference.circular("tree")
+  expect shape.class_numbers(List<Key>(), key => key) fails BadReference.circular("tree")
+}
+
+test "elements past the limit have to fit, and the first that doesn't is named" {
+  depth = each(0, 31, 32)
+  shape = wrapped_shape(first_int, depth)
+  bad = each(
+    Key.list([:int(1), :text("a")]),
+    Key.list([:int(1), :text("a"), :nothing]),
+    Key.list([:text("a"), :nothing]),
+  )
+  keys = [ints([1]), bad].map(key => wrapped_key(key, depth))
+  expect shape.ranks(keys, key => key) fails Mismatch { position: 1, found: "a text", .. }
+  expect shape.compare(keys[0], keys[1]) fails Mismatch { position: 1, .. }
+  expect shape.ranks(List<Key>(), key => key).is_empty()
+}
+
+test "no key fits a limit that can't be applied" {
+  cases: List<(Discriminator, Key)> = [
+    (:limit(-1, :list(:int)), :list([])),
+    (:limit(2, :limit(Int.min_value(), :list(:int))), :list([])),
+    (:limit(2, :text), :text("tea")),
+    (:limit(0, :int), :int(0)),
+    (:limit(1, :small(2)), :int(0)),
+    (:limit(1, :tuple([:int])), :tuple([:int(0)])),
+    (:limit(1, :variant([pages])), :case(0, :list([]))),
+    (:limit(1, :link), :link(0)),
+    (:limit(1, :ignored), :list([])),
+  ]
+
+  depth = each(0, 31, 33)
+  for (inner, part) in cases {
+    (shape, key) = (wrapped_shape(inner, depth), wrapped_key(part, depth))
+    expect shape.ranks([key], own => own) fails Mismatch {
+      position: 0,
+      expected: "no key (the limit can't be applied)",
+      ..,
+    }
+
+    expect shape.class_numbers([key], own => own) fails Mismatch { position: 0, .. }
+    expect shape.compare(key, key) fails Mismatch { position: 0, .. }
+    expect shape.ranks(List<Key>(), own => own).is_empty()
+  }
+}
