@@ -43,7 +43,7 @@ fn Writer.write(edit self, plan: Plan, take key: Key, root: Ref) {
     (shape, limit) = plan.unlimited(open.ref)
     if shape is :list(_) and open.next == limit {
       open.rest.reverse()
-      checker.check(plan, :list(open.rest.take()), open.ref, @position, @classes.size, _ => {})
+      checker.check(plan, :list(open.rest.take()), open.ref, @position, @classes.size, (_, _) => {})
     }
 
     is_done = open.rest.is_empty()

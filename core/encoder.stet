@@ -220,7 +220,7 @@ fn Encoder.write_limited(edit self, plan: Plan, take given: List<Key>, ref: Ref,
   surplus = items.split_off(min(count, items.size))
   @write_list(plan, items, Ref { ..ref, index }, depth)
   if not surplus.is_empty() {
-    checker.check(plan, :list(surplus), ref, @position(), @classes.size, _ => {})
+    checker.check(plan, :list(surplus), ref, @position(), @classes.size, (_, _) => {})
   }
 }
 

@@ -64,6 +64,20 @@ pub fn Links.heights(self) -> List<Size> {
   })
 }
 
+// Leaves out the links at these indexes of `targets`, which have to rise.
+pub fn Links.without(self, cut: [Size]) -> Links {
+  var kept = Links {}, passed = 0
+  for position in 0..@bounds.size - 1 {
+    for link in @bounds[position]..@bounds[position + 1] {
+      if cut.get(passed) == link { passed += 1 } else { kept.targets.push(@targets[link]) }
+    }
+
+    kept.bounds.push(kept.targets.size)
+  }
+
+  kept
+}
+
 fn Search.enter(edit self, links: Links, position: Size) {
   claim if (old self).is_sound(links, old @path) and (old @states)[position] is :unseen {
     @is_sound(links, @path)

@@ -22,6 +22,10 @@ test "a value's height is its longest chain, whichever way the links point" {
   expect links_of([]).heights().is_empty()
 }
 
+test "links that are cut are left out, and the others stay with their values" {
+  expect links_of([[3, 1], [2, 2], [], [0]]).without([0, 2, 3]) == links_of([[1], [], [], [0]])
+}
+
 test "the lowest position on a cycle may be on one that's met later" {
   expect links_of([[3], [2, 0], [1], [3]]).heights() fails Cycle { position: 1 }
 

@@ -3,6 +3,8 @@
 // Equal keys have the same height, which is the length of their longest chain of links. So the keys
 // are sorted one height at a time, from those with no links up. By then each link's target has its
 // class, and the link is written as that one number. Every key is written and sorted just once.
+//
+// Equal keys may differ in their links past a limit, so those are cut, and add nothing to a height.
 
 import ../discrim { Key }
 import ./checker
@@ -12,9 +14,16 @@ import ./links { Links }
 import ./places { index_of, is_first }
 import ./plan { Plan }
 
-// `waiting` has the keys that have links, by position. The others go straight to the encoder, where
-// they take far less memory.
-pub type Merger { count: Size, encoder: Encoder, links: Links = Links {}, waiting: List<Key?> = [] }
+// `waiting` has the keys that have links that count, by position. The others go straight to the
+// encoder, where they take far less memory. `cut` has the indexes in `links.targets` of those that
+// don't count.
+pub type Merger {
+  count: Size,
+  encoder: Encoder,
+  links: Links = Links {},
+  cut: List<Size> = [],
+  waiting: List<Key?> = [],
+}
 
 // Makes a merger for a batch of this size. After a failure, it's of no more use.
 pub fn Merger.new(count: Size) -> Merger {
@@ -25,20 +34,29 @@ pub fn Merger.new(count: Size) -> Merger {
 
 // Adds the batch's next key.
 pub fn Merger.add(edit self, plan: Plan, take key: Key) {
-  earlier = @links.targets.size
-  checker.check(plan, key, plan.root, @waiting.size, @count, target => @links.targets.push(target))
+  var must_wait = false
+  checker.check(plan, key, plan.root, @waiting.size, @count, (target, is_cut) => {
+    if is_cut { @cut.push(@links.targets.size) } else { must_wait = true }
+    @links.targets.push(target)
+  })
+
   @links.bounds.push(@links.targets.size)
-  if @links.targets.size == earlier {
+  if must_wait {
+    @waiting.push(key)
+  } else {
     @encoder.add(plan, key)
     @waiting.push(none)
-  } else {
-    @waiting.push(key)
   }
 }
 
 // Returns each key's class, counting from 0 in order of first appearance.
 pub fn Merger.numbers(edit self, plan: Plan) -> List<Int> {
-  for level in levels(@links.heights()) {
+  // The first search has all of the links, so that it refuses a cycle through those that are cut
+  // too.
+  var heights = @links.heights()
+  if not @cut.is_empty() { heights = @links.without(@cut).heights() }
+
+  for level in levels(heights) {
     for position in level {
       if @waiting[position].take() is some(key) { @encoder.add(plan, key) }
     }
