@@ -39,8 +39,9 @@ pub type Discriminator =
   // A link to a value of the same batch. Two links are equal when those values' keys are. Links
   // have no order, so only the merging calls take a key that has one.
   | link
-  // The same keys as a list, but only this many of its first elements count. The rest still have to
-  // fit. No key fits a negative count, or a limit around any other shape.
+  // The same keys as a list or a bag, but only this many of its first elements count, and a bag's
+  // first are its least. The rest still have to fit. No key fits a negative count, or a limit
+  // around any other shape.
   | limit(Int, Discriminator)
 
 // A user's key, presented in the shapes that a discriminator takes apart.

@@ -1,37 +1,56 @@
 // Checks that a key fits, without writing it. Nothing here recurses, since a key may be of any
 // depth.
 
-import ../discrim { Key }
+import ../discrim { Key, Mismatch }
 import ./plan { Plan, Ref }
 
-// A part of a key that hasn't been checked yet. It's cut if it lies past a limit.
-type Part { key: read Key, ref: Ref, is_cut: Bool }
+// What the limits around a part make of it.
+type Role =
+  | counted
+  // It lies past a limit.
+  | cut
+  // It's in a bag of which a limit keeps just the least elements, so it has to have an order.
+  | ordered
+
+// A part of a key that hasn't been checked yet.
+type Part { key: read Key, ref: Ref, role: Role }
 
 // Refuses the first part that doesn't fit, of the key at `position`. A link that isn't ignored has
 // to point below `linkable`, and `note_link` is given its target, and whether it's cut.
-pub fn check(
-  plan: Plan,
-  whole: Key,
-  ref: Ref,
-  position: Size,
-  linkable: Size,
-  note_link: fn(Size, Bool),
-) {
-  var parts: List<Part> = [Part { key: whole, ref, is_cut: false }]
+pub fn check(plan: Plan, key: Key, position: Size, linkable: Size, note_link: fn(Size, Bool)) {
+  walk(plan, Part { key, ref: plan.root, role: :counted }, position, linkable, note_link)
+}
+
+// The same, for a part that lies past a limit.
+pub fn check_cut(plan: Plan, key: Key, ref: Ref, position: Size, linkable: Size) {
+  walk(plan, Part { key, ref, role: :cut }, position, linkable, (_, _) => {})
+}
+
+fn walk(plan: Plan, whole: Part, position: Size, linkable: Size, note_link: fn(Size, Bool)) {
+  var parts: List<Part> = [whole]
   while parts.pop() is some(part) {
     (shape, limit) = plan.unlimited(part.ref)
     if not shape.fits(part.key, linkable) { fail shape.mismatch(part.key, position, linkable) }
 
-    is_cut = part.is_cut
+    role = part.role
     match (shape, part.key) {
-      (:link, :link(target)) => note_link(target, is_cut)
+      (:link, :link(target)) if role is :ordered => fail Mismatch {
+        position,
+        expected: "a part that has an order (a limit keeps a bag's least elements)",
+        found: "a link to {target}",
+      }
+      (:link, :link(target)) => note_link(target, role is :cut)
       (:tuple(fields), :tuple(items)) => for at, item in reverse items {
-        parts.push(Part { key: item, ref: fields[at], is_cut })
+        parts.push(Part { key: item, ref: fields[at], role })
       }
       (:variant(cases), :case(tag, payload)) =>
-        parts.push(Part { key: payload, ref: cases[tag], is_cut })
-      (:list(element) | :bag(element), :list(items)) => for at, item in reverse items {
-        parts.push(Part { key: item, ref: element, is_cut: is_cut or at >= limit })
+        parts.push(Part { key: payload, ref: cases[tag], role })
+      (:list(element) | :bag(element), :list(items)) => {
+        must_choose = shape is :bag(_) and 0 < limit < items.size and role is not :cut
+        for at, item in reverse items {
+          own: Role = if must_choose { :ordered } else if at < limit { role } else { :cut }
+          parts.push(Part { key: item, ref: element, role: own })
+        }
       }
       else => {}
     }

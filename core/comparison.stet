@@ -5,13 +5,14 @@ import ../discrim { Key, Ordering }
 import ./plan { Plan, Ref }
 
 // A part of a key. Two nodes compare by their numbers, their texts, and then their children in
-// turn. The children past a limit are listed, but left out of `child_count`.
+// turn. The children past a limit are listed, but left out of `child_count`. `bag_size` counts all
+// of a bag's, and is 0 for any other node.
 type Node {
   number: Int = 0,
   text: Str = "",
   first_child: Size,
   child_count: Size = 0,
-  is_bag: Bool,
+  bag_size: Size = 0,
   is_reversed: Bool,
 }
 
@@ -37,11 +38,7 @@ fn nodes_of(plan: Plan, root: Key, position: Int) -> List<Node> {
     if not shape.fits(part.key) { fail shape.mismatch(part.key, position) }
 
     ahead = waiting.size
-    var node = Node {
-      first_child: nodes.size + 1 + ahead,
-      is_bag: shape is :bag(_),
-      is_reversed: part.ref.is_reversed,
-    }
+    var node = Node { first_child: nodes.size + 1 + ahead, is_reversed: part.ref.is_reversed }
 
     match (shape, part.key) {
       (:ignored, _) => {}
@@ -61,6 +58,7 @@ fn nodes_of(plan: Plan, root: Key, position: Int) -> List<Node> {
     }
 
     node.child_count = min(waiting.size - ahead, limit)
+    if shape is :bag(_) { node.bag_size = waiting.size - ahead }
     nodes.push(node)
   }
 
@@ -72,9 +70,9 @@ fn nodes_of(plan: Plan, root: Key, position: Int) -> List<Node> {
 fn sort_bags(edit nodes: [Node]) {
   for at in reverse 0..nodes.size {
     bag = nodes[at]
-    if not bag.is_bag { continue }
+    if bag.bag_size == 0 { continue }
 
-    var elements = copy nodes[bag.first_child..bag.first_child + bag.child_count]
+    var elements = copy nodes[bag.first_child..bag.first_child + bag.bag_size]
     elements.sort_with((a, b) => compare_trees(nodes, a, nodes, b) == :less)
     for offset, element in elements { nodes[bag.first_child + offset] = element }
   }

@@ -43,7 +43,7 @@ fn Writer.write(edit self, plan: Plan, take key: Key, root: Ref) {
     (shape, limit) = plan.unlimited(open.ref)
     if shape is :list(_) and open.next == limit {
       open.rest.reverse()
-      checker.check(plan, :list(open.rest.take()), open.ref, @position, @classes.size, (_, _) => {})
+      checker.check_cut(plan, :list(open.rest.take()), open.ref, @position, @classes.size)
     }
 
     is_done = open.rest.is_empty()
@@ -76,7 +76,7 @@ fn Writer.write(edit self, plan: Plan, take key: Key, root: Ref) {
 fn Writer.begin(edit self, plan: Plan, take part: Key, first_ref: Ref) {
   var key = part, ref = first_ref
   loop {
-    (shape, _) = plan.unlimited(ref)
+    (shape, limit) = plan.unlimited(ref)
     if shape is :ignored { return }
     if not shape.fits(key, @classes.size) { fail shape.mismatch(key, @position) }
 
@@ -89,7 +89,7 @@ fn Writer.begin(edit self, plan: Plan, take part: Key, first_ref: Ref) {
       :tuple(items) | :list(items) => {
         var rest = items, next: Size = 0
         if shape is :bag(_) {
-          next = @layers.open_bag(@depth, rest.size, ref.is_reversed)
+          next = @layers.open_bag(@depth, rest.size, min(rest.size, limit), ref.is_reversed)
           @depth += 1
         }
 

@@ -3,8 +3,9 @@
 //
 // The outer parts of a key are written by recursion, and their bags are sorted as each one ends.
 // That's the quickest way, but its stack and the times that it moves a byte both grow with the
-// depth, so anything below a fixed depth goes to deep.stet. Two keys that agree up to some part
-// have that part at the same depth, so the two ways never meet in a comparison.
+// depth, so anything below a fixed depth goes to deep.stet. So does a bag with a limit. Two keys
+// that agree up to some part have that part at the same depth and in the same shape, so the two
+// ways never meet in a comparison.
 
 import ../discrim { Key }
 import ./bags
@@ -216,11 +217,14 @@ fn Encoder.write_limited(edit self, plan: Plan, take given: List<Key>, ref: Ref,
   shape = plan.shapes[ref.index]
   :limit(count, index) = shape else return @skip(shape, :list(given))
 
+  // A bag goes the deep way even if it's too small to cut, since the two ways mustn't meet.
+  if plan.shapes[index] is :bag(_) { return @write_deep(plan, :list(given), ref) }
+
   var items = given
   surplus = items.split_off(min(count, items.size))
   @write_list(plan, items, Ref { ..ref, index }, depth)
   if not surplus.is_empty() {
-    checker.check(plan, :list(surplus), ref, @position(), @classes.size, (_, _) => {})
+    checker.check_cut(plan, :list(surplus), ref, @position(), @classes.size)
   }
 }
 

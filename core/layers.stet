@@ -20,8 +20,8 @@ type Mark { at: Size, bags_before: Size }
 type Span { from: Mark, to: Mark }
 
 // A bag has a slot for each element, from `first_slot` on, and one more for its end. `placed`
-// counts the elements whose ranks are known.
-type Bag { first_slot: Size, size: Size, is_reversed: Bool, placed: Size = 0 }
+// counts the elements whose ranks are known. All are ranked, but only the first `kept` are written.
+type Bag { first_slot: Size, size: Size, kept: Size, is_reversed: Bool, placed: Size = 0 }
 
 // An element, by the slot that it was written in, and its rank in its layer. Ranks start at 1.
 type Member { slot: Size, rank: Size }
@@ -45,11 +45,11 @@ pub type Layers {
 pub fn Layers.new() -> Layers { Layers {} }
 
 // Notes a bag that's about to be written inside `depth` others, and returns its first slot.
-pub fn Layers.open_bag(edit self, depth: Size, size: Size, is_reversed: Bool) -> Size {
+pub fn Layers.open_bag(edit self, depth: Size, size: Size, kept: Size, is_reversed: Bool) -> Size {
   first_slot = @marks.size
   if depth == @layers.size { @layers.push([]) }
   @layers[depth].push(@bags.size)
-  @bags.push(Bag { first_slot, size, is_reversed })
+  @bags.push(Bag { first_slot, size, kept, is_reversed })
   @marks.grow_by(size + 1, Mark { at: 0, bags_before: 0 })
   first_slot
 }
@@ -147,5 +147,5 @@ fn Layers.after(self, bag: Bag, span: Span) -> Span {
 }
 
 fn Layers.members_of(self, bag: Bag) -> [Member] {
-  @members[bag.first_slot..bag.first_slot + bag.size]
+  @members[bag.first_slot..bag.first_slot + bag.kept]
 }

@@ -35,7 +35,7 @@ pub fn Merger.new(count: Size) -> Merger {
 // Adds the batch's next key.
 pub fn Merger.add(edit self, plan: Plan, take key: Key) {
   var must_wait = false
-  checker.check(plan, key, plan.root, @waiting.size, @count, (target, is_cut) => {
+  checker.check(plan, key, @waiting.size, @count, (target, is_cut) => {
     if is_cut { @cut.push(@links.targets.size) } else { must_wait = true }
     @links.targets.push(target)
   })
@@ -51,8 +51,7 @@ pub fn Merger.add(edit self, plan: Plan, take key: Key) {
 
 // Returns each key's class, counting from 0 in order of first appearance.
 pub fn Merger.numbers(edit self, plan: Plan) -> List<Int> {
-  // The first search has all of the links, so that it refuses a cycle through those that are cut
-  // too.
+  // The first search has all of the links, since a cycle may go through one that's cut.
   var heights = @links.heights()
   if not @cut.is_empty() { heights = @links.without(@cut).heights() }
 

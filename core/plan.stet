@@ -128,7 +128,7 @@ fn Reader.join_limits(edit self, start: Size, end: Size, innermost: Size) {
     :limit(count, _) = @shapes[index] else panic("only limits are joined")
     @shapes[index] = match @shapes[inner] {
       _ if count < 0 => :bad_limit
-      :list(_) => :limit(count, inner)
+      :list(_) | :bag(_) => :limit(count, inner)
       :limit(other, elements) => :limit(min(count, other), elements)
       else => :bad_limit
     }

@@ -122,3 +122,18 @@ test "no key fits a limit that can't be applied" {
     expect shape.ranks(List<Key>(), own => own).is_empty()
   }
 }
+
+test "a bag's first elements are its least, whatever order they're given in" {
+  keys = [
+    ints([3, 1, 2]),
+    ints([2, 9, 1]),
+    ints([1, 9, 1]),
+    ints([2, 1]),
+    ints([1, 2, 3]),
+    ints([1]),
+  ]
+  expect has_ranks(:limit(2, :bag(:int)), keys, [2, 2, 1, 2, 2, 0])
+  expect has_ranks(:limit(2, :descending(:bag(:int))), keys, [0, 0, 1, 0, 0, 2])
+  expect has_ranks(:limit(2, :bag(:descending(:int))), keys, [2, 0, 1, 3, 2, 4])
+  expect has_ranks(:limit(0, :bag(:int)), keys, [0, 0, 0, 0, 0, 0])
+}

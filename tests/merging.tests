@@ -142,6 +142,31 @@ test "links past a limit are still checked" {
   expect no_links.compare(:list([]), :list([:link(0)])) fails Mismatch { position: 1, .. }
 }
 
+test "a limit can't choose among a bag's links, since they have no order" {
+  keys = [num(1), num(2), num(1), call([0, 1]), call([1, 2]), call([0])]
+  refusal = Mismatch {
+    position: 3,
+    expected: "a part that has an order (a limit keeps a bag's least elements)",
+    found: "a link to 0",
+  }
+
+  expect all_refuse(:variant([:int, :limit(1, :bag(:link))]), keys, "{refusal}")
+}
+
+test "a bag of links may have a limit where there's nothing to choose" {
+  keys = [num(1), num(2), num(1), call([0, 1]), call([1, 2]), call([0])]
+  whole: Discriminator = :variant([:int, :limit(2, :bag(:link))])
+  expect whole.class_numbers(keys, key => key) == [0, 1, 0, 2, 2, 3]
+
+  emptied: Discriminator = :variant([:int, :limit(0, :bag(:link))])
+  expect emptied.class_numbers(keys, key => key) == [0, 1, 0, 2, 2, 2]
+
+  first_bag: Discriminator = :limit(1, :list(:limit(1, :bag(:link))))
+  (one, two) = (Key.list([:link(0)]), Key.list([:link(0), :link(1)]))
+  rows: List<Key> = [:list([]), :list([one]), :list([one, two])]
+  expect first_bag.class_numbers(rows, key => key) == [0, 1, 1]
+}
+
 test "a bad reference comes first, even for an empty batch" {
   shape: Discriminator = :tuple([:link, :again("t")])
   expect all_refuse(shape, [], "{BadReference.unknown("t")}")

@@ -30,21 +30,27 @@ pub fn compare(shape: Discriminator, a: Key, b: Key) -> Ordering {
     (:descending(inner), _, _) => compare(inner, b, a)
     (:recursive(_, _), _, _) => compare(unrolled(shape), a, b)
     (:limit(count, inner), :list(xs), :list(ys)) => {
-      compare(inner, :list(xs.first_items(count)), :list(ys.first_items(count)))
+      compare(inner, first_elements(inner, xs, count), first_elements(inner, ys, count))
     }
     else => panic("the model was given a key that doesn't fit")
   }
 }
 
-// Returns the list that's under any reversals, names and limits. There's none if one of
+// Returns the list or the bag that's under any reversals, names and limits. There's none if one of
 // those limits can't be applied.
 fn collection(shape: Discriminator) -> Discriminator? {
   match unrolled(shape) {
     :list(element) => :list(element)
+    :bag(element) => :bag(element)
     :descending(inner) => collection(inner)
     :limit(count, inner) if count >= 0 => collection(inner)
     else => none
   }
+}
+
+fn first_elements(shape: Discriminator, items: [Key], count: Size) -> Key {
+  some(:bag(element)) = collection(shape) else return :list(items.first_items(count))
+  :list(sort(element, items).first_items(count).map(at => items[at]))
 }
 
 // Describes the first part of a key that doesn't fit: what was expected there, and what was found.
