@@ -2,45 +2,10 @@
 // keys are nearly always refused at their outermost part.
 
 import discrim { Cycle, Discriminator, Key, Mismatch }
-import random { Rng }
+import random
 import ./model
-import ./samples { Sample, linked_sample, positions, sample, wrapped_key, wrapped_shape }
-
-// Returns a key with one of its parts replaced, often by something of nearly the same form.
-fn damaged(edit rng: Rng, key: Key) -> Key {
-  if rng.below(4) > 0 {
-    match key {
-      :tuple(items) if not items.is_empty() => return :tuple(one_damaged(edit rng, items))
-      :list(items) if not items.is_empty() => return :list(one_damaged(edit rng, items))
-      :case(tag, payload) => return :case(tag, damaged(edit rng, payload))
-      else => {}
-    }
-  }
-
-  near: List<Key> = match key {
-    :int(number) => [:int(number +% 1), :int(number -% 1), :int(-1), :case(number, :nothing)]
-    :tuple(items) => [
-      :list(items),
-      :tuple(items + [Key.int(0)]),
-      :tuple(items.last_items(1).list()),
-    ]
-    :list(items) => [:tuple(items), :list(items + [Key.nothing])]
-    :case(tag, payload) => [:case(tag + 1, payload), :case(-1, payload), payload]
-    :link(target) => [:int(target), :link(-1)]
-    :nothing | :text(_) => [:int(0), :list([])]
-  }
-
-  choices = near + [Key.nothing, Key.text("a"), Key.link(0)]
-  choices[rng.below(choices.size)]
-}
-
-fn one_damaged(edit rng: Rng, items: [Key]) -> List<Key> {
-  chosen = rng.below(items.size)
-  List.filled_by(items.size, at => if at == chosen {
-    damaged(edit rng, items[at])
-  } else {
-    items[at]
-  })
+import ./samples {
+  Sample, damaged, linked_sample, one_damaged, positions, sample, wrapped_key, wrapped_shape,
 }
 
 // Runs all four calls, and returns the Mismatch of each that fails with one.

@@ -48,7 +48,8 @@ fn collection(shape: Discriminator) -> Discriminator? {
   }
 }
 
-fn first_elements(shape: Discriminator, items: [Key], count: Size) -> Key {
+fn first_elements(shape: Discriminator, items: [Key], limit: Int) -> Key {
+  count = min(limit, items.size)
   some(:bag(element)) = collection(shape) else return :list(items.first_items(count))
   :list(sort(element, items).first_items(count).map(at => items[at]))
 }
@@ -191,6 +192,31 @@ fn targets(shape: Discriminator, key: Key) -> List<Int> {
     (:list(element) | :bag(element), :list(items)) => items.flat_map(item => targets(element, item))
     (:descending(inner) | :limit(_, inner), _) => targets(inner, key)
     else => []
+  }
+}
+
+// Whether a link that counts lies in a bag that a limit has to choose from. `count` is the least of
+// the limits on this part's elements, and `is_chosen` says that it's in such a bag already.
+pub fn needs_link_order(
+  shape: Discriminator,
+  key: Key,
+  count: Int = Int.max_value(),
+  is_chosen: Bool = false,
+) -> Bool {
+  match (unrolled(shape), key) {
+    (:link, _) => is_chosen
+    (:tuple(fields), :tuple(items)) => List
+      .filled_by(items.size, at => needs_link_order(fields[at], items[at], is_chosen: is_chosen))
+      .has(true)
+    (:variant(cases), :case(tag, payload)) =>
+      needs_link_order(cases[tag], payload, is_chosen: is_chosen)
+    (:bag(element), :list(items)) if 0 < count < items.size =>
+      items.any(item => needs_link_order(element, item, is_chosen: true))
+    (:list(element) | :bag(element), :list(items)) => items.first_items(min(count, items.size))
+      .any(item => needs_link_order(element, item, is_chosen: is_chosen))
+    (:descending(inner), _) => needs_link_order(inner, key, count, is_chosen)
+    (:limit(own, inner), _) => needs_link_order(inner, key, min(own, count), is_chosen)
+    else => false
   }
 }
 

@@ -26,3 +26,19 @@ test "a discriminator that was saved before there were links still loads" {
   expect json.decode<Settings>(as_json).order == order
   expect bytes.try_decode<Settings>(try codec.from_hex(as_hex)) == Settings { order }
 }
+
+test "a discriminator that was saved before there were limits still loads" {
+  order: Discriminator = :tuple([:link, :bag(:link)])
+  expect json.decode<Settings>(`{"order":{"tuple":["link",{"bag":"link"}]}}`).order == order
+  expect bytes.try_decode<Settings>(try codec.from_hex("81bb63c143b162c0b20bc1863cc0b20b"))
+    == Settings { order }
+}
+
+test "a limit can be saved, whatever its count" {
+  settings = Settings { order: :limit(each(Int.min_value(), 0, 2, Int.max_value()), :list(:text)) }
+  expect json.decode<Settings>(json.encode_deep(settings)) == settings
+
+  var saved = List<u8>()
+  bytes.encode_deep_to(settings, edit saved)
+  expect bytes.try_decode<Settings>(saved) == settings
+}

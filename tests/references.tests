@@ -1,7 +1,7 @@
-// Discriminators that are mostly names and reversals. The samples only have an `again` where it's
-// valid, and only as the element of a list or a bag. Here one can be anywhere.
+// Discriminators that are mostly names, reversals and limits. The samples only have an `again`
+// where it's valid, and only as the element of a list or a bag. Here one can be anywhere.
 
-import discrim { BadReference, Discriminator, Key }
+import discrim { BadReference, Discriminator, Key, Mismatch }
 import random { Rng }
 import ./model
 import ./samples { positions }
@@ -30,7 +30,7 @@ fn random_key(edit rng: Rng, shape: Discriminator, depth: Int) -> Key? {
   if depth == 0 { return none }
   match model.unrolled(shape) {
     :small(bound) => :int(rng.below(bound))
-    :descending(inner) => random_key(edit rng, inner, depth)
+    :descending(inner) | :limit(_, inner) => random_key(edit rng, inner, depth)
     :list(element) | :bag(element) => {
       :list(List.filled(rng.below(3), element)
         .filter_map(each => { random_key(edit rng, each, depth - 1) }))
@@ -73,5 +73,43 @@ test "each name stands for what the model says, or the first bad one is refused"
     for at in 1..keys.size {
       expect shape.compare(keys[0], keys[at]) == model.compare(shape, keys[0], keys[at])
     }
+  }
+}
+
+// Puts limits anywhere in a shape, even where they can't be applied.
+fn with_any_limits(edit rng: Rng, shape: Discriminator) -> Discriminator {
+  if rng.below(4) == 0 {
+    return :limit([-1, 0, 1, 1, 1, 2][rng.below(6)], with_any_limits(edit rng, shape))
+  }
+
+  match shape {
+    :tuple(fields) => :tuple(fields.map(field => with_any_limits(edit rng, field)))
+    :variant(cases) => :variant(cases.map(payload => with_any_limits(edit rng, payload)))
+    :list(element) => :list(with_any_limits(edit rng, element))
+    :bag(element) => :bag(with_any_limits(edit rng, element))
+    :descending(inner) => :descending(with_any_limits(edit rng, inner))
+    :recursive(name, body) => :recursive(name, with_any_limits(edit rng, body))
+    else => shape
+  }
+}
+
+test "limits among names stand for what the model says, or are refused as it says" (seed: u32) {
+  var rng = random.new(seed)
+  for _ in 0..10 {
+    shape = with_any_limits(edit rng, random_shape(edit rng, 3, []))
+    if model.bad_reference(shape, [], []) is some(bad) {
+      expect refusals(shape) == List.filled(5, bad)
+      continue
+    }
+
+    var keys = List<Key>()
+    for key in List.filled(12, shape).filter_map(each => random_key(edit rng, each, 6)) {
+      var refusal: (Text, Text)? = none
+      _ = shape.ranks([key], own => own) catch Mismatch(e) { refusal = (e.expected, e.found) }
+      expect refusal == model.misfit(shape, key)
+      if refusal is none { keys.push(key) }
+    }
+
+    expect shape.group(positions(keys), at => keys[at]) == model.group(shape, keys)
   }
 }

@@ -47,6 +47,39 @@ pub fn linked_sample(seed: u32) -> Sample {
   Sample { shape, keys: order.map(at => repointed(edit rng, keys[at], moved)) }
 }
 
+// Puts limits in random places where they can be applied. The same keys still fit.
+pub fn with_limits(edit rng: Rng, shape: Discriminator, listed: [Text] = []) -> Discriminator {
+  var limited: Discriminator = match shape {
+    :tuple(fields) => :tuple(fields.map(field => with_limits(edit rng, field, listed)))
+    :variant(cases) => :variant(cases.map(payload => with_limits(edit rng, payload, listed)))
+    :list(element) => :list(with_limits(edit rng, element, listed))
+    :bag(element) => :bag(with_limits(edit rng, element, listed))
+    :descending(inner) => :descending(with_limits(edit rng, inner, listed))
+    :recursive(name, body) => {
+      var names = listed.filter(other => other != name)
+      if has_elements(body, listed) { names.push(name) }
+      :recursive(name, with_limits(edit rng, body, names))
+    }
+    else => shape
+  }
+
+  while has_elements(shape, listed) and rng.below(2) == 0 {
+    limited = :limit(pick(edit rng, [0, 1, 1, 1, 2, 2, 2, 3, Int.max_value()]), limited)
+  }
+
+  limited
+}
+
+// `listed` are the names that stand for a list or a bag.
+fn has_elements(shape: Discriminator, listed: [Text]) -> Bool {
+  match shape {
+    :list(_) | :bag(_) => true
+    :descending(inner) | :recursive(_, inner) => has_elements(inner, listed)
+    :again(name) => listed.has(name)
+    else => false
+  }
+}
+
 // Points each link to position i at one of `choices[i]` instead, if there's such a list.
 pub fn repointed(edit rng: Rng, key: Key, choices: [List<Int>]) -> Key {
   match key {
@@ -91,6 +124,43 @@ pub fn shuffled(edit rng: Rng, shape: Discriminator, key: Key) -> Key {
     }
     else => key
   }
+}
+
+// Returns a key with one of its parts replaced, often by something of nearly the same form.
+pub fn damaged(edit rng: Rng, key: Key) -> Key {
+  if rng.below(4) > 0 {
+    match key {
+      :tuple(items) if not items.is_empty() => return :tuple(one_damaged(edit rng, items))
+      :list(items) if not items.is_empty() => return :list(one_damaged(edit rng, items))
+      :case(tag, payload) => return :case(tag, damaged(edit rng, payload))
+      else => {}
+    }
+  }
+
+  near: List<Key> = match key {
+    :int(number) => [:int(number +% 1), :int(number -% 1), :int(-1), :case(number, :nothing)]
+    :tuple(items) => [
+      :list(items),
+      :tuple(items + [Key.int(0)]),
+      :tuple(items.last_items(1).list()),
+    ]
+    :list(items) => [:tuple(items), :list(items + [Key.nothing])]
+    :case(tag, payload) => [:case(tag + 1, payload), :case(-1, payload), payload]
+    :link(target) => [:int(target), :link(-1)]
+    :nothing | :text(_) => [:int(0), :list([])]
+  }
+
+  choices = near + [Key.nothing, Key.text("a"), Key.link(0)]
+  choices[rng.below(choices.size)]
+}
+
+pub fn one_damaged(edit rng: Rng, items: [Key]) -> List<Key> {
+  chosen = rng.below(items.size)
+  List.filled_by(items.size, at => if at == chosen {
+    damaged(edit rng, items[at])
+  } else {
+    items[at]
+  })
 }
 
 // These two put a shape and its keys inside parts that change nothing but their depth.
