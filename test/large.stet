@@ -62,6 +62,20 @@ fn main() {
       == bags.sorted_by(bag => bag.sorted()).chunks_by(bag => bag.sorted()).map(run => run.list())
   })
 
+  verify("a million lists and bags under a limit", () => {
+    rows = List.filled_by(million, _ => List.filled_by(rng.below(6), _ => rng.below(12)))
+    Discriminator.limit(2, :list(:int)).sort(rows, row => ints(row))
+        == rows.sorted_by(row => row.first_items(2).list())
+      and Discriminator.limit(2, :bag(:int)).sort(rows, row => ints(row))
+        == rows.sorted_by(row => row.sorted().first_items(2).list())
+  })
+
+  verify("the lesser half of a bag of a million", () => {
+    rising = List.filled_by(million, at => at)
+    bags = [rising.reversed(), rising[..million / 2 - 1].list(), rising[..million / 2].list()]
+    Discriminator.limit(million / 2, :bag(:int)).ranks(bags, bag => ints(bag)) == [1, 0, 1]
+  })
+
   verify("bags of a million elements", () => {
     rising = List.filled_by(million, at => at)
     var shuffled = copy rising

@@ -53,6 +53,14 @@ fn main() {
     })
   }
 
+  verify_pairs(
+    "a longer chain past a limit",
+    :variant([:int, :text, :limit(1, :list(:link))]),
+    at => {
+      if at < 2 { x } else { sum([at - 2, at - 1]) }
+    },
+  )
+
   positions = List.filled_by(million, at => at)
   verify("a ring, refused by all three calls", () => {
     nexts = positions.map(at => (at + 1) % million)

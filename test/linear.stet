@@ -41,6 +41,12 @@ type Workload =
   | deep_cases
   | many_deep_parts
   | many_names
+  | cut_lists
+  | cut_bags
+  | huge_cut_bags
+  | deep_cut_lists
+  | deep_cut_bags
+  | many_limits
 
 // These are for the merging calls.
 type Linking =
@@ -54,6 +60,7 @@ type Linking =
   | unused_cases
   | ring
   | many_cycles
+  | cut_links
 
 data Batch { shape: Discriminator, keys: List<Key>, is_merged: Bool = false }
 data NotLinear { workload: Text, size: Int, slowdown: Int }
@@ -115,6 +122,19 @@ fn Workload.batch(self, size: Size) -> Batch {
       for at in 0..size { shape = :recursive("name {at}", shape) }
       batch(shape, 2, at => :int(at))
     }
+    :cut_lists => batch(:limit(2, :list(:int)), size / 4, _ => :list(ints(4, _ => rng.below(1000))))
+    :cut_bags => batch(:limit(2, :bag(:int)), size / 4, _ => :list(ints(4, _ => rng.below(1000))))
+    :huge_cut_bags =>
+      batch(:limit(size / 4, :bag(:int)), 2, _ => :list(ints(size / 2, _ => rng.below(size))))
+    :deep_cut_lists =>
+      batch(:recursive("t", :limit(1, :list(:again("t")))), 2, _ => chain(size / 4))
+    :deep_cut_bags => batch(:recursive("t", :limit(1, :bag(:again("t")))), 2, _ => chain(size / 4))
+    :many_limits => {
+      var shape: Discriminator =
+        :list(:variant(List.filled_by(size / 4, at => :limit(1, :again("name {at}")))))
+      for at in 0..size / 4 { shape = :recursive("name {at}", :limit(1 + at, shape)) }
+      batch(shape, size / 4, at => :list([:case(at, :list([]))]))
+    }
   }
 }
 
@@ -156,6 +176,9 @@ fn Linking.batch(self, size: Size) -> Batch {
     // A long chain leads to them, so the lowest position on one is far from 0.
     :many_cycles =>
       batch(linked, count, at => links([min(at + 1, count - 1), max(at - 1, count / 2)]))
+    :cut_links => batch(:variant([:limit(1, :list(:link))]), count, at => {
+      if at == 0 { leaf } else { links([rng.below(at), at - 1]) }
+    })
   }
 
   Batch { ..made, is_merged: true }

@@ -32,6 +32,15 @@ fn main() {
   verify("a reversed int", reversed, :greater, number => :int(number))
   verify("a reversed field", :tuple([reversed]), :greater, number => :tuple([:int(number)]))
 
+  var limited: Discriminator = :list(:int)
+  for at in 0..depth { limited = :limit(1 + at, limited) }
+  verify("limits on one list", limited, :less, number => :list([:int(number), :int(0)]))
+
+  cut = Nesting { levels: [:list], depth, references: 1 }
+  verify("a part past a limit", :tuple([:limit(0, cut.shape()), :int]), :less, number => {
+    :tuple([cut.key(1 - number), :int(number)])
+  })
+
   for level in Level.all {
     nesting = Nesting { levels: [level], depth, references: 1 }
     verify(level.name, nesting.shape(), :less, number => nesting.key(number))

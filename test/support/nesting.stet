@@ -2,7 +2,16 @@
 
 import discrim { Discriminator, Key }
 
-pub type Level = tuple | variant | list | bag | descending | new_name | same_name
+pub type Level =
+  | tuple
+  | variant
+  | list
+  | bag
+  | limited_list
+  | limited_bag
+  | descending
+  | new_name
+  | same_name
 
 // The levels repeat, from the inside out, around a variant whose first case is an int. Its other
 // cases refer to a name that's defined outside all of the levels.
@@ -22,6 +31,8 @@ pub fn Nesting.shape(self) -> Discriminator {
       :variant => :variant([shape])
       :list => :list(shape)
       :bag => :bag(shape)
+      :limited_list => :limit(1, :list(shape))
+      :limited_bag => :limit(1, :bag(shape))
       :descending => :descending(shape)
       :new_name => :recursive("name {at}", shape)
       :same_name => :recursive("name", shape)
@@ -38,7 +49,7 @@ pub fn Nesting.key(self, number: Int) -> Key {
     match @level(at) {
       :tuple => key = :tuple([key])
       :variant => key = :case(0, key)
-      :list | :bag => key = :list([key])
+      :list | :bag | :limited_list | :limited_bag => key = :list([key])
       :descending | :new_name | :same_name => {}
     }
   }
