@@ -37,7 +37,7 @@ demo/main.stet also finds a compiler's identical terms, with a discriminator tha
 | `ranks(values, key_of)` | The number of each value's group, from 0, in input order. |
 | `compare(a, b)` | `:less`, `:equal` or `:greater`, for two keys. The four calls above agree with a stable sort by this. |
 
-Three *merging calls* put values with equal keys in one class, and count the classes from 0 in order of first appearance, so `:descending` changes nothing. Their keys may have [links](#links). Without links, the classes are `group`'s groups in order of arrival.
+Three *merging calls* put values with equal keys in one class, and count the classes from 0 in order of first appearance, so `:descending` changes nothing, except which of a bag's elements a [limit](#limits) keeps. Their keys may have [links](#links). Without links, the classes are `group`'s groups in order of arrival.
 
 | Merging call | What it returns |
 |-|-|
@@ -62,9 +62,20 @@ A discriminator is plain data, so it can be a constant, be built at run time, be
 | `:link` | `:link(position)`, in the same batch | None. Two are equal if the values that they point to have equal keys |
 | `:ignored` | Any, such as `:nothing` | All are equal |
 | `:descending(d)` | That of `d` | The reverse of `d`'s |
+| `:limit(count, d)` | That of `d`, which is a list or a bag | That of `d`, by just the first `count` elements |
 | `:recursive(name, d)` | That of `d` | That of `d`, in which `:again(name)` stands for the whole |
 
 So a Bool is `:small(2)`, an optional is `:variant([:ignored, d])`, and a map is a bag of tuples. For kinds that all refer to each other, such as expressions and statements, use one `:recursive` variant with a case for each kind.
+
+## Limits
+`:limit(2, :list(:text))` groups visits by their first two pages, so [home, cart, pay] and [home, cart] are equal. A limit may stand wherever any other part can, in any call, and values still come back whole. A shorter key counts whole, and a count of 0 makes all keys equal.
+
+- A bag's first elements are its least, so shuffling it still changes nothing. `:limit(2, :bag(:int))` looks at the two smallest ints, and `:limit(2, :bag(:descending(:int)))` at the two largest.
+- Reversals, names and other limits may lie between a limit and its list or bag. Such a reversal doesn't change which elements count, and of two limits the smaller applies.
+- A limit cuts just that one level. A name takes in the limits that its definition holds, and none that are outside it.
+- Elements past the limit are still checked. They have to fit, their links need a merging call, and a cycle through those is refused.
+- No key fits a limit whose count is negative, or that's around anything but a list or a bag. A name that's defined as just a limit around itself is a `BadReference`.
+- Links have no order, so a limit can't choose among a bag's elements if they have links. If the bag has more elements than a count of 1 or more, a link in any of them is a `Mismatch`, even in a merging call, unless it's ignored or lies past another limit. A list of links can always be cut.
 
 ## Links
 A link may stand wherever any other part can, and point to any other value of its batch, earlier or later, counting from 0. Two values share a class exactly when their keys would be equal with every link written out in full, under the call's whole discriminator. The positions themselves never matter. This is demo/compact.stet:
@@ -119,7 +130,9 @@ fn main() {
 ## Speed
 Each key becomes a string of bytes, with its bags in order, and the strings are radix sorted. An int or a tuple of ints is packed into one word instead, for as long as the batch's ranges allow. Bags are sorted as they're written, down to 32 levels. Below that they're ranked one level of nesting at a time, so they're linear however deep they go. A key is a tree, so a part that your own values share counts each time that it's presented. Links are the way to share it.
 
-A merging call is linear too, with each link counting as one. It sorts the keys one height at a time, from those with no links up, and writes a link as its target's class. So it holds each `Key` that has a link until the whole batch has been presented. A million nodes in chains half a million long take about 0.3 s (test/large_links.stet).
+A merging call is linear too, with each link counting as one. It sorts the keys one height at a time, from those with no links up, and writes a link as its target's class. So it holds each `Key` that has a link that counts until the whole batch has been presented. A million nodes in chains half a million long take about 0.3 s (test/large_links.stet).
+
+A limit saves no time, since the elements past it are still checked. A bag with a limit is always ranked as deep bags are, which for bags of four ints takes about four times as long as without one.
 
 Each call, `compare` included, also reads all of its discriminator. That takes time in proportion to its size, times the logarithm of the number of names in scope. So with a large discriminator, one batch is much quicker than many small ones.
 
@@ -142,7 +155,7 @@ bench/main.stet times seven kinds of key. Each int, text or tree node took 5 to 
 `compare` isn't linear: it reads all of both keys, and sorts their bags by comparing.
 
 ## What's proved, and what's tested
-The stages of a sort are proved one by one. That a whole call agrees with `compare` is only tested, and so are its order, which values it groups, and that it drops every duplicate. Which values a merging call puts in one class is only tested too. Nothing is proved of `compare` itself, or of what an `:again` stands for.
+The stages of a sort are proved one by one. That a whole call agrees with `compare` is only tested, and so are its order, which values it groups, and that it drops every duplicate. Which values a merging call puts in one class is only tested too. Nothing is proved of `compare` itself, of what an `:again` stands for, or of which elements a limit keeps.
 
 **Proved of a call that succeeds,** whatever its discriminator is (discrim.stet):
 - `sort` loses and repeats no value.
@@ -160,9 +173,9 @@ The stages of a sort are proved one by one. That a whole call agrees with `compa
 | Writing a leaf (core/codes.stet, core/code_laws.stet) | The bytes that are written for a small integer, a case number, an int or a text sort as those values do, whatever bytes follow them. So two different values of one kind never get the same bytes, and one field never runs into the next. | Choosing the code for each part of a key, joining the codes, and reversing them for `:descending`. |
 | Packing ints (core/packer.stet) | An int or a tuple of ints that's packed into a word fits its discriminator, and reads back as it was given, however often the words are packed again. Sorting the words is a stable sort of those keys, `:descending` included, and marks just the first of each group. | That keys are packed whenever they should be, that the packer is given the keys that `key_of` returned, and the change to strings when they outgrow a word. |
 | Sorting strings (core/radix.stet, core/words.stet) | The result is a stable sort of the strings, with each there once, and marks just the first of each group. | That the strings are the right ones for the keys. |
-| Sorting a bag (core/bags.stet) | A bag's bytes become its elements' strings in order, so they don't depend on the order that those were given in. | The proof assumes that it's given the bounds of the elements, and that no element's string is the start of a different one. It doesn't cover bags below the 32nd level (core/layers.stet). |
+| Sorting a bag (core/bags.stet) | A bag's bytes become its elements' strings in order, so they don't depend on the order that those were given in. | The proof assumes that it's given the bounds of the elements, and that no element's string is the start of a different one. It doesn't cover bags that have a limit or lie below the 32nd level (core/layers.stet). |
 | Moving values (core/arrange.stet) | Each value goes where the sort placed it. Groups are cut at just the marks, deduplication keeps just the marked values, and ranks count the marks. | That each public call returns this stage's answer as it is. |
-| Following links (core/links.stet) | If the links are accepted, each points to a value with a lower height, so they have no cycle. | Finding a key's links, that equal keys get the same height, that links with no cycle are accepted, and which position a `Cycle` names. |
+| Following links (core/links.stet) | If the links are accepted, each points to a value with a lower height, so they have no cycle. | Finding a key's links, leaving out those past a limit, that equal keys get the same height, that links with no cycle are accepted, and which position a `Cycle` names. |
 | Numbering and gathering classes (core/merger.stet, core/classes.stet) | Given the first value in each value's class, two values get one number just if they have the same first. Each class's list has the values with its number, in input order. | Finding those first values, one height at a time, and that `classes` gathers by the numbers of `class_numbers`. |
 
 The claims on generic functions are proved for the types and `key_of` functions that this repository's programs use. All of the claims on code are about calls that return, so none rules out a panic, or says that a good batch is accepted. They take the standard library's claims as given, and that work on several cores has a plain loop's result.
@@ -173,9 +186,10 @@ The claims on generic functions are proved for the types and `key_of` functions 
 - Chains and a ring of a million nodes, bags of a million links and links half a million deep give the right answers, each in under ten seconds (test/large_links.stet).
 - Random batches and bags large enough to be shared among cores, of 70,000 or so, give the right answers (tests/scale.tests). Their keys are ints, or are built from a small sample that the model has ranked.
 - Shuffling bags changes nothing, and unordered trees of up to eight nodes fall into the known numbers of groups.
-- Names and reversals stand for what the model says, wherever they are, and the first bad reference is refused.
+- With random limits, `group`, `compare` and `classes` agree with the models, the batches on both sides of the 32nd level. Keys that are equal without the limits stay equal, and batches that are refused stay refused (tests/random_limits.tests).
+- Names, reversals and limits stand for what the model says, wherever they are, and the first bad reference is refused.
 - Random keys with a part replaced are refused just when the model says that they don't fit, and the first such part is named.
 - Batches of a million values, bags of a million elements and keys half a million deep give the right answers (test/large.stet). So do discriminators two million deep, of each kind of level, without running out of stack (test/stack.stet).
-- Time is linear. test/linear.stet runs 20 awkward kinds of batch, 10 of linked batch and 28 of discriminator at sizes from 512 to 262,144, and fails if the time for each int, byte, link or node grows 40 times. That catches quadratic time, but not an extra logarithm. core/packer.tests counts how often drifting ints are packed again.
+- Time is linear. test/linear.stet runs 26 awkward kinds of batch, 11 of linked batch and 45 of discriminator at sizes from 512 to 262,144, and fails if the time for each int, byte, link or node grows 40 times. That catches quadratic time, but not an extra logarithm. core/packer.tests counts how often drifting ints are packed again.
 
 **Checked at run time:** the indexes, sums and preconditions that the compiler couldn't prove safe, and the stack. A key takes stack for 32 levels at most, however deep it is, and a discriminator's levels and chains of links take none.
