@@ -155,30 +155,35 @@ bench/main.stet times seven kinds of key. Each int, text or tree node took 5 to 
 `compare` isn't linear: it reads all of both keys, and sorts their bags by comparing.
 
 ## What's proved, and what's tested
-The stages of a sort are proved one by one. That a whole call agrees with `compare` is only tested, and so are its order, which values it groups, and that it drops every duplicate. Which values a merging call puts in one class is only tested too. Nothing is proved of `compare` itself, of what an `:again` stands for, or of which elements a limit keeps.
+Most stages of a call are proved, one by one. It isn't proved that each is given the right input, or that its answer is passed on unchanged. So of a whole call, these are only tested:
+- The order of the values, which of them share a group or a class, and that every duplicate is dropped.
+- That shuffling a bag changes nothing, which elements a limit keeps, and what an `:again` stands for.
+- That misfits, bad references and cycles are refused, and that other batches are accepted.
+- That the time is linear.
+- All that `compare` does, and that the other calls agree with it.
 
 **Proved of a call that succeeds,** whatever its discriminator is (discrim.stet):
 - `sort` loses and repeats no value.
 - `group` puts each value in just one group, and no group is empty.
-- `deduplicate` returns only values of the batch, and always keeps its very first.
+- `deduplicate` returns only values of the batch, and always keeps the batch's first value.
 - `ranks` gives each value a number, and the numbers count from 0 with none left out.
 - `class_numbers` and `compact` give each value a number, and the numbers count from 0 in order of first appearance.
 - `classes` puts each value in just one class, and no class is empty.
-- `compact` keeps just the first value that has each of its numbers, unchanged and in that order.
+- `compact` keeps one value for each of its numbers: `kept[n]` is the first value with the number n, unchanged.
 
-**Proved of each stage,** on one core or several:
+**Proved of each stage,** on one core or several. Each key is packed into a word or written as a string of bytes. Sorting those gives each value a place, and marks the first of each group.
 
 | Stage | What's proved | Where the proof stops, and tests take over |
 |-|-|-|
 | Writing a leaf (core/codes.stet, core/code_laws.stet) | The bytes that are written for a small integer, a case number, an int or a text sort as those values do, whatever bytes follow them. So two different values of one kind never get the same bytes, and one field never runs into the next. | Choosing the code for each part of a key, joining the codes, and reversing them for `:descending`. |
-| Packing ints (core/packer.stet) | An int or a tuple of ints that's packed into a word fits its discriminator, and reads back as it was given, however often the words are packed again. Sorting the words is a stable sort of those keys, `:descending` included, and marks just the first of each group. | That keys are packed whenever they should be, that the packer is given the keys that `key_of` returned, and the change to strings when they outgrow a word. |
+| Packing ints (core/packer.stet) | An int or a tuple of ints that's packed into a word fits its discriminator, and reads back as it was given, however often the words are packed again. Sorting the words is a stable sort of those keys, `:descending` included, and marks just the first of each group. | That keys are packed whenever they should be, and the change to strings when they outgrow a word. |
 | Sorting strings (core/radix.stet, core/words.stet) | The result is a stable sort of the strings, with each there once, and marks just the first of each group. | That the strings are the right ones for the keys. |
 | Sorting a bag (core/bags.stet) | A bag's bytes become its elements' strings in order, so they don't depend on the order that those were given in. | The proof assumes that it's given the bounds of the elements, and that no element's string is the start of a different one. It doesn't cover bags that have a limit or lie below the 32nd level (core/layers.stet). |
-| Moving values (core/arrange.stet) | Each value goes where the sort placed it. Groups are cut at just the marks, deduplication keeps just the marked values, and ranks count the marks. | That each public call returns this stage's answer as it is. |
-| Following links (core/links.stet) | If the links are accepted, each points to a value with a lower height, so they have no cycle. | Finding a key's links, leaving out those past a limit, that equal keys get the same height, that links with no cycle are accepted, and which position a `Cycle` names. |
-| Numbering and gathering classes (core/merger.stet, core/classes.stet) | Given the first value in each value's class, two values get one number just if they have the same first. Each class's list has the values with its number, in input order. | Finding those first values, one height at a time, and that `classes` gathers by the numbers of `class_numbers`. |
+| Moving values (core/arrange.stet) | Each value goes where the sort placed it. A new group or rank begins at each mark and nowhere else, and deduplication keeps only the marked values, and all of them. | That the places and marks are the right ones for the keys. |
+| Following links (core/links.stet) | If the links are accepted, each value gets a height, and each link points to a lower value. So they have no cycle. | Finding a key's links, leaving out those past a limit, that equal keys get the same height, and which position a `Cycle` names. |
+| Numbering and gathering classes (core/merger.stet, core/classes.stet) | Once each class has been found, its values all get one number, which no other class has. Each class's list has the values with its number, in input order. | Finding the classes, one height at a time. |
 
-The claims on generic functions are proved for the types and `key_of` functions that this repository's programs use. All of the claims on code are about calls that return, so none rules out a panic, or says that a good batch is accepted. They take the standard library's claims as given, and that work on several cores has a plain loop's result.
+The claims on generic functions are proved for the types and `key_of` functions that this repository's programs use. No claim rules out a panic. The proofs assume that the standard library's claims hold, and that work on several cores has the same result as a plain loop.
 
 **Tested:**
 - Every call, `compare` included, agrees with a plain model that sorts by comparing and gathers neighbours, on random discriminators and keys. That covers input order within a group, and keeping the first. Grouping is also compared with the model on both sides of the 32nd level, and on ints whose ranges outgrow a word.
@@ -186,7 +191,7 @@ The claims on generic functions are proved for the types and `key_of` functions 
 - Chains and a ring of a million nodes, bags of a million links and links half a million deep give the right answers, each in under ten seconds (test/large_links.stet).
 - Random batches and bags large enough to be shared among cores, of 70,000 or so, give the right answers (tests/scale.tests). Their keys are ints, or are built from a small sample that the model has ranked.
 - Shuffling bags changes nothing, and unordered trees of up to eight nodes fall into the known numbers of groups.
-- With random limits, `group`, `compare` and `classes` agree with the models, the batches on both sides of the 32nd level. Keys that are equal without the limits stay equal, and batches that are refused stay refused (tests/random_limits.tests).
+- With random limits, `group`, `compare` and `classes` agree with the models. `group` and `classes` are compared on both sides of the 32nd level. Keys that are equal without the limits stay equal, and batches that are refused stay refused (tests/random_limits.tests).
 - Names, reversals and limits stand for what the model says, wherever they are, and the first bad reference is refused.
 - Random keys with a part replaced are refused just when the model says that they don't fit, and the first such part is named.
 - Batches of a million values, bags of a million elements and keys half a million deep give the right answers (test/large.stet). So do discriminators two million deep, of each kind of level, without running out of stack (test/stack.stet).
