@@ -18,3 +18,24 @@ All of it was run from a separate program that imports the package.
 - Values that can't be copied, are empty, are borrowed or are NaN, a call inside `key_of`, and calls from several tasks. A program that calls the package in a task gets the compiler's `task-stack` warning, but ran correctly.
 - Saving as JSON and as bytes. Whatever was saved loaded again unchanged. The standard library refuses to save a discriminator that's 256 or more levels deep, and says so.
 - Both of README.md's examples print what they say, and an importer's `stet release` passes.
+
+## 2027-01-07, of 00cd67e
+A second review of the same code, which looked where the first didn't. No bug was found.
+
+### For the owner
+1. **Under a limited bag, a reversal can change a merging call's classes** (question 1 in NOTES.md). The ticket on links says that reversals change nothing there, and the one on limits doesn't say which of a bag's elements are its first.
+   - Input: `class_numbers` of [1, 2], [1, 3] and [2, 1].
+   - `:limit(1, :bag(:int))` gives 0, 0, 0, and so does `:limit(1, :descending(:bag(:int)))`. But `:limit(1, :bag(:descending(:int)))` gives 0, 1, 0.
+   - README.md says so. It could surprise someone who reverses a field just to change the order, and gets different groups.
+
+The first review's gap 2 may need no decision. The ticket on links (3c2bc3c) settled that reading the discriminator once a call is fixed setup, and that `compare` needn't be linear.
+
+### What was tried
+Apart from the benchmark, it was run from separate programs that import the package.
+- All eight calls against another new model in Python, on every discriminator of up to five parts from a small set that has each kind, and on the smaller ones inside a recursive variant. That's 53,238 batches, counting those that are refused. In some, `key_of` failed partway. The answers, the refusals, and the number and order of calls of `key_of` all agreed.
+- The same batches in `--dev`, `--min`, `--no-avx512`, JavaScript and Wasm builds, with the same output. The `--dev`, JavaScript and Wasm builds also took keys 100,000 deep, and their time grew no faster than the batch from 40,000 to 320,000 values.
+- The tickets' promises to older users, against the code from before links and from before limits. bench/load.stet gives the same answers, with instruction counts within 0.1%. What those versions saved as JSON and as bytes loads unchanged, and a program with accepted saved types upgrades through both.
+- Batches of 20 million texts, wide ints and linked nodes, and 4.7 GB of text in one batch, all with the right answers in under 6 s. Merging the linked nodes took about 170 bytes for each.
+- Keys three million deep that are copied from the values, don't fit a packed int, or are being held when a cycle or a failure of `key_of` ends the call.
+- Calls in a constant, inside `parallel.map` and `cores.map`, and in a canceled task. 35 calls were stopped partway by a limit on time or memory, and the next call was right each time.
+- `compare` on bags of a million took 1.1 s. `stet prove deps` passes in an importer, which isn't given proofs/.
