@@ -48,7 +48,7 @@ Three *merging calls* put values with equal keys in one class, and count the cla
 A call fails with `Mismatch` if a key doesn't fit the discriminator, with `BadReference` if an `again` stands for nothing, and with whatever `key_of` fails with. If every key fits but some links form a cycle, a merging call fails with `Cycle`, which names the lowest position that lies on one.
 
 ## Discriminators
-A discriminator is plain data, so it can be a constant, be built at run time, be compared or be saved.
+A discriminator is plain data, so it can be a constant, be built at run time, be compared or be saved. The standard library refuses to save one that's 256 or more levels deep.
 
 | Discriminator | Its key | The order |
 |-|-|-|
@@ -74,8 +74,8 @@ So a Bool is `:small(2)`, an optional is `:variant([:ignored, d])`, and a map is
 - Reversals, names and other limits may lie between a limit and its list or bag. Such a reversal doesn't change which elements count, and of two limits the smaller applies.
 - A limit cuts just that one level. A name takes in the limits that its definition holds, and none that are outside it.
 - Elements past the limit are still checked. They have to fit, their links need a merging call, and a cycle through those is refused.
-- No key fits a limit whose count is negative, or that's around anything but a list or a bag. A name that's defined as just a limit around itself is a `BadReference`.
-- Links have no order, so a limit can't choose among a bag's elements if they have links. If the bag has more elements than a count of 1 or more, a link in any of them is a `Mismatch`, even in a merging call, unless it's ignored or lies past another limit. A list of links can always be cut.
+- No key fits a limit whose count is negative, even with another limit around it. Nor does any fit a limit around anything but a list or a bag, even with a count of 0. A name that's defined as just a limit around itself is a `BadReference`.
+- Links have no order, so a limit can't choose among a bag's elements if they have links. If the bag has more elements than a count of 1 or more, a link in any of them is a `Mismatch`, unless it's ignored or lies past another limit. That holds in a merging call too, and even if the elements differ before their links. A list of links can always be cut.
 
 ## Links
 A link may stand wherever any other part can, and point to any other value of its batch, earlier or later, counting from 0. Two values share a class exactly when their keys would be equal with every link written out in full, under the call's whole discriminator. The positions themselves never matter. This is demo/compact.stet:
