@@ -73,3 +73,46 @@ test "sorting and comparing refuse the same input" (shape: Discriminator, key: K
   is_compared = (shape.compare(key, key) == :equal) catch _ { false }
   expect is_ranked == is_compared
 }
+
+test "a discriminator that no key fits still accepts an empty batch" {
+  cases: List<(Discriminator, Key)> = [
+    (:small(0), :int(0)),
+    (:small(-1), :int(-1)),
+    (:variant([]), :case(0, :nothing)),
+  ]
+
+  for (shape, key) in cases {
+    expect shape.ranks(List<Key>(), own => own).is_empty()
+    expect shape.class_numbers(List<Key>(), own => own).is_empty()
+    expect shape.ranks([key], own => own) fails Mismatch { position: 0, .. }
+    expect shape.class_numbers([key], own => own) fails Mismatch { position: 0, .. }
+  }
+}
+
+test "a batch names a key's first misfit, and a comparison names the outermost" {
+  shape: Discriminator = :tuple([:list(:int), :int])
+  good: Key = :tuple([:list([]), :int(1)])
+  bad: Key = :tuple([:list([:text("a")]), :nothing])
+  expect shape.ranks([good, bad], key => key) fails Mismatch { position: 1, found: "a text", .. }
+  expect shape.class_numbers([good, bad], key => key) fails Mismatch {
+    position: 1,
+    found: "a text",
+    ..,
+  }
+
+  expect shape.compare(good, bad) fails Mismatch { position: 1, found: "nothing", .. }
+  expect shape.compare(bad, :nothing) fails Mismatch { position: 0, .. }
+}
+
+test "a bad reference is refused before any key is presented" {
+  shape: Discriminator = :tuple([:int, :again("t")])
+  var seen = List<Int>()
+  expect shape.ranks([1, 2], n => noted(edit seen, n)) fails BadReference.unknown("t")
+  expect shape.class_numbers([1, 2], n => noted(edit seen, n)) fails BadReference.unknown("t")
+  expect seen.is_empty()
+}
+
+fn noted(edit seen: List<Int>, number: Int) -> Key {
+  seen.push(number)
+  :tuple([:int(number), :nothing])
+}

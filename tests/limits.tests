@@ -1,4 +1,4 @@
-import discrim { BadReference, Discriminator, Key, Mismatch }
+import discrim { BadReference, Cycle, Discriminator, Key, Mismatch }
 import ./samples { positions, wrapped_key, wrapped_shape }
 
 const pages: Discriminator = :list(:text)
@@ -136,4 +136,46 @@ test "a bag's first elements are its least, whatever order they're given in" {
   expect has_ranks(:limit(2, :descending(:bag(:int))), keys, [0, 0, 1, 0, 0, 2])
   expect has_ranks(:limit(2, :bag(:descending(:int))), keys, [2, 0, 1, 3, 2, 4])
   expect has_ranks(:limit(0, :bag(:int)), keys, [0, 0, 0, 0, 0, 0])
+}
+
+test "reversing a limited bag's elements may change its classes, but reversing the bag doesn't" {
+  keys = [ints([1, 2]), ints([1, 3]), ints([2, 1])]
+  expect Discriminator.limit(1, :bag(:int)).class_numbers(keys, key => key) == [0, 0, 0]
+  expect Discriminator.limit(1, :descending(:bag(:int))).class_numbers(keys, key => key)
+    == [0, 0, 0]
+
+  largest: Discriminator = :limit(1, :bag(:descending(:int)))
+  expect largest.class_numbers(keys, key => key) == [0, 1, 0]
+  expect has_ranks(largest, keys, [1, 0, 1])
+}
+
+test "a limit can't choose among elements with links, even if they differ before those" {
+  (one, two) = (Key.tuple([:int(1), :link(0)]), Key.tuple([:int(2), :link(0)]))
+  keys: List<Key> = [:list([]), :list([one, two]), :list([one])]
+  pairs: Discriminator = :bag(:tuple([:int, :link]))
+  expect Discriminator.limit(1, pairs).class_numbers(keys, key => key) fails Mismatch {
+    position: 1,
+    ..,
+  }
+
+  expect Discriminator.limit(2, pairs).class_numbers(keys, key => key) == [0, 1, 2]
+
+  unlinked: Discriminator = :limit(1, :bag(:tuple([:int, :ignored])))
+  expect unlinked.class_numbers(keys, key => key) == [0, 1, 1]
+}
+
+test "a limit can choose among elements whose links are cut, but a cycle through one is refused" {
+  shape: Discriminator = :limit(1, :bag(:tuple([:int, :limit(0, :list(:link))])))
+  target = each(0, 1)
+  keys: List<Key> = [
+    :list([]),
+    :list([:tuple([:int(2), :list([:link(target)])]), :tuple([:int(1), :list([:link(2)])])]),
+    :list([:tuple([:int(1), :list([])])]),
+  ]
+
+  if target == 0 {
+    expect shape.class_numbers(keys, key => key) == [0, 1, 1]
+  } else {
+    expect shape.class_numbers(keys, key => key) fails Cycle { position: 1 }
+  }
 }

@@ -2,6 +2,7 @@ import bytes { Bytes }
 import codec
 import discrim { Discriminator }
 import json { Json }
+import ./samples { wrapped_shape }
 
 data Settings { order: Discriminator }
 
@@ -41,4 +42,16 @@ test "a limit can be saved, whatever its count" {
   var saved = List<u8>()
   bytes.encode_deep_to(settings, edit saved)
   expect bytes.try_decode<Settings>(saved) == settings
+}
+
+test "saving is refused from 256 levels deep" {
+  deepest = Settings { order: wrapped_shape(:int, 255) }
+  var saved = List<u8>()
+  bytes.encode_deep_to(deepest, edit saved)
+  expect bytes.try_decode<Settings>(saved) == deepest
+  expect json.decode<Settings>(json.encode_deep(deepest)) == deepest
+
+  too_deep = Settings { order: wrapped_shape(:int, 256) }
+  expect bytes.encode_deep_to(too_deep, edit saved) fails TooDeep { .. }
+  expect json.encode_deep(too_deep) fails TooDeep { .. }
 }

@@ -33,3 +33,32 @@ test "an ignored link has no need of a merging call" {
   expect shape.ranks([0, 99], at => :tuple([:int(5), :link(at)])) == [0, 0]
   expect Discriminator.ignored.compare(:link(0), :link(99)) == :equal
 }
+
+test "a link is a misfit in its turn, unless the call merges" {
+  link_first: Discriminator = :tuple([:link, :int])
+  keys: List<Key> = [:tuple([:link(0), :text("a")])]
+  expect link_first.ranks(keys, key => key) fails Mismatch {
+    found: "a link (links need a merging call)",
+    ..,
+  }
+
+  expect link_first.class_numbers(keys, key => key) fails Mismatch {
+    expected: "an int",
+    found: "a text",
+    ..,
+  }
+
+  link_last: Discriminator = :tuple([:int, :link])
+  swapped: List<Key> = [:tuple([:text("a"), :link(0)])]
+  expect link_last.ranks(swapped, key => key) fails Mismatch {
+    expected: "an int",
+    found: "a text",
+    ..,
+  }
+
+  expect link_last.class_numbers(swapped, key => key) fails Mismatch {
+    expected: "an int",
+    found: "a text",
+    ..,
+  }
+}
