@@ -4,6 +4,7 @@
 pub module
 
 import ./core/arrange
+import ./core/call { Call }
 import ./core/classes { are_firsts, is_numbering }
 import ./core/comparison
 import ./core/encoder { Encoder }
@@ -229,18 +230,19 @@ fn Discriminator.place<T, E>(self, values: [T], key_of: fn(T) -> Key fails E) ->
 
     // The batch carries on as strings, and their encoder refuses this key if it doesn't fit.
     plan = Plan.of(self)
+    call = Call(plan, :ordering)
     var keys = Encoder(values.size)
     for earlier in 0..at {
       invariant keys.has_keys(earlier)
 
-      keys.add_flat(plan, packer.key_at(earlier))
+      keys.add_flat(call, packer.key_at(earlier))
     }
 
-    keys.add_flat(plan, key)
+    keys.add_flat(call, key)
     for later in at + 1..values.size {
       invariant keys.has_keys(later)
 
-      keys.add_flat(plan, key_of(values[later]))
+      keys.add_flat(call, key_of(values[later]))
     }
 
     return keys.sort()
@@ -258,18 +260,19 @@ fn Discriminator.place_strings<T, E>(
   claim if succeeds { is_grouping(result, values.size) }
 
   plan = Plan.of(self)
+  call = Call(plan, :ordering)
   var keys = Encoder(values.size)
   if plan.is_flat() {
     for at, value in values {
       invariant keys.has_keys(at)
 
-      keys.add_flat(plan, key_of(value))
+      keys.add_flat(call, key_of(value))
     }
   } else {
     for at, value in values {
       invariant keys.has_keys(at)
 
-      keys.add(plan, key_of(value))
+      keys.add(call, key_of(value))
     }
   }
 

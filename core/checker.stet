@@ -2,7 +2,8 @@
 // depth.
 
 import ../discrim { Key, Mismatch }
-import ./plan { Plan, Ref }
+import ./call { Call }
+import ./plan { Ref }
 
 // What the limits around a part make of it.
 type Role =
@@ -15,22 +16,22 @@ type Role =
 // A part of a key that hasn't been checked yet.
 type Part { key: read Key, ref: Ref, role: Role }
 
-// Refuses the first part that doesn't fit, of the key at `position`. A link that isn't ignored has
-// to point below `linkable`, and `note_link` is given its target, and whether it's cut.
-pub fn check(plan: Plan, key: Key, position: Size, linkable: Size, note_link: fn(Size, Bool)) {
-  walk(plan, Part { key, ref: plan.root, role: :counted }, position, linkable, note_link)
+// Refuses the first part that doesn't fit, of the key at `position`. For each link that isn't
+// ignored, `note_link` is given its target, and whether it's cut.
+pub fn check(call: Call, key: Key, position: Size, note_link: fn(Size, Bool)) {
+  walk(call, Part { key, ref: call.root, role: :counted }, position, note_link)
 }
 
 // The same, for a part that lies past a limit.
-pub fn check_cut(plan: Plan, key: Key, ref: Ref, position: Size, linkable: Size) {
-  walk(plan, Part { key, ref, role: :cut }, position, linkable, (_, _) => {})
+pub fn check_cut(call: Call, key: Key, ref: Ref, position: Size) {
+  walk(call, Part { key, ref, role: :cut }, position, (_, _) => {})
 }
 
-fn walk(plan: Plan, whole: Part, position: Size, linkable: Size, note_link: fn(Size, Bool)) {
+fn walk(call: Call, whole: Part, position: Size, note_link: fn(Size, Bool)) {
   var parts: List<Part> = [whole]
   while parts.pop() is some(part) {
-    (shape, limit) = plan.unlimited(part.ref)
-    if not shape.fits(part.key, linkable) { fail shape.mismatch(part.key, position, linkable) }
+    (shape, limit) = call.unlimited(part.ref)
+    if not call.fits(shape, part.key) { fail call.mismatch(shape, part.key, position) }
 
     role = part.role
     match (shape, part.key) {

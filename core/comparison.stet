@@ -2,6 +2,7 @@
 // that distributes keys into buckets. Nothing here recurses, since a key may be of any depth.
 
 import ../discrim { Key, Ordering }
+import ./call { Call }
 import ./plan { Plan, Ref }
 
 // A part of a key. Two nodes compare by their numbers, their texts, and then their children in
@@ -24,18 +25,19 @@ type Part { key: read Key, ref: Ref }
 type Pair { left: Node, right: Node, next: Size = 0, is_reversed: Bool }
 
 pub fn compare(plan: Plan, a: Key, b: Key) -> Ordering {
-  lefts = nodes_of(plan, a, 0)
-  rights = nodes_of(plan, b, 1)
+  call = Call(plan, :ordering)
+  lefts = nodes_of(call, a, 0)
+  rights = nodes_of(call, b, 1)
   compare_trees(lefts, lefts[0], rights, rights[0])
 }
 
 // Lists a key's nodes breadth first, which puts the root first and keeps siblings together.
-fn nodes_of(plan: Plan, root: Key, position: Int) -> List<Node> {
+fn nodes_of(call: Call, root: Key, position: Int) -> List<Node> {
   var nodes = List<Node>(), waiting = Deque<Part>()
-  waiting.push_back(Part { key: root, ref: plan.root })
+  waiting.push_back(Part { key: root, ref: call.root })
   while waiting.pop_front() is some(part) {
-    (shape, limit) = plan.unlimited(part.ref)
-    if not shape.fits(part.key) { fail shape.mismatch(part.key, position) }
+    (shape, limit) = call.unlimited(part.ref)
+    if not call.fits(shape, part.key) { fail call.mismatch(shape, part.key, position) }
 
     ahead = waiting.size
     var node = Node { first_child: nodes.size + 1 + ahead, is_reversed: part.ref.is_reversed }

@@ -2,48 +2,41 @@
 // of two keys sort as the keys compare, and are equal only if the keys are.
 
 import ../discrim { Key }
+import ./call { Call, Mode }
 import ./checker
 import ./codes { Buffer }
 import ./layers { Layers }
-import ./plan { Plan, Ref, Shape }
+import ./plan { Ref, Shape }
 
 // A tuple, a list or a bag that's partly written. `rest` has its remaining items, last first.
 // `next` is a tuple's next field, a list's next element or a bag's next slot.
 type Open { ref: Ref, next: Size, rest: List<Key> }
 
 // `unsorted` has the key with its bags in the order that they were given. `depth` counts the bags
-// that are open, and `position` is the key's in its batch. `classes` are the encoder's.
+// that are open, and `position` is the key's in its batch.
 type Writer {
   position: Size,
-  classes: [Int],
   unsorted: Buffer = Buffer {},
   layers: Layers,
   depth: Size = 0,
   open: List<Open> = [],
 }
 
-pub fn write(
-  plan: Plan,
-  take key: Key,
-  ref: Ref,
-  position: Size,
-  classes: [Int],
-  edit out: Buffer,
-) {
+pub fn write(call: Call, take key: Key, ref: Ref, position: Size, edit out: Buffer) {
   claim out.size >= old out.size
 
-  var writer = Writer { position, classes, layers: Layers() }
-  writer.write(plan, key, ref)
+  var writer = Writer { position, layers: Layers() }
+  writer.write(call, key, ref)
   writer.layers.write_sorted(writer.unsorted.written(), edit out)
 }
 
-fn Writer.write(edit self, plan: Plan, take key: Key, root: Ref) {
-  @begin(plan, key, root)
+fn Writer.write(edit self, call: Call, take key: Key, root: Ref) {
+  @begin(call, key, root)
   while edit @open.last() is some(open) {
-    (shape, limit) = plan.unlimited(open.ref)
+    (shape, limit) = call.unlimited(open.ref)
     if shape is :list(_) and open.next == limit {
       open.rest.reverse()
-      checker.check_cut(plan, :list(open.rest.take()), open.ref, @position, @classes.size)
+      checker.check_cut(call, :list(open.rest.take()), open.ref, @position)
     }
 
     is_done = open.rest.is_empty()
@@ -65,7 +58,7 @@ fn Writer.write(edit self, plan: Plan, take key: Key, root: Ref) {
 
     if open.rest.pop() is some(item) {
       open.next += 1
-      @begin(plan, item, ref else panic("a tuple that fits has a field for each item"))
+      @begin(call, item, ref else panic("a tuple that fits has a field for each item"))
     } else {
       @open.pop()
     }
@@ -73,15 +66,15 @@ fn Writer.write(edit self, plan: Plan, take key: Key, root: Ref) {
 }
 
 // Writes a part of a key as far as its first tuple, list or bag, which it leaves open.
-fn Writer.begin(edit self, plan: Plan, take part: Key, first_ref: Ref) {
+fn Writer.begin(edit self, call: Call, take part: Key, first_ref: Ref) {
   var key = part, ref = first_ref
   loop {
-    (shape, limit) = plan.unlimited(ref)
+    (shape, limit) = call.unlimited(ref)
     if shape is :ignored { return }
-    if not shape.fits(key, @classes.size) { fail shape.mismatch(key, @position) }
+    if not call.fits(shape, key) { fail call.mismatch(shape, key, @position) }
 
     start = @unsorted.size
-    put_outermost(edit @unsorted, shape, key, @classes)
+    put_outermost(edit @unsorted, shape, key, call.mode)
     if ref.is_reversed { @unsorted.invert_from(start) }
 
     match take key {
@@ -106,13 +99,14 @@ fn Writer.begin(edit self, plan: Plan, take part: Key, first_ref: Ref) {
 }
 
 // Writes what a key that fits its shape says by itself, without the parts inside it.
-fn put_outermost(edit out: Buffer, shape: Shape, key: Key, classes: [Int]) {
+fn put_outermost(edit out: Buffer, shape: Shape, key: Key, mode: Mode) {
   match (shape, key) {
     (:small(bound), :int(number)) => out.put_below(number, bound)
     (:variant(cases), :case(tag, _)) => out.put_below(tag, cases.size)
     (:int, :int(number)) => out.put_int(number)
     (:text, :text(text)) => out.put_text(text)
-    (:link, :link(target)) => out.put_below(classes[target], classes.size)
+    (:link, :link(target)) if mode is :merging(classes) =>
+      out.put_below(classes[target], classes.size)
     else => {}
   }
 }

@@ -9,11 +9,12 @@
 
 import ../discrim { Key }
 import ./bags
+import ./call { Call }
 import ./checker
 import ./codes { Buffer }
 import ./deep
 import ./places { Place, is_grouping }
-import ./plan { Plan, Ref, Shape }
+import ./plan { Ref, Shape }
 import ./radix
 import ./string_order { are_bounds }
 
@@ -22,14 +23,7 @@ const recursion_limit = 32
 
 // Key number i is between `bounds[i]` and `bounds[i + 1]`. `elements` has the same for each bag
 // that's being written, outermost first.
-//
-// A link to position i is written as `classes[i]`. Unless the call merges, there are none.
-pub type Encoder {
-  out: Buffer = Buffer {},
-  bounds: List<Size> = [0],
-  elements: List<Size> = [],
-  pub classes: List<Int> = [],
-}
+pub type Encoder { out: Buffer = Buffer {}, bounds: List<Size> = [0], elements: List<Size> = [] }
 
 // Whether the encoder has the strings of this many keys.
 pub spec fn Encoder.has_keys(self, count: Int) -> Bool {
@@ -56,25 +50,25 @@ pub fn Encoder.new(count: Size) -> Encoder {
 }
 
 // Adds the batch's next key. Each part is freed as it's written, which saves a second walk.
-pub fn Encoder.add(edit self, plan: Plan, take key: Key) {
+pub fn Encoder.add(edit self, call: Call, take key: Key) {
   claim if succeeds { @follows(old self) }
 
-  @write(plan, key, plan.root, 0)
+  @write(call, key, call.root, 0)
   @bounds.push(@out.size)
 }
 
 // Adds a key of a flat plan. It's only borrowed, so the compiler needn't copy a text into it.
-pub fn Encoder.add_flat(edit self, plan: Plan, key: Key) {
+pub fn Encoder.add_flat(edit self, call: Call, key: Key) {
   claim if succeeds { @follows(old self) }
 
-  root = plan.shapes[plan.root.index]
+  root = call.shapes[call.root.index]
   if root is :tuple(fields) and key is :tuple(items) and items.size == fields.size {
     for at, item in items {
-      ref = fields[at].within(plan.root.is_reversed)
-      @write_leaf(plan.shapes[ref.index], item, ref.is_reversed)
+      ref = fields[at].within(call.root.is_reversed)
+      @write_leaf(call, call.shapes[ref.index], item, ref.is_reversed)
     }
   } else {
-    @write_leaf(root, key, plan.root.is_reversed)
+    @write_leaf(call, root, key, call.root.is_reversed)
   }
 
   @bounds.push(@out.size)
@@ -88,54 +82,54 @@ pub fn Encoder.sort(edit self) -> List<Place> {
   radix.sort(edit @out, @bounds)
 }
 
-// Forgets the keys that were added, and keeps the classes.
+// Forgets the keys that were added.
 pub fn Encoder.clear(edit self) {
   @out.size = 0
   @bounds.truncate(1)
 }
 
-inline fn Encoder.write_leaf(edit self, shape: Shape, key: Key, is_reversed: Bool) {
+inline fn Encoder.write_leaf(edit self, call: Call, shape: Shape, key: Key, is_reversed: Bool) {
   match key {
-    :int(number) => @write_int(shape, number, is_reversed)
-    :text(text) => @write_text(shape, text, is_reversed)
-    else => @skip(shape, key)
+    :int(number) => @write_int(call, shape, number, is_reversed)
+    :text(text) => @write_text(call, shape, text, is_reversed)
+    else => @skip(call, shape, key)
   }
 }
 
-inline fn Encoder.write_int(edit self, shape: Shape, number: Int, is_reversed: Bool) {
+inline fn Encoder.write_int(edit self, call: Call, shape: Shape, number: Int, is_reversed: Bool) {
   if shape is :int {
     @out.put_int(if is_reversed { ~number } else { number })
   } else if shape is :small(bound) and 0 <= number < bound {
     @out.put_below(if is_reversed { bound - 1 - number } else { number }, bound)
   } else {
-    @skip(shape, :int(number))
+    @skip(call, shape, :int(number))
   }
 }
 
-inline fn Encoder.write_text(edit self, shape: Shape, text: Str, is_reversed: Bool) {
-  if shape is not :text { return @skip(shape, :text("")) }
+inline fn Encoder.write_text(edit self, call: Call, shape: Shape, text: Str, is_reversed: Bool) {
+  if shape is not :text { return @skip(call, shape, :text("")) }
   start = @out.size
   @out.put_text(text)
   if is_reversed { @out.invert_from(start) }
 }
 
 // Classes have no order, so there's nothing to reverse.
-fn Encoder.write_link(edit self, shape: Shape, target: Int) {
-  if shape is :link and @classes.get(target) is some(class) {
-    @out.put_below(class, @classes.size)
+fn Encoder.write_link(edit self, call: Call, shape: Shape, target: Int) {
+  if shape is :link and call.mode is :merging(classes) and classes.get(target) is some(class) {
+    @out.put_below(class, classes.size)
   } else {
-    @skip(shape, :link(target))
+    @skip(call, shape, :link(target))
   }
 }
 
 // Writes a part of a key that's inside `depth` tuples, lists and bags.
 // allow(may-not-terminate): it stops at recursion_limit.
-inline fn Encoder.write(edit self, plan: Plan, take part: Key, first_ref: Ref, depth: Int) {
+inline fn Encoder.write(edit self, call: Call, take part: Key, first_ref: Ref, depth: Int) {
   claim @continues(old self)
 
   var key = part, ref = first_ref
   while key is :case(tag, _)
-      and plan.shapes[ref.index] is :variant(cases)
+      and call.shapes[ref.index] is :variant(cases)
       and 0 <= tag < cases.size {
     @out.put_below(if ref.is_reversed { cases.size - 1 - tag } else { tag }, cases.size)
     ref = cases[tag].within(ref.is_reversed)
@@ -143,47 +137,47 @@ inline fn Encoder.write(edit self, plan: Plan, take part: Key, first_ref: Ref, d
     key = payload
   }
 
-  shape = plan.shapes[ref.index]
+  shape = call.shapes[ref.index]
   match take key {
-    :int(number) => @write_int(shape, number, ref.is_reversed)
-    :text(text) => @write_text(shape, text, ref.is_reversed)
-    :tuple(items) => @write_tuple(plan, items, ref, depth)
-    :list(items) => @write_list(plan, items, ref, depth)
-    :link(target) => @write_link(shape, target)
-    :nothing => @skip(shape, :nothing)
-    :case(tag, _) => @skip(shape, :case(tag, :nothing))
+    :int(number) => @write_int(call, shape, number, ref.is_reversed)
+    :text(text) => @write_text(call, shape, text, ref.is_reversed)
+    :tuple(items) => @write_tuple(call, items, ref, depth)
+    :list(items) => @write_list(call, items, ref, depth)
+    :link(target) => @write_link(call, shape, target)
+    :nothing => @skip(call, shape, :nothing)
+    :case(tag, _) => @skip(call, shape, :case(tag, :nothing))
   }
 }
 
 // This is the copy that `write` calls, since an inline function can't call itself.
-fn Encoder.write_tuple(edit self, plan: Plan, take given: List<Key>, ref: Ref, depth: Int) {
+fn Encoder.write_tuple(edit self, call: Call, take given: List<Key>, ref: Ref, depth: Int) {
   claim @continues(old self)
 
-  @write_fields(plan, given, ref, depth)
+  @write_fields(call, given, ref, depth)
 }
 
-inline fn Encoder.write_fields(edit self, plan: Plan, take given: List<Key>, ref: Ref, depth: Int) {
+inline fn Encoder.write_fields(edit self, call: Call, take given: List<Key>, ref: Ref, depth: Int) {
   claim @continues(old self)
 
-  if depth == recursion_limit { return @write_deep(plan, :tuple(given), ref) }
-  shape = plan.shapes[ref.index]
+  if depth == recursion_limit { return @write_deep(call, :tuple(given), ref) }
+  shape = call.shapes[ref.index]
   var items = given
   if shape is :tuple(fields) and items.size == fields.size {
     for at in 0..items.size {
       item = replace(edit items[at], :nothing)
-      @write(plan, item, fields[at].within(ref.is_reversed), depth + 1)
+      @write(call, item, fields[at].within(ref.is_reversed), depth + 1)
     }
   } else {
-    @skip(shape, :tuple(items))
+    @skip(call, shape, :tuple(items))
   }
 }
 
-fn Encoder.write_list(edit self, plan: Plan, take given: List<Key>, ref: Ref, depth: Int) {
+fn Encoder.write_list(edit self, call: Call, take given: List<Key>, ref: Ref, depth: Int) {
   claim @continues(old self)
 
-  if depth == recursion_limit { return @write_deep(plan, :list(given), ref) }
-  shape = plan.shapes[ref.index]
-  (:list(element) | :bag(element)) = shape else return @write_limited(plan, given, ref, depth)
+  if depth == recursion_limit { return @write_deep(call, :list(given), ref) }
+  shape = call.shapes[ref.index]
+  (:list(element) | :bag(element)) = shape else return @write_limited(call, given, ref, depth)
 
   var items = given
   start = @out.size
@@ -195,8 +189,8 @@ fn Encoder.write_list(edit self, plan: Plan, take given: List<Key>, ref: Ref, de
 
     // Elements are often small tuples, for which a call would cost as much as the writing.
     match replace(edit item, :nothing) {
-      :tuple(parts) => @write_fields(plan, parts, element, depth + 1)
-      other => @write(plan, other, element, depth + 1)
+      :tuple(parts) => @write_fields(call, parts, element, depth + 1)
+      other => @write(call, other, element, depth + 1)
     }
   }
 
@@ -211,30 +205,28 @@ fn Encoder.write_list(edit self, plan: Plan, take given: List<Key>, ref: Ref, de
 }
 
 // Writes a list whose shape isn't a plain list or bag.
-fn Encoder.write_limited(edit self, plan: Plan, take given: List<Key>, ref: Ref, depth: Int) {
+fn Encoder.write_limited(edit self, call: Call, take given: List<Key>, ref: Ref, depth: Int) {
   claim @continues(old self)
 
-  shape = plan.shapes[ref.index]
-  :limit(count, index) = shape else return @skip(shape, :list(given))
+  shape = call.shapes[ref.index]
+  :limit(count, index) = shape else return @skip(call, shape, :list(given))
 
   // A bag goes the deep way even if it's too small to cut, since the two ways mustn't meet.
-  if plan.shapes[index] is :bag(_) { return @write_deep(plan, :list(given), ref) }
+  if call.shapes[index] is :bag(_) { return @write_deep(call, :list(given), ref) }
 
   var items = given
   surplus = items.split_off(min(count, items.size))
-  @write_list(plan, items, Ref { ..ref, index }, depth)
-  if not surplus.is_empty() {
-    checker.check_cut(plan, :list(surplus), ref, @position(), @classes.size)
-  }
+  @write_list(call, items, Ref { ..ref, index }, depth)
+  if not surplus.is_empty() { checker.check_cut(call, :list(surplus), ref, @position()) }
 }
 
-fn Encoder.write_deep(edit self, plan: Plan, take key: Key, ref: Ref) {
-  deep.write(plan, key, ref, @position(), @classes, edit @out)
+fn Encoder.write_deep(edit self, call: Call, take key: Key, ref: Ref) {
+  deep.write(call, key, ref, @position(), edit @out)
 }
 
 // Deals with a part that there's nothing to write for. Either it's ignored or it doesn't fit.
-inline fn Encoder.skip(self, shape: Shape, key: Key) {
-  if shape is not :ignored { fail shape.mismatch(key, @position()) }
+inline fn Encoder.skip(self, call: Call, shape: Shape, key: Key) {
+  if shape is not :ignored { fail call.mismatch(shape, key, @position()) }
 }
 
 fn Encoder.position(self) -> Size { @bounds.size - 1 }

@@ -7,6 +7,7 @@
 // Equal keys may differ in their links past a limit, so those are cut, and add nothing to a height.
 
 import ../discrim { Key }
+import ./call { Call }
 import ./checker
 import ./classes { class_count, is_numbering }
 import ./encoder { Encoder }
@@ -17,8 +18,11 @@ import ./plan { Plan }
 // `waiting` has the keys that have links that count, by position. The others go straight to the
 // encoder, where they take far less memory. `cut` has the indexes in `links.targets` of those that
 // don't count.
+//
+// `classes` knows each value's class by the position of its first value, and has 0 until that's
+// found. So a link that's written too early would be wrong, which is why its key waits.
 pub type Merger {
-  count: Size,
+  classes: List<Int>,
   encoder: Encoder,
   links: Links = Links {},
   cut: List<Size> = [],
@@ -27,15 +31,15 @@ pub type Merger {
 
 // Makes a merger for a batch of this size. After a failure, it's of no more use.
 pub fn Merger.new(count: Size) -> Merger {
-  var encoder = Encoder(count)
-  encoder.classes = List.filled(count, 0)
-  Merger { count, encoder }
+  Merger { classes: List.filled(count, 0), encoder: Encoder(count) }
 }
 
-// Adds the batch's next key.
+// Adds the batch's next key. Every misfit has to be refused here: the encoder gets the keys out of
+// order, so it would name the wrong position, and it doesn't test whether a link needs an order.
 pub fn Merger.add(edit self, plan: Plan, take key: Key) {
+  call = Call(plan, :merging(@classes))
   var must_wait = false
-  checker.check(plan, key, @waiting.size, @count, (target, is_cut) => {
+  checker.check(call, key, @waiting.size, (target, is_cut) => {
     if is_cut { @cut.push(@links.targets.size) } else { must_wait = true }
     @links.targets.push(target)
   })
@@ -44,7 +48,7 @@ pub fn Merger.add(edit self, plan: Plan, take key: Key) {
   if must_wait {
     @waiting.push(key)
   } else {
-    @encoder.add(plan, key)
+    @encoder.add(call, key)
     @waiting.push(none)
   }
 }
@@ -56,22 +60,22 @@ pub fn Merger.numbers(edit self, plan: Plan) -> List<Int> {
   if not @cut.is_empty() { heights = @links.without(@cut).heights() }
 
   for level in levels(heights) {
+    call = Call(plan, :merging(@classes))
     for position in level {
-      if @waiting[position].take() is some(key) { @encoder.add(plan, key) }
+      if @waiting[position].take() is some(key) { @encoder.add(call, key) }
     }
 
-    // Until the end, a class is known by the position of its first value.
     var class = 0
     for place in @encoder.sort() {
       position = level[index_of(place)]
       if is_first(place) { class = position }
-      @encoder.classes[position] = class
+      @classes[position] = class
     }
 
     @encoder.clear()
   }
 
-  renumbered(@encoder.classes)
+  renumbered(@classes)
 }
 
 // Returns the positions that have each height, in input order.

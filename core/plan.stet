@@ -1,7 +1,7 @@
 // A discriminator, laid out as a table, so that a walk over a key can keep its place by an index.
 
 import sorted { SortedMap }
-import ../discrim { BadReference, Discriminator, Key, Mismatch }
+import ../discrim { BadReference, Discriminator }
 
 // A shape's index in its plan, and whether its order is reversed from that of the part around it.
 pub data Ref { index: Size, is_reversed: Bool = false }
@@ -146,12 +146,6 @@ fn Shape.add_part(edit self, ref: Ref) {
   }
 }
 
-// Returns a shape without its limit, and how many of a key's elements count.
-pub fn Plan.unlimited(self, ref: Ref) -> (read Shape, Int) {
-  if @shapes[ref.index] is :limit(count, inner) { return (@shapes[inner], count) }
-  (@shapes[ref.index], Int.max_value())
-}
-
 // Whether the keys are leaves, or tuples of leaves.
 pub fn Plan.is_flat(self) -> Bool {
   root = @shapes[@root.index]
@@ -169,50 +163,4 @@ fn is_reversed(discriminator: Discriminator) -> Bool {
     (:descending(inner) | :recursive(_, inner) | :limit(_, inner)) = rest else return is_odd
     rest = inner
   }
-}
-
-// Whether the outermost part of a key has this shape. The parts inside it aren't looked at.
-// `linkable` is how many values a link may point to, which is 0 unless the call merges.
-pub fn Shape.fits(self, key: Key, linkable: Size = 0) -> Bool {
-  match self {
-    :ignored => true
-    :small(bound) => key is :int(number) and 0 <= number < bound
-    :int => key is :int(_)
-    :text => key is :text(_)
-    :tuple(fields) => key is :tuple(items) and items.size == fields.size
-    :variant(cases) => key is :case(tag, _) and 0 <= tag < cases.size
-    :list(_) | :bag(_) | :limit(_, _) => key is :list(_)
-    :link => key is :link(target) and 0 <= target < linkable
-    :bad_limit => false
-  }
-}
-
-// Describes a part of the key at `position` that doesn't have this shape.
-pub fn Shape.mismatch(self, key: Key, position: Int, linkable: Size = 0) -> Mismatch {
-  expected: Text = match self {
-    :ignored => "any key"
-    :small(bound) => "an int in 0..{bound}"
-    :int => "an int"
-    :text => "a text"
-    :tuple(fields) => "a tuple of {fields.size}"
-    :variant(cases) => "a case in 0..{cases.size}"
-    :list(_) | :bag(_) | :limit(_, _) => "a list"
-    :link if linkable > 0 => "a link in 0..{linkable}"
-    :link if key is :link(_) => "a part that has an order"
-    :link => "a link"
-    :bad_limit => "no key (the limit can't be applied)"
-  }
-
-  found: Text = match key {
-    :nothing => "nothing"
-    :int(number) => "the int {number}"
-    :text(_) => "a text"
-    :tuple(items) => "a tuple of {items.size}"
-    :case(tag, _) => "case {tag}"
-    :list(_) => "a list"
-    :link(target) if linkable > 0 => "a link to {target}"
-    :link(_) => "a link (links need a merging call)"
-  }
-
-  Mismatch { position, expected, found }
 }
