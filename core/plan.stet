@@ -21,12 +21,16 @@ pub type Shape =
   | list(Ref)
   | bag(Ref)
   | link
-  // How many elements count, and the index of the shape that has them, which is never a limit.
+  // How many elements count, and the index of the list or the bag that has them.
   | limit(Int, Size)
   // A limit that can't be applied, so no key fits it.
   | bad_limit
 
 pub type Plan { pub readonly shapes: List<Shape>, pub readonly root: Ref }
+
+// A discriminator's core is what lies inside all of its outer names, reversals and limits. The
+// flags say whether an odd number of reversals lie around it, and whether any name does.
+type Peeled { core: read Discriminator, is_reversed: Bool, is_named: Bool }
 
 // What's left to do in reading a discriminator, which may be too deep to read by recursion.
 type Step =
@@ -35,8 +39,14 @@ type Step =
   // A definition has ended, so its name stands for what it did before, if anything.
   | restore(Str, Ref?)
 
-// `scope` has what each name stands for so far. The last of `steps` is the next.
-type Reader { shapes: List<Shape> = [], scope: SortedMap<Str, Ref>, steps: List<Step> = [] }
+// `scope` has what each name stands for so far. The last of `steps` is the next. `counts` has the
+// limits that have been peeled and have no shape yet, innermost last.
+type Reader {
+  shapes: List<Shape> = [],
+  scope: SortedMap<Str, Ref>,
+  steps: List<Step> = [],
+  counts: List<Int> = [],
+}
 
 pub fn Plan.of(discriminator: Discriminator) -> Plan {
   var reader = Reader { scope: SortedMap() }
@@ -55,86 +65,139 @@ pub fn Plan.of(discriminator: Discriminator) -> Plan {
   Plan { shapes: take reader.shapes, root }
 }
 
-// Reads a discriminator as far as its first shape that isn't a limit, whose parts it leaves for
-// later steps.
-//
+// Reads a discriminator as far as its core, whose parts it leaves for later steps.
+inline fn Reader.begin(edit self, discriminator: Discriminator) -> Ref {
+  from discriminator
+
+  if discriminator is :again(name) { return @look_up(name) }
+  if inside(discriminator) is not none { return @begin_wrapped(discriminator) }
+  Ref { index: @add_core(discriminator) }
+}
+
 // Names and reversals become refs, and get no shape. Each limit gets one, since a name may stand
 // for it, but it leads straight to the elements. So however many of these there are, each step of a
 // walk uses up a part of the key.
-fn Reader.begin(edit self, discriminator: Discriminator) -> Ref {
+fn Reader.begin_wrapped(edit self, discriminator: Discriminator) -> Ref {
   from discriminator
 
-  whole = Ref { index: @shapes.size, is_reversed: is_reversed(discriminator) }
+  Peeled { core, is_reversed, is_named } = @peel(discriminator)
+  if core is :again(name) {
+    // A reference has no parts, so the names around it needn't be bound.
+    if is_named and defines(discriminator, name) { fail BadReference.circular(name) }
+    return @add_limits(@look_up(name).within(is_reversed))
+  }
 
-  // `ref` is what a name would stand for if it were defined around `rest`.
+  // The names are bound first, so that they're restored after the core's parts have been read.
+  whole = Ref { index: @shapes.size + @counts.size, is_reversed }
+  if is_named { @bind_names(discriminator, whole) }
+  @add_limits(Ref { index: @add_core(core), is_reversed })
+}
+
+fn Reader.look_up(self, name: Str) -> Ref { @scope.get(name) else fail BadReference.unknown(name) }
+
+// Finds a discriminator's core, and leaves the limits around it in `counts`.
+inline fn Reader.peel(edit self, discriminator: Discriminator) -> Peeled {
+  from discriminator
+
+  var core: read Discriminator = discriminator, is_reversed = false, is_named = false
+  loop {
+    match core {
+      :descending(inner) => {
+        is_reversed = not is_reversed
+        core = inner
+      }
+      :recursive(_, inner) => {
+        is_named = true
+        core = inner
+      }
+      :limit(count, inner) => {
+        @counts.push(count)
+        core = inner
+      }
+      else => return Peeled { core, is_reversed, is_named }
+    }
+  }
+}
+
+// Adds a shape for each limit that was peeled from `core`, from the inside out, and returns the
+// outermost.
+inline fn Reader.add_limits(edit self, core: Ref) -> Ref {
+  var index = core.index
+  while @counts.pop() is some(count) {
+    limit: Shape = match @shapes[index] {
+      _ if count < 0 => :bad_limit
+      :list(_) | :bag(_) => :limit(count, index)
+      :limit(other, elements) => :limit(min(count, other), elements)
+      else => :bad_limit
+    }
+
+    index = @shapes.size
+    @shapes.push(limit)
+  }
+
+  Ref { ..core, index }
+}
+
+// Makes each name around a core stand for what's inside it, until the core's parts have been read.
+// `whole` is the ref that the whole discriminator is about to get.
+fn Reader.bind_names(edit self, discriminator: Discriminator, whole: Ref) {
+  from discriminator
+
   var rest: read Discriminator = discriminator, ref = whole
   loop {
     match rest {
-      :descending(inner) => {
-        ref = ref.within(true)
-        rest = inner
-      }
-      :recursive(name, body) => {
-        @steps.push(:restore(name, @scope.put(name, ref)))
-        rest = body
-      }
-      :limit(count, inner) => {
-        ref.index += 1
-        @shapes.push(:limit(count, ref.index))
-        rest = inner
-      }
-      :again(name) => {
-        target = @scope.get(name) else fail BadReference.unknown(name)
-        if target.index >= whole.index { fail BadReference.circular(name) }
-        if ref.index == whole.index { return target.within(whole.is_reversed) }
-        @join_limits(whole.index, ref.index, target.index)
-        return whole.within(target.is_reversed)
-      }
-      else => break
+      :recursive(name, _) => @steps.push(:restore(name, @scope.put(name, ref)))
+      :descending(_) => ref = ref.within(true)
+      // A limit's shape comes just after that of what's inside it.
+      :limit(_, _) => ref.index -= 1
+      else => {}
     }
-  }
 
-  match rest {
-    :tuple(parts) | :variant(parts) => for part in reverse parts {
-      @steps.push(:part(ref.index, part))
-    }
-    :list(element) | :bag(element) => @steps.push(:part(ref.index, element))
+    rest = inside(rest) else return
+  }
+}
+
+// Adds a core's shape, and a step for each of its parts, so that the first is read next. Until an
+// element has been read, its ref only holds the place.
+inline fn Reader.add_core(edit self, core: Discriminator) -> Size {
+  from core
+
+  index = @shapes.size
+  match core {
+    :tuple(parts) | :variant(parts) => for part in reverse parts { @steps.push(:part(index, part)) }
+    :list(element) | :bag(element) => @steps.push(:part(index, element))
     else => {}
   }
 
-  // A list's or a bag's ref only holds the place until its element has been read.
-  @shapes.push(match rest {
+  @shapes.push(match core {
     :ignored => :ignored
     :small(bound) => :small(bound)
     :int => :int
     :text => :text
     :tuple(_) => :tuple([])
     :variant(_) => :variant([])
-    :list(_) => :list(whole)
-    :bag(_) => :bag(whole)
+    :list(_) => :list(Ref { index })
+    :bag(_) => :bag(Ref { index })
     :link => :link
-    :descending(_) | :recursive(_, _) | :again(_) | :limit(_, _) => panic("these were read above")
+    :descending(_) | :recursive(_, _) | :again(_) | :limit(_, _) => panic("it has no shape")
   })
 
-  @join_limits(whole.index, ref.index, ref.index)
-  whole
+  index
 }
 
-// The shapes in `start..end` are limits, each around the next, and the last around the shape at
-// `innermost`. This makes each of them take in those inside it.
-fn Reader.join_limits(edit self, start: Size, end: Size, innermost: Size) {
-  var inner = innermost
-  for index in reverse start..end {
-    :limit(count, _) = @shapes[index] else panic("only limits are joined")
-    @shapes[index] = match @shapes[inner] {
-      _ if count < 0 => :bad_limit
-      :list(_) | :bag(_) => :limit(count, inner)
-      :limit(other, elements) => :limit(min(count, other), elements)
-      else => :bad_limit
-    }
-
-    inner = index
+// Whether this is one of the names around a discriminator's core.
+fn defines(discriminator: Discriminator, name: Str) -> Bool {
+  var rest: read Discriminator = discriminator
+  loop {
+    if rest is :recursive(own, _) and own == name { return true }
+    rest = inside(rest) else return false
   }
+}
+
+// Returns what a name, a reversal or a limit is around, or none for a core.
+inline fn inside(discriminator: Discriminator) -> read Discriminator? {
+  (:recursive(_, inner) | :descending(inner) | :limit(_, inner)) = discriminator else return none
+  inner
 }
 
 fn Shape.add_part(edit self, ref: Ref) {
@@ -154,13 +217,3 @@ pub fn Plan.is_flat(self) -> Bool {
 }
 
 fn Shape.is_leaf(self) -> Bool { self is :ignored | :small(_) | :int | :text }
-
-// Whether an odd number of reversals lie around the outermost shape.
-fn is_reversed(discriminator: Discriminator) -> Bool {
-  var rest: read Discriminator = discriminator, is_odd = false
-  loop {
-    if rest is :descending(_) { is_odd = not is_odd }
-    (:descending(inner) | :recursive(_, inner) | :limit(_, inner)) = rest else return is_odd
-    rest = inner
-  }
-}
