@@ -13,6 +13,22 @@ pub type Mode =
 // `shapes` and `root` are those of the call's plan.
 pub data Call { shapes: [Shape], root: Ref, mode: Mode }
 
+// All that a refusal says about a part of a key. The encoder takes keys apart as it goes, so it may
+// have no more than this left.
+pub type Outline = nothing | int(Int) | text | tuple(Size) | case(Int) | list | link(Int)
+
+pub inline fn Outline.of(key: Key) -> Outline {
+  match key {
+    :nothing => :nothing
+    :int(number) => :int(number)
+    :text(_) => :text
+    :tuple(items) => :tuple(items.size)
+    :case(tag, _) => :case(tag)
+    :list(_) => :list
+    :link(target) => :link(target)
+  }
+}
+
 pub fn Call.new(plan: Plan, mode: Mode) -> Call {
   Call { shapes: plan.shapes, root: plan.root, mode }
 }
@@ -39,7 +55,7 @@ pub fn Call.fits(self, shape: Shape, key: Key) -> Bool {
 }
 
 // Describes a part of the key at `position` that doesn't have this shape.
-pub fn Call.mismatch(self, shape: Shape, key: Key, position: Int) -> Mismatch {
+pub fn Call.mismatch(self, shape: Shape, part: Outline, position: Int) -> Mismatch {
   expected: Text = match shape {
     :ignored => "any key"
     :small(bound) => "an int in 0..{bound}"
@@ -49,18 +65,18 @@ pub fn Call.mismatch(self, shape: Shape, key: Key, position: Int) -> Mismatch {
     :variant(cases) => "a case in 0..{cases.size}"
     :list(_) | :bag(_) | :limit(_, _) => "a list"
     :link if @mode is :merging(classes) => "a link in 0..{classes.size}"
-    :link if key is :link(_) => "a part that has an order"
+    :link if part is :link(_) => "a part that has an order"
     :link => "a link"
     :bad_limit => "no key (the limit can't be applied)"
   }
 
-  found: Text = match key {
+  found: Text = match part {
     :nothing => "nothing"
     :int(number) => "the int {number}"
-    :text(_) => "a text"
-    :tuple(items) => "a tuple of {items.size}"
-    :case(tag, _) => "case {tag}"
-    :list(_) => "a list"
+    :text => "a text"
+    :tuple(size) => "a tuple of {size}"
+    :case(tag) => "case {tag}"
+    :list => "a list"
     :link(target) if @mode is :merging(_) => "a link to {target}"
     :link(_) => "a link (links need a merging call)"
   }

@@ -2,7 +2,7 @@
 // depth.
 
 import ../discrim { Key, Mismatch }
-import ./call { Call }
+import ./call { Call, Outline }
 import ./plan { Ref }
 
 // What the limits around a part make of it.
@@ -31,7 +31,7 @@ fn walk(call: Call, whole: Part, position: Size, note_link: fn(Size, Bool)) {
   var parts: List<Part> = [whole]
   while parts.pop() is some(part) {
     (shape, limit) = call.unlimited(part.ref)
-    if not call.fits(shape, part.key) { fail call.mismatch(shape, part.key, position) }
+    if not call.fits(shape, part.key) { fail call.mismatch(shape, Outline.of(part.key), position) }
 
     role = part.role
     match (shape, part.key) {

@@ -2,18 +2,18 @@
 // that distributes keys into buckets. Nothing here recurses, since a key may be of any depth.
 
 import ../discrim { Key, Ordering }
-import ./call { Call }
+import ./call { Call, Outline }
 import ./plan { Plan, Ref }
 
-// A part of a key. Two nodes compare by their numbers, their texts, and then their children in
-// turn. The children past a limit are listed, but left out of `child_count`. `bag_size` counts all
-// of a bag's, and is 0 for any other node.
+// A part of a key. Two nodes compare by their numbers, their texts, and then their first
+// `compared_count` children in turn, which is all of them unless there's a limit.
 type Node {
   number: Int = 0,
   text: Str = "",
   first_child: Size,
   child_count: Size = 0,
-  bag_size: Size = 0,
+  compared_count: Size = 0,
+  is_bag: Bool,
   is_reversed: Bool,
 }
 
@@ -37,10 +37,14 @@ fn nodes_of(call: Call, root: Key, position: Int) -> List<Node> {
   waiting.push_back(Part { key: root, ref: call.root })
   while waiting.pop_front() is some(part) {
     (shape, limit) = call.unlimited(part.ref)
-    if not call.fits(shape, part.key) { fail call.mismatch(shape, part.key, position) }
+    if not call.fits(shape, part.key) { fail call.mismatch(shape, Outline.of(part.key), position) }
 
     ahead = waiting.size
-    var node = Node { first_child: nodes.size + 1 + ahead, is_reversed: part.ref.is_reversed }
+    var node = Node {
+      first_child: nodes.size + 1 + ahead,
+      is_bag: shape is :bag(_),
+      is_reversed: part.ref.is_reversed,
+    }
 
     match (shape, part.key) {
       (:ignored, _) => {}
@@ -59,8 +63,8 @@ fn nodes_of(call: Call, root: Key, position: Int) -> List<Node> {
       else => panic("a key that fits a shape is of that shape's kind")
     }
 
-    node.child_count = min(waiting.size - ahead, limit)
-    if shape is :bag(_) { node.bag_size = waiting.size - ahead }
+    node.child_count = waiting.size - ahead
+    node.compared_count = min(node.child_count, limit)
     nodes.push(node)
   }
 
@@ -72,9 +76,9 @@ fn nodes_of(call: Call, root: Key, position: Int) -> List<Node> {
 fn sort_bags(edit nodes: [Node]) {
   for at in reverse 0..nodes.size {
     bag = nodes[at]
-    if bag.bag_size == 0 { continue }
+    if not bag.is_bag or bag.child_count < 2 { continue }
 
-    var elements = copy nodes[bag.first_child..bag.first_child + bag.bag_size]
+    var elements = copy nodes[bag.first_child..bag.first_child + bag.child_count]
     elements.sort_with((a, b) => compare_trees(nodes, a, nodes, b) == :less)
     for offset, element in elements { nodes[bag.first_child + offset] = element }
   }
@@ -87,13 +91,13 @@ fn compare_trees(lefts: [Node], left_root: Node, rights: [Node], right_root: Nod
     if left.number != right.number { return order_of(left.number < right.number, is_reversed) }
     if left.text != right.text { return order_of(left.text < right.text, is_reversed) }
 
-    if next < min(left.child_count, right.child_count) {
+    if next < min(left.compared_count, right.compared_count) {
       open.push(Pair { ..pair, next: next + 1 })
       open.push(
         pair_of(lefts[left.first_child + next], rights[right.first_child + next], is_reversed)
       )
-    } else if left.child_count != right.child_count {
-      return order_of(left.child_count < right.child_count, is_reversed)
+    } else if left.compared_count != right.compared_count {
+      return order_of(left.compared_count < right.compared_count, is_reversed)
     }
   }
 

@@ -2,7 +2,7 @@
 // of two keys sort as the keys compare, and are equal only if the keys are.
 
 import ../discrim { Key }
-import ./call { Call, Mode }
+import ./call { Call, Mode, Outline }
 import ./checker
 import ./codes { Buffer }
 import ./layers { Layers }
@@ -71,7 +71,7 @@ fn Writer.begin(edit self, call: Call, take part: Key, first_ref: Ref) {
   loop {
     (shape, limit) = call.unlimited(ref)
     if shape is :ignored { return }
-    if not call.fits(shape, key) { fail call.mismatch(shape, key, @position) }
+    if not call.fits(shape, key) { fail call.mismatch(shape, Outline.of(key), @position) }
 
     start = @unsorted.size
     put_outermost(edit @unsorted, shape, key, call.mode)

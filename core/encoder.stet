@@ -9,7 +9,7 @@
 
 import ../discrim { Key }
 import ./bags
-import ./call { Call }
+import ./call { Call, Outline }
 import ./checker
 import ./codes { Buffer }
 import ./deep
@@ -92,7 +92,8 @@ inline fn Encoder.write_leaf(edit self, call: Call, shape: Shape, key: Key, is_r
   match key {
     :int(number) => @write_int(call, shape, number, is_reversed)
     :text(text) => @write_text(call, shape, text, is_reversed)
-    else => @skip(call, shape, key)
+    _ if shape is :ignored => {}
+    else => fail call.mismatch(shape, Outline.of(key), @position())
   }
 }
 
@@ -102,12 +103,12 @@ inline fn Encoder.write_int(edit self, call: Call, shape: Shape, number: Int, is
   } else if shape is :small(bound) and 0 <= number < bound {
     @out.put_below(if is_reversed { bound - 1 - number } else { number }, bound)
   } else {
-    @skip(call, shape, :int(number))
+    @refuse_unless_ignored(call, shape, :int(number))
   }
 }
 
 inline fn Encoder.write_text(edit self, call: Call, shape: Shape, text: Str, is_reversed: Bool) {
-  if shape is not :text { return @skip(call, shape, :text("")) }
+  if shape is not :text { return @refuse_unless_ignored(call, shape, :text) }
   start = @out.size
   @out.put_text(text)
   if is_reversed { @out.invert_from(start) }
@@ -118,7 +119,7 @@ fn Encoder.write_link(edit self, call: Call, shape: Shape, target: Int) {
   if shape is :link and call.mode is :merging(classes) and classes.get(target) is some(class) {
     @out.put_below(class, classes.size)
   } else {
-    @skip(call, shape, :link(target))
+    @refuse_unless_ignored(call, shape, :link(target))
   }
 }
 
@@ -144,8 +145,8 @@ inline fn Encoder.write(edit self, call: Call, take part: Key, first_ref: Ref, d
     :tuple(items) => @write_tuple(call, items, ref, depth)
     :list(items) => @write_list(call, items, ref, depth)
     :link(target) => @write_link(call, shape, target)
-    :nothing => @skip(call, shape, :nothing)
-    :case(tag, _) => @skip(call, shape, :case(tag, :nothing))
+    :nothing => @refuse_unless_ignored(call, shape, :nothing)
+    :case(tag, _) => @refuse_unless_ignored(call, shape, :case(tag))
   }
 }
 
@@ -168,7 +169,7 @@ inline fn Encoder.write_fields(edit self, call: Call, take given: List<Key>, ref
       @write(call, item, fields[at].within(ref.is_reversed), depth + 1)
     }
   } else {
-    @skip(call, shape, :tuple(items))
+    @refuse_unless_ignored(call, shape, :tuple(items.size))
   }
 }
 
@@ -177,7 +178,32 @@ fn Encoder.write_list(edit self, call: Call, take given: List<Key>, ref: Ref, de
 
   if depth == recursion_limit { return @write_deep(call, :list(given), ref) }
   shape = call.shapes[ref.index]
-  (:list(element) | :bag(element)) = shape else return @write_limited(call, given, ref, depth)
+  match shape {
+    :list(_) | :bag(_) => @write_elements(call, given, ref, depth)
+    // A bag goes the deep way even if it's too small to cut, since the two ways mustn't meet.
+    :limit(_, inner) if call.shapes[inner] is :bag(_) => @write_deep(call, :list(given), ref)
+    :limit(count, inner) => {
+      var items = given
+      surplus = items.split_off(min(count, items.size))
+      @write_elements(call, items, Ref { ..ref, index: inner }, depth)
+      if not surplus.is_empty() { checker.check_cut(call, :list(surplus), ref, @position()) }
+    }
+    else => @refuse_unless_ignored(call, shape, :list)
+  }
+}
+
+// Writes all of the elements of a list or a bag.
+inline fn Encoder.write_elements(
+  edit self,
+  call: Call,
+  take given: List<Key>,
+  ref: Ref,
+  depth: Int,
+) {
+  claim @continues(old self)
+
+  shape = call.shapes[ref.index]
+  (:list(element) | :bag(element)) = shape else panic("only a list or a bag has elements")
 
   var items = given
   start = @out.size
@@ -204,29 +230,13 @@ fn Encoder.write_list(edit self, call: Call, take given: List<Key>, ref: Ref, de
   if ref.is_reversed { @out.invert_from(start) }
 }
 
-// Writes a list whose shape isn't a plain list or bag.
-fn Encoder.write_limited(edit self, call: Call, take given: List<Key>, ref: Ref, depth: Int) {
-  claim @continues(old self)
-
-  shape = call.shapes[ref.index]
-  :limit(count, index) = shape else return @skip(call, shape, :list(given))
-
-  // A bag goes the deep way even if it's too small to cut, since the two ways mustn't meet.
-  if call.shapes[index] is :bag(_) { return @write_deep(call, :list(given), ref) }
-
-  var items = given
-  surplus = items.split_off(min(count, items.size))
-  @write_list(call, items, Ref { ..ref, index }, depth)
-  if not surplus.is_empty() { checker.check_cut(call, :list(surplus), ref, @position()) }
-}
-
 fn Encoder.write_deep(edit self, call: Call, take key: Key, ref: Ref) {
   deep.write(call, key, ref, @position(), edit @out)
 }
 
-// Deals with a part that there's nothing to write for. Either it's ignored or it doesn't fit.
-inline fn Encoder.skip(self, call: Call, shape: Shape, key: Key) {
-  if shape is not :ignored { fail call.mismatch(shape, key, @position()) }
+// A part that can't be written in its shape doesn't fit, unless that shape takes any key at all.
+inline fn Encoder.refuse_unless_ignored(self, call: Call, shape: Shape, part: Outline) {
+  if shape is not :ignored { fail call.mismatch(shape, part, @position()) }
 }
 
 fn Encoder.position(self) -> Size { @bounds.size - 1 }
