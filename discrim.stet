@@ -4,13 +4,10 @@
 pub module
 
 import ./core/arrange
-import ./core/call { Call }
 import ./core/classes { are_firsts, is_numbering }
 import ./core/comparison
-import ./core/encoder { Encoder }
-import ./core/merger { Merger }
-import ./core/packer { Packer }
-import ./core/places { Place, first_value_starts_a_group, group_numbers_have_no_gaps, is_grouping }
+import ./core/engine
+import ./core/places { first_value_starts_a_group, group_numbers_have_no_gaps }
 import ./core/plan { Plan }
 
 // Says what shape keys have, and so how they're ordered and which of them are equal.
@@ -109,7 +106,7 @@ pub fn Discriminator.sort<T, E>(self, take values: List<T>, key_of: fn(T) -> Key
   // No value is lost or repeated.
   claim if succeeds { is_permutation(result, old values) }
 
-  var places = @place(values, key_of), sorted = values
+  var places = engine.place(self, values, key_of), sorted = values
   arrange.in_order(edit sorted, edit places)
   sorted
 }
@@ -127,7 +124,7 @@ pub fn Discriminator.group<T, E>(
     every group in result { group.size > 0 }
   }
 
-  places = @place(values, key_of)
+  places = engine.place(self, values, key_of)
   arrange.in_groups(values, places)
 }
 
@@ -148,7 +145,7 @@ pub fn Discriminator.deduplicate<T, E>(
     any kept in result { identical(kept, (old values)[0]) }
   }
 
-  places = @place(values, key_of)
+  places = engine.place(self, values, key_of)
   proof first_value_starts_a_group(places)
   arrange.firsts(values, places)
 }
@@ -165,7 +162,7 @@ pub fn Discriminator.ranks<T, E>(self, values: [T], key_of: fn(T) -> Key fails E
     }
   }
 
-  places = @place(values, key_of)
+  places = engine.place(self, values, key_of)
   numbers = arrange.ranks(places)
   proof group_numbers_have_no_gaps(places, numbers)
   numbers
@@ -181,10 +178,7 @@ pub fn Discriminator.class_numbers<T, E>(
 ) -> List<Int> fails E | Mismatch | BadReference | Cycle {
   claim if succeeds { result.size == values.size and is_numbering(result) }
 
-  plan = Plan.of(self)
-  var merger = Merger(values.size)
-  for value in values { merger.add(plan, key_of(value)) }
-  merger.numbers(plan)
+  engine.class_numbers(self, values, key_of)
 }
 
 // Gathers the values of each class. The classes are in the order of their `class_numbers`, and the
@@ -216,65 +210,4 @@ pub fn Discriminator.compact<T, E>(
 
   numbers = @class_numbers(values, key_of)
   Compacted { kept: classes.firsts(values, numbers), numbers }
-}
-
-// Runs the discriminator. It calls `key_of` once for each value, in input order.
-fn Discriminator.place<T, E>(self, values: [T], key_of: fn(T) -> Key fails E) -> List<Place> {
-  claim if succeeds { is_grouping(result, values.size) }
-
-  var packer = Packer.of(self, values.size) else return @place_strings(values, key_of)
-  for at, value in values {
-    invariant packer.keys.size == at and packer.capacity == values.size
-
-    key = packer.add(key_of(value)) else continue
-
-    // The batch carries on as strings, and their encoder refuses this key if it doesn't fit.
-    plan = Plan.of(self)
-    call = Call(plan, :ordering)
-    var keys = Encoder(values.size)
-    for earlier in 0..at {
-      invariant keys.has_keys(earlier)
-
-      keys.add_flat(call, packer.key_at(earlier))
-    }
-
-    keys.add_flat(call, key)
-    for later in at + 1..values.size {
-      invariant keys.has_keys(later)
-
-      keys.add_flat(call, key_of(values[later]))
-    }
-
-    return keys.sort()
-  }
-
-  packer.sort()
-}
-
-// The same, for keys that aren't packed into words.
-fn Discriminator.place_strings<T, E>(
-  self,
-  values: [T],
-  key_of: fn(T) -> Key fails E,
-) -> List<Place> {
-  claim if succeeds { is_grouping(result, values.size) }
-
-  plan = Plan.of(self)
-  call = Call(plan, :ordering)
-  var keys = Encoder(values.size)
-  if plan.is_flat() {
-    for at, value in values {
-      invariant keys.has_keys(at)
-
-      keys.add_flat(call, key_of(value))
-    }
-  } else {
-    for at, value in values {
-      invariant keys.has_keys(at)
-
-      keys.add(call, key_of(value))
-    }
-  }
-
-  keys.sort()
 }

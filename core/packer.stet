@@ -48,6 +48,12 @@ pub type Packer {
       and is_packed(@fields, @index_bits, @packed[index], index, @keys[index], @fields.size)
   }
 
+// What became of a key that a packer was given.
+pub type Outcome =
+  | packed
+  // It doesn't fit its discriminator, or the keys no longer fit in a word.
+  | handed_back(Key)
+
 // Returns a packer for a batch of this size, or none if its keys can't be packed.
 pub fn Packer.of(discriminator: Discriminator, count: Size) -> Packer? {
   claim if result is some(packer) {
@@ -77,12 +83,11 @@ pub fn Packer.of(discriminator: Discriminator, count: Size) -> Packer? {
   packer
 }
 
-// Adds the batch's next key. Returns it instead if it doesn't fit its discriminator, or if the keys
-// no longer fit in a word.
-pub inline fn Packer.add(edit self, key: Key) -> Key? {
+// Adds the batch's next key, or else hands it back.
+pub inline fn Packer.add(edit self, key: Key) -> Outcome {
   require @packed.size < @capacity
   claim @shape == old @shape and @capacity == old @capacity
-  claim if result is some(refused) {
+  claim if result is :handed_back(refused) {
     refused == key and @keys == old @keys
   } else {
     fits(@shape, key) and @keys == old @keys + [key]
@@ -91,7 +96,7 @@ pub inline fn Packer.add(edit self, key: Key) -> Key? {
   if @pack(key) is some(word) {
     @packed.push(word)
     @keys = proof_only(@keys + [key])
-    return none
+    return :packed
   }
 
   // The compiler only keeps the caller's tuple on the stack if no call is given its items, even on
@@ -113,20 +118,20 @@ inline fn rebuilt(key: Key) -> Key {
   }
 }
 
-fn Packer.widen_and_add(edit self, take key: Key) -> Key? {
+fn Packer.widen_and_add(edit self, take key: Key) -> Outcome {
   require @packed.size < @capacity
   claim @shape == old @shape and @capacity == old @capacity
-  claim if result is some(refused) {
+  claim if result is :handed_back(refused) {
     refused == old key and @keys == old @keys
   } else {
     fits(@shape, old key) and @keys == old @keys + [old key]
   }
 
-  if not @repack(key) { return key }
-  word = @pack(key) else return key
+  if not @repack(key) { return :handed_back(key) }
+  word = @pack(key) else return :handed_back(key)
   @packed.push(word)
   @keys = proof_only(@keys + [key])
-  none
+  :packed
 }
 
 // Returns a key that was added.

@@ -18,7 +18,7 @@ fn repackings(shape: Discriminator, keys: [Key]) -> Int {
   var count = 0
   for key in keys {
     count += Int(packer.pack(key) is none)
-    expect packer.add(key) is none
+    expect packer.add(key) is :packed
   }
 
   count
