@@ -3,19 +3,10 @@
 
 import discrim { Discriminator, Key }
 import random
+import ./support/keys { ints, tree }
+import ./support/verify { verify }
 
 const million = 1_000_000
-const tree: Discriminator = :recursive("tree", :bag(:again("tree")))
-
-data WrongAnswer { name: Text }
-
-fn verify<E>(name: Str, is_right: fn() -> Bool fails E) fails E | WrongAnswer {
-  start = Clock.monotonic()
-  if not is_right() { fail WrongAnswer { name } }
-  Console.print("{name}: right, in {Clock.monotonic() - start}")
-}
-
-fn ints(numbers: [Int]) -> Key { :list(numbers.map(n => :int(n))) }
 
 // A chain of bags with a leaf beside each, and `extra` leaves at the bottom.
 fn deep_tree(is_leaf_first: Bool, extra: Size) -> Key {

@@ -6,6 +6,7 @@
 
 import discrim { Cycle, Discriminator, Key }
 import random
+import ./support/keys { tree }
 import ./support/nesting { Level, Nesting }
 
 const base_size = 1 << 9
@@ -17,7 +18,6 @@ const max_slowdown = 40
 // A busy machine only adds time, so the quickest of several runs counts.
 const max_runs = 8
 
-const tree: Discriminator = :recursive("tree", :bag(:again("tree")))
 const linked: Discriminator = :recursive("t", :variant([:bag(:link), :bag(:again("t"))]))
 
 type Workload =
@@ -69,7 +69,7 @@ fn batch(shape: Discriminator, count: Size, key_at: fn(Int) -> Key) -> Batch {
   Batch { shape, keys: List.filled_by(count, at => key_at(at)) }
 }
 
-fn ints(count: Size, number_at: fn(Int) -> Int) -> List<Key> {
+fn int_keys(count: Size, number_at: fn(Int) -> Int) -> List<Key> {
   List.filled_by(count, at => :int(number_at(at)))
 }
 
@@ -102,11 +102,11 @@ fn Workload.batch(self, size: Size) -> Batch {
       :text("a".repeat(if at < 2 { size / 4 } else { 1 }))
     })
     :wide_tuples => batch(:tuple(List.filled(size / 4, Discriminator.small(1))), 4, _ => {
-      :tuple(ints(size / 4, _ => 0))
+      :tuple(int_keys(size / 4, _ => 0))
     })
-    :small_bags => batch(:bag(:int), size / 12, _ => :list(ints(12, _ => rng.below(1000))))
-    :huge_bags => batch(:bag(:int), 2, _ => :list(ints(size / 2, _ => rng.below(size))))
-    :bag_of_equal_elements => batch(:bag(:int), 2, _ => :list(ints(size / 2, _ => 7)))
+    :small_bags => batch(:bag(:int), size / 12, _ => :list(int_keys(12, _ => rng.below(1000))))
+    :huge_bags => batch(:bag(:int), 2, _ => :list(int_keys(size / 2, _ => rng.below(size))))
+    :bag_of_equal_elements => batch(:bag(:int), 2, _ => :list(int_keys(size / 2, _ => 7)))
     :deep_bags => batch(tree, 2, _ => chain(size / 4))
     :deep_reversed_lists => {
       batch(:recursive("t", :descending(:list(:again("t")))), 2, _ => chain(size / 4))
@@ -122,10 +122,12 @@ fn Workload.batch(self, size: Size) -> Batch {
       for at in 0..size { shape = :recursive("name {at}", shape) }
       batch(shape, 2, at => :int(at))
     }
-    :cut_lists => batch(:limit(2, :list(:int)), size / 4, _ => :list(ints(4, _ => rng.below(1000))))
-    :cut_bags => batch(:limit(2, :bag(:int)), size / 4, _ => :list(ints(4, _ => rng.below(1000))))
+    :cut_lists =>
+      batch(:limit(2, :list(:int)), size / 4, _ => :list(int_keys(4, _ => rng.below(1000))))
+    :cut_bags =>
+      batch(:limit(2, :bag(:int)), size / 4, _ => :list(int_keys(4, _ => rng.below(1000))))
     :huge_cut_bags =>
-      batch(:limit(size / 4, :bag(:int)), 2, _ => :list(ints(size / 2, _ => rng.below(size))))
+      batch(:limit(size / 4, :bag(:int)), 2, _ => :list(int_keys(size / 2, _ => rng.below(size))))
     :deep_cut_lists =>
       batch(:recursive("t", :limit(1, :list(:again("t")))), 2, _ => chain(size / 4))
     :deep_cut_bags => batch(:recursive("t", :limit(1, :bag(:again("t")))), 2, _ => chain(size / 4))

@@ -3,46 +3,42 @@
 
 import discrim { Discriminator, Key, Ordering }
 import ./support/nesting { Level, Nesting }
+import ./support/verify { verify }
 
 // The stack holds a few hundred thousand calls of an ordinary function. One that only counts
 // reversals takes so little that it needs far more levels, but those are cheap to make.
 const depth = 2_000_000
 const reversal_count = 20_000_001
 
-data WrongAnswer { name: Text }
-
 // `order` is how the key of 0 should compare with that of 1. The other calls on a batch read
 // their discriminator and keys by the same code as `ranks` or `class_numbers`.
-fn verify(name: Str, shape: Discriminator, order: Ordering, key_of: fn(Int) -> Key) {
-  start = Clock.monotonic()
+fn verify_order(name: Str, shape: Discriminator, order: Ordering, key_of: fn(Int) -> Key) {
   ranks: List<Int> = if order == :less { [0, 1] } else { [1, 0] }
-  if shape.ranks([0, 1], number => key_of(number)) != ranks
-      or shape.class_numbers([0, 1], number => key_of(number)) != [0, 1]
-      or shape.compare(key_of(0), key_of(1)) != order {
-    fail WrongAnswer { name }
-  }
-
-  Console.print("{name}: right, in {Clock.monotonic() - start}")
+  verify(name, () => {
+    shape.ranks([0, 1], number => key_of(number)) == ranks
+      and shape.class_numbers([0, 1], number => key_of(number)) == [0, 1]
+      and shape.compare(key_of(0), key_of(1)) == order
+  })
 }
 
 fn main() {
   // Ints and tuples of ints have their own way in, which only reversals can make deep.
   var reversed: Discriminator = :int
   for _ in 0..reversal_count { reversed = :descending(reversed) }
-  verify("a reversed int", reversed, :greater, number => :int(number))
-  verify("a reversed field", :tuple([reversed]), :greater, number => :tuple([:int(number)]))
+  verify_order("a reversed int", reversed, :greater, number => :int(number))
+  verify_order("a reversed field", :tuple([reversed]), :greater, number => :tuple([:int(number)]))
 
   var limited: Discriminator = :list(:int)
   for at in 0..depth { limited = :limit(1 + at, limited) }
-  verify("limits on one list", limited, :less, number => :list([:int(number), :int(0)]))
+  verify_order("limits on one list", limited, :less, number => :list([:int(number), :int(0)]))
 
   cut = Nesting { levels: [:list], depth, references: 1 }
-  verify("a part past a limit", :tuple([:limit(0, cut.shape()), :int]), :less, number => {
+  verify_order("a part past a limit", :tuple([:limit(0, cut.shape()), :int]), :less, number => {
     :tuple([cut.key(1 - number), :int(number)])
   })
 
   for level in Level.all {
     nesting = Nesting { levels: [level], depth, references: 1 }
-    verify(level.name, nesting.shape(), :less, number => nesting.key(number))
+    verify_order(level.name, nesting.shape(), :less, number => nesting.key(number))
   }
 }

@@ -1,12 +1,11 @@
 import discrim { Discriminator, Key, Mismatch }
 import random
+import ../test/support/keys { ints }
 import ./samples { Sample, sample, shuffled }
 
 const bag_of_ints: Discriminator = :bag(:int)
 
 type Trit = Int where 0 <= it <= 2
-
-fn ints(numbers: [Int]) -> Key { :list(numbers.map(n => :int(n))) }
 
 test "a bag's order is ignored, and its repeats count" {
   groups =

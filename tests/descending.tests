@@ -1,7 +1,6 @@
 import discrim { BadReference, Discriminator, Key }
+import ../test/support/keys { ints }
 import ./samples { Sample, positions, sample }
-
-fn ints(numbers: [Int]) -> Key { :list(numbers.map(n => :int(n))) }
 
 test "descending reverses the groups, and not the values in them" (seed: u32) {
   Sample { shape, keys } = sample(seed)

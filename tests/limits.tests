@@ -1,10 +1,9 @@
 import discrim { BadReference, Cycle, Discriminator, Key, Mismatch }
+import ../test/support/keys { ints }
 import ./samples { positions, wrapped_key, wrapped_shape }
 
 const pages: Discriminator = :list(:text)
 const first_int: Discriminator = :limit(1, :list(:int))
-
-fn ints(numbers: [Int]) -> Key { :list(numbers.map(n => :int(n))) }
 
 fn visits() -> List<Key> {
   ["home cart pay", "home", "home cart", "about home cart", "home cart help", ""].map(

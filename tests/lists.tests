@@ -1,8 +1,7 @@
 import discrim { Discriminator, Key, Mismatch }
+import ../test/support/keys { ints }
 
 type Bit = Int where 0 <= it <= 1
-
-fn ints(numbers: [Int]) -> Key { :list(numbers.map(n => :int(n))) }
 
 test "lists of lists sort as the language sorts them" (tables: List<List<List<Bit>>>) {
   shape: Discriminator = :list(:list(:small(2)))

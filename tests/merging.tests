@@ -1,6 +1,6 @@
 import discrim { BadReference, Cycle, Discriminator, Key, Mismatch }
 import ./samples { positions }
-import ./terms { minus, nine_nodes, node, num, sum }
+import ../test/support/terms { minus, nine_nodes, node, num, sum }
 
 unique type Ticket { seat: Int }
 type NoKey { position: Int }

@@ -1,7 +1,5 @@
 import discrim { BadReference, Discriminator, Key }
-
-// Trees whose children have no order.
-const tree: Discriminator = :recursive("tree", :bag(:again("tree")))
+import ../test/support/keys { tree }
 
 // Makes a tree from each node's parent. Node 0 is the root, and a parent comes before its children.
 fn tree_of(parents: [Int]) -> Key {

@@ -2,7 +2,7 @@
 
 import discrim { Discriminator, Key, Mismatch }
 import ./samples { wrapped_key, wrapped_shape }
-import ./terms { nine_nodes, node, num, sum, variable }
+import ../test/support/terms { nine_nodes, node, num, sum, variable }
 
 test "the calls that need an order refuse the first key with a link" {
   expect node.sort(nine_nodes(), key => key) fails Mismatch { position: 2, .. }

@@ -2,7 +2,8 @@
 
 import discrim { Discriminator, Key }
 
-pub const node: Discriminator = :variant([:int, :text, :bag(:link), :tuple([:link, :link])])
+pub const node_cases: List<Discriminator> = [:int, :text, :bag(:link), :tuple([:link, :link])]
+pub const node: Discriminator = :variant(node_cases)
 
 pub fn num(value: Int) -> Key { :case(0, :int(value)) }
 
