@@ -3,16 +3,8 @@
 
 import discrim { Discriminator, Key, Mismatch }
 import ./model
+import ./refusals { Call }
 import ./samples { Sample, linked_sample, positions, sample, wrapped_key, wrapped_shape }
-
-// Returns the words with which a key is refused at a depth, or none if it fits.
-fn refusal(shape: Discriminator, key: Key, depth: Int) -> Text? {
-  _ = wrapped_shape(shape, depth).ranks([key], each => wrapped_key(each, depth)) catch e {
-    return "{e}"
-  }
-
-  none
-}
 
 test "keys group as the model says at any depth" (seed: u32) {
   Sample { shape, keys } = sample(seed)
@@ -33,7 +25,9 @@ test "linked keys merge as the model says at any depth" (seed: u32) {
 }
 
 test "a key is refused in the same words at any depth" (shape: Discriminator, key: Key) {
-  for depth in [1, 31, 32] { expect refusal(shape, key, depth) == refusal(shape, key, 0) }
+  for depth in [1, 31, 32] {
+    expect Call.ranks.refusal(shape, [key], depth) == Call.ranks.refusal(shape, [key])
+  }
 }
 
 test "the first part that doesn't fit is named, with its key's position" {

@@ -1,4 +1,5 @@
-import discrim { BadReference, Cycle, Discriminator, Key, Mismatch }
+import discrim { Cycle, Discriminator, Key, Mismatch }
+import ./refusals { all_refuse, cycle_at, merging_calls, misfit }
 import ./samples { positions }
 import ../test/support/terms { minus, nine_nodes, node, num, sum }
 
@@ -68,24 +69,12 @@ test "links may be reversed, and lie in nested bags" {
   expect shape.class_numbers(keys, key => key) == [0, 1, 0, 2, 2, 1]
 }
 
-// Runs the merging calls, and returns the message of each that fails.
-fn refusals(shape: Discriminator, keys: [Key]) -> List<Text> {
-  var found = List<Text>()
-  _ = shape.class_numbers(keys, key => key) catch e { found.push("{e}") }
-  _ = shape.classes(keys, key => key) catch e { found.push("{e}") }
-  _ = shape.compact(keys, key => key) catch e { found.push("{e}") }
-  found
-}
-
-fn all_refuse(shape: Discriminator, keys: [Key], message: Str) -> Bool {
-  refusals(shape, keys) == List.filled(3, "{message}")
-}
-
 test "a cycle is refused by the lowest position that lies on one" {
   expect node.class_numbers([sum([0])], key => key) fails Cycle { position: 0 }
-  expect all_refuse(node, [sum([0])], "key 0 lies on a cycle of links")
-  expect all_refuse(node, [sum([3]), num(1), minus(1, 3), sum([2])], "{Cycle { position: 2 }}")
-  expect all_refuse(node, [sum([3]), sum([2, 0]), sum([1]), sum([3])], "{Cycle { position: 1 }}")
+  expect "{Cycle { position: 0 }}" == "key 0 lies on a cycle of links"
+  expect all_refuse(merging_calls, node, [sum([0])], cycle_at(0))
+  expect all_refuse(merging_calls, node, [sum([3]), num(1), minus(1, 3), sum([2])], cycle_at(2))
+  expect all_refuse(merging_calls, node, [sum([3]), sum([2, 0]), sum([1]), sum([3])], cycle_at(1))
 }
 
 test "a link outside the batch is a misfit, which stops the call and comes before a cycle" {
@@ -100,15 +89,23 @@ test "a link outside the batch is a misfit, which stops the call and comes befor
 }
 
 test "an int doesn't fit a link, nor a link an int" {
-  start = "key 0 doesn't fit its discriminator: expected"
-  expect all_refuse(:link, [:int(0)], "{start} a link in 0..1, but found the int 0")
-  expect all_refuse(:int, [:link(0)], "{start} an int, but found a link to 0")
+  expect all_refuse(merging_calls, :link, [:int(0)], misfit(0, "a link in 0..1", "the int 0"))
+  expect all_refuse(merging_calls, :int, [:link(0)], misfit(0, "an int", "a link to 0"))
 }
 
 test "the first part that doesn't fit is named" {
-  start = "key 1 doesn't fit its discriminator: expected a link in 0..2, but found"
-  expect all_refuse(node, [num(1), minus(5, 6)], "{start} a link to 5")
-  expect all_refuse(node, [num(1), sum([0, 6, 5])], "{start} a link to 6")
+  expect all_refuse(
+    merging_calls,
+    node,
+    [num(1), minus(5, 6)],
+    misfit(1, "a link in 0..2", "a link to 5"),
+  )
+  expect all_refuse(
+    merging_calls,
+    node,
+    [num(1), sum([0, 6, 5])],
+    misfit(1, "a link in 0..2", "a link to 6"),
+  )
 }
 
 test "an ignored link is never checked or followed" {
@@ -132,10 +129,10 @@ test "links past a limit don't count, however long the chains that they start" {
 }
 
 test "links past a limit are still checked" {
-  expect all_refuse(calls, [num(1), call([0, 1])], "{Cycle { position: 1 }}")
+  expect all_refuse(merging_calls, calls, [num(1), call([0, 1])], cycle_at(1))
 
-  outside = Mismatch { position: 1, expected: "a link in 0..2", found: "a link to 2" }
-  expect all_refuse(calls, [num(1), call([0, 2])], "{outside}")
+  outside = misfit(1, "a link in 0..2", "a link to 2")
+  expect all_refuse(merging_calls, calls, [num(1), call([0, 2])], outside)
 
   no_links: Discriminator = :limit(0, :list(:link))
   expect no_links.ranks([0], at => :list([:link(at)])) fails Mismatch { position: 0, .. }
@@ -150,7 +147,7 @@ test "a limit can't choose among a bag's links, since they have no order" {
     found: "a link to 0",
   }
 
-  expect all_refuse(:variant([:int, :limit(1, :bag(:link))]), keys, "{refusal}")
+  expect all_refuse(merging_calls, :variant([:int, :limit(1, :bag(:link))]), keys, :misfit(refusal))
 }
 
 test "a bag of links may have a limit where there's nothing to choose" {
@@ -169,8 +166,8 @@ test "a bag of links may have a limit where there's nothing to choose" {
 
 test "a bad reference comes first, even for an empty batch" {
   shape: Discriminator = :tuple([:link, :again("t")])
-  expect all_refuse(shape, [], "{BadReference.unknown("t")}")
-  expect all_refuse(shape, [:nothing], "{BadReference.unknown("t")}")
+  expect all_refuse(merging_calls, shape, [], :bad_reference(:unknown("t")))
+  expect all_refuse(merging_calls, shape, [:nothing], :bad_reference(:unknown("t")))
 }
 
 test "keys are presented once each, in input order, up to the first that fails" {

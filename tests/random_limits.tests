@@ -4,6 +4,7 @@
 import discrim { Discriminator, Key, Mismatch }
 import random { Rng }
 import ./model
+import ./refusals { Call }
 import ./samples {
   Sample, damaged, linked_sample, positions, repointed, sample, shuffled, with_limits, wrapped_key,
   wrapped_shape,
@@ -75,20 +76,15 @@ test "a limit never splits a class of linked keys" (seed: u32) {
   }
 }
 
-// Names the calls that refuse a batch.
-fn refusers(shape: Discriminator, keys: [Key]) -> Set<Text> {
-  var found = List<Text>()
-  _ = shape.class_numbers(keys, key => key) catch _ { found.push("merging") }
-  for at, key in keys {
-    _ = shape.compare(key, key) catch _ { found.push("comparing {at}") }
-    for depth in [0, 32] {
-      _ = wrapped_shape(shape, depth).ranks([key], own => wrapped_key(own, depth)) catch _ {
-        found.push("ranking {at} at depth {depth}")
-      }
-    }
-  }
-
-  Set.of(found)
+// Whether a call refuses the keys with the limits if it does without them.
+fn is_still_refused(
+  call: Call,
+  plain: Discriminator,
+  shape: Discriminator,
+  keys: [Key],
+  depth: Int = 0,
+) -> Bool {
+  call.refusal(plain, keys, depth) is none or call.refusal(shape, keys, depth) is not none
 }
 
 test "a limit never lets through a batch that would be refused without it" (seed: u32) {
@@ -102,5 +98,9 @@ test "a limit never lets through a batch that would be refused without it" (seed
     repointed(edit rng, keys[at], positions(keys).map(target => [target, at].list()))
   }
 
-  expect refusers(shape, keys).has_all(refusers(plain, keys))
+  expect is_still_refused(:class_numbers, plain, shape, keys)
+  for key in keys {
+    expect is_still_refused(:compare, plain, shape, [key])
+    for depth in [0, 32] { expect is_still_refused(:ranks, plain, shape, [key], depth) }
+  }
 }

@@ -1,9 +1,10 @@
 // Discriminators that are mostly names, reversals and limits. The samples only have an `again`
 // where it's valid, and only as the element of a list or a bag. Here one can be anywhere.
 
-import discrim { BadReference, Discriminator, Key, Mismatch }
+import discrim { Discriminator, Key, Mismatch }
 import random { Rng }
 import ./model
+import ./refusals { Call, all_refuse }
 import ./samples { positions }
 
 const all_names: List<Text> = ["", "a", "ab"]
@@ -47,24 +48,12 @@ fn random_key(edit rng: Rng, shape: Discriminator, depth: Int) -> Key? {
   }
 }
 
-// Runs all five calls, and returns the BadReference of each that fails with one.
-fn refusals(shape: Discriminator) -> List<BadReference> {
-  var found = List<BadReference>()
-  empty = List<Key>()
-  _ = shape.sort(empty, key => key) catch BadReference(e) { found.push(e) }
-  _ = shape.group(empty, key => key) catch BadReference(e) { found.push(e) }
-  _ = shape.deduplicate(empty, key => key) catch BadReference(e) { found.push(e) }
-  _ = shape.ranks(empty, key => key) catch BadReference(e) { found.push(e) }
-  _ = shape.compare(:nothing, :nothing) catch BadReference(e) { found.push(e) }
-  found
-}
-
 test "each name stands for what the model says, or the first bad one is refused" (seed: u32) {
   var rng = random.new(seed)
   for _ in 0..10 {
     shape = random_shape(edit rng, 3, [])
     if model.bad_reference(shape, [], []) is some(bad) {
-      expect refusals(shape) == List.filled(5, bad)
+      expect all_refuse(Call.all, shape, [], :bad_reference(bad))
       continue
     }
 
@@ -98,7 +87,7 @@ test "limits among names stand for what the model says, or are refused as it say
   for _ in 0..10 {
     shape = with_any_limits(edit rng, random_shape(edit rng, 3, []))
     if model.bad_reference(shape, [], []) is some(bad) {
-      expect refusals(shape) == List.filled(5, bad)
+      expect all_refuse(Call.all, shape, [], :bad_reference(bad))
       continue
     }
 
