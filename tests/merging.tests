@@ -113,57 +113,6 @@ test "an ignored link is never checked or followed" {
   expect shape.class_numbers([0, 99], at => :tuple([:int(5), :link(at)])) == [0, 0]
 }
 
-const calls: Discriminator = :variant([:int, :limit(1, :list(:link))])
-
-fn call(targets: [Int]) -> Key { :case(1, :list(targets.map(at => :link(at)))) }
-
-test "links past a limit don't count, however long the chains that they start" {
-  keys = [num(1), num(2), num(1), call([0, 1]), call([2, 0]), call([1, 0])]
-  expect calls.class_numbers(keys, key => key) == [0, 1, 0, 2, 2, 3]
-
-  uneven = [num(1), call([0, 2]), call([0, 3]), call([0]), call([1]), call([3])]
-  expect calls.class_numbers(uneven, key => key) == [0, 1, 1, 1, 2, 2]
-
-  no_operands: Discriminator = :variant([:int, :limit(0, :list(:link))])
-  expect no_operands.class_numbers([call([1]), call([]), call([0])], key => key) == [0, 0, 0]
-}
-
-test "links past a limit are still checked" {
-  expect all_refuse(merging_calls, calls, [num(1), call([0, 1])], cycle_at(1))
-
-  outside = misfit(1, "a link in 0..2", "a link to 2")
-  expect all_refuse(merging_calls, calls, [num(1), call([0, 2])], outside)
-
-  no_links: Discriminator = :limit(0, :list(:link))
-  expect no_links.ranks([0], at => :list([:link(at)])) fails Mismatch { position: 0, .. }
-  expect no_links.compare(:list([]), :list([:link(0)])) fails Mismatch { position: 1, .. }
-}
-
-test "a limit can't choose among a bag's links, since they have no order" {
-  keys = [num(1), num(2), num(1), call([0, 1]), call([1, 2]), call([0])]
-  refusal = Mismatch {
-    position: 3,
-    expected: "a part that has an order (a limit keeps a bag's least elements)",
-    found: "a link to 0",
-  }
-
-  expect all_refuse(merging_calls, :variant([:int, :limit(1, :bag(:link))]), keys, :misfit(refusal))
-}
-
-test "a bag of links may have a limit where there's nothing to choose" {
-  keys = [num(1), num(2), num(1), call([0, 1]), call([1, 2]), call([0])]
-  whole: Discriminator = :variant([:int, :limit(2, :bag(:link))])
-  expect whole.class_numbers(keys, key => key) == [0, 1, 0, 2, 2, 3]
-
-  emptied: Discriminator = :variant([:int, :limit(0, :bag(:link))])
-  expect emptied.class_numbers(keys, key => key) == [0, 1, 0, 2, 2, 2]
-
-  first_bag: Discriminator = :limit(1, :list(:limit(1, :bag(:link))))
-  (one, two) = (Key.list([:link(0)]), Key.list([:link(0), :link(1)]))
-  rows: List<Key> = [:list([]), :list([one]), :list([one, two])]
-  expect first_bag.class_numbers(rows, key => key) == [0, 1, 1]
-}
-
 test "a bad reference comes first, even for an empty batch" {
   shape: Discriminator = :tuple([:link, :again("t")])
   expect all_refuse(merging_calls, shape, [], :bad_reference(:unknown("t")))

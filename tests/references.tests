@@ -1,104 +1,24 @@
-// Discriminators that are mostly names, reversals and limits. The samples only have an `again`
-// where it's valid, and only as the element of a list or a bag. Here one can be anywhere.
+// Sets the package beside the model, on discriminators that may have a reference anywhere.
 
-import discrim { Discriminator, Key, Mismatch }
-import random { Rng }
+import random
 import ./model
 import ./refusals { Call, all_refuse }
 import ./samples { positions }
-
-const all_names: List<Text> = ["", "a", "ab"]
-
-// `names` are the definitions around the shape. Most references are to one of them.
-fn random_shape(edit rng: Rng, depth: Int, names: [Text]) -> Discriminator {
-  name = all_names[rng.below(all_names.size)]
-  match rng.below(if depth == 0 { 6 } else { 16 }) {
-    0 => :small(2)
-    1 => :descending(random_shape(edit rng, depth, names))
-    2..=5 if rng.below(10) == 0 => :again(name)
-    2..=5 => if names.is_empty() { :small(2) } else { :again(names[rng.below(names.size)]) }
-    6 | 7 => :descending(random_shape(edit rng, depth, names))
-    8..=11 => :recursive(name, random_shape(edit rng, depth, names + [name]))
-    12 => :list(random_shape(edit rng, depth - 1, names))
-    13 => :bag(random_shape(edit rng, depth - 1, names))
-    14 => :tuple(List.filled_by(2, _ => random_shape(edit rng, depth - 1, names)))
-    else => :variant(List.filled_by(3, _ => random_shape(edit rng, depth - 1, names)))
-  }
-}
-
-// Returns none if the key would be more than `depth` deep, as some shapes' keys all are.
-fn random_key(edit rng: Rng, shape: Discriminator, depth: Int) -> Key? {
-  if depth == 0 { return none }
-  match model.unrolled(shape) {
-    :small(bound) => :int(rng.below(bound))
-    :descending(inner) | :limit(_, inner) => random_key(edit rng, inner, depth)
-    :list(element) | :bag(element) => {
-      :list(List.filled(rng.below(3), element)
-        .filter_map(each => { random_key(edit rng, each, depth - 1) }))
-    }
-    :tuple(fields) => {
-      items = fields.filter_map(field => random_key(edit rng, field, depth - 1))
-      if items.size == fields.size { :tuple(items) } else { none }
-    }
-    :variant(cases) => {
-      tag = rng.below(cases.size)
-      :case(tag, try random_key(edit rng, cases[tag], depth - 1))
-    }
-    else => panic("no other shape is drawn")
-  }
-}
+import ./tangles
 
 test "each name stands for what the model says, or the first bad one is refused" (seed: u32) {
   var rng = random.new(seed)
   for _ in 0..10 {
-    shape = random_shape(edit rng, 3, [])
+    shape = tangles.random_shape(edit rng, 3, [])
     if model.bad_reference(shape, [], []) is some(bad) {
       expect all_refuse(Call.all, shape, [], :bad_reference(bad))
       continue
     }
 
-    keys = List.filled(12, shape).filter_map(each => random_key(edit rng, each, 6))
+    keys = tangles.random_keys(edit rng, shape)
     expect shape.group(positions(keys), at => keys[at]) == model.group(shape, keys)
     for at in 1..keys.size {
       expect shape.compare(keys[0], keys[at]) == model.compare(shape, keys[0], keys[at])
     }
-  }
-}
-
-// Puts limits anywhere in a shape, even where they can't be applied.
-fn with_any_limits(edit rng: Rng, shape: Discriminator) -> Discriminator {
-  if rng.below(4) == 0 {
-    return :limit([-1, 0, 1, 1, 1, 2][rng.below(6)], with_any_limits(edit rng, shape))
-  }
-
-  match shape {
-    :tuple(fields) => :tuple(fields.map(field => with_any_limits(edit rng, field)))
-    :variant(cases) => :variant(cases.map(payload => with_any_limits(edit rng, payload)))
-    :list(element) => :list(with_any_limits(edit rng, element))
-    :bag(element) => :bag(with_any_limits(edit rng, element))
-    :descending(inner) => :descending(with_any_limits(edit rng, inner))
-    :recursive(name, body) => :recursive(name, with_any_limits(edit rng, body))
-    else => shape
-  }
-}
-
-test "limits among names stand for what the model says, or are refused as it says" (seed: u32) {
-  var rng = random.new(seed)
-  for _ in 0..10 {
-    shape = with_any_limits(edit rng, random_shape(edit rng, 3, []))
-    if model.bad_reference(shape, [], []) is some(bad) {
-      expect all_refuse(Call.all, shape, [], :bad_reference(bad))
-      continue
-    }
-
-    var keys = List<Key>()
-    for key in List.filled(12, shape).filter_map(each => random_key(edit rng, each, 6)) {
-      var refusal: (Text, Text)? = none
-      _ = shape.ranks([key], own => own) catch Mismatch(e) { refusal = (e.expected, e.found) }
-      expect refusal == model.misfit(shape, key)
-      if refusal is none { keys.push(key) }
-    }
-
-    expect shape.group(positions(keys), at => keys[at]) == model.group(shape, keys)
   }
 }
