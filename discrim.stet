@@ -147,7 +147,7 @@ pub fn Discriminator.deduplicate<T, E>(
 
   places = engine.place(self, values, key_of)
   proof first_value_starts_a_group(places)
-  arrange.firsts(values, places)
+  arrange.first_of_each_group(values, places)
 }
 
 // Returns the number of each value's group, counting from 0, and leaves the values where they are.
@@ -209,5 +209,5 @@ pub fn Discriminator.compact<T, E>(
   claim if succeeds { are_firsts(result.kept, old values, result.numbers) }
 
   numbers = @class_numbers(values, key_of)
-  Compacted { kept: classes.firsts(values, numbers), numbers }
+  Compacted { kept: classes.first_of_each_class(values, numbers), numbers }
 }

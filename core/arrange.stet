@@ -107,7 +107,7 @@ pub fn in_groups<T>(take given: List<T>, take sorted: List<Place>) -> List<List<
 
 // Returns the first value of each run of equal keys. The others are dropped in input order, which
 // is likely to be their order in memory.
-pub fn firsts<T>(take given: List<T>, take sorted: List<Place>) -> List<T> {
+pub fn first_of_each_group<T>(take given: List<T>, take sorted: List<Place>) -> List<T> {
   spec wanted = (old sorted).filter(place => is_first(place))
   claim if is_order(old sorted) and (old sorted).size == (old given).size {
     result.size == wanted.size and every at in 0..wanted.size {

@@ -30,6 +30,6 @@ test "values reach their places, whatever the cycles are" {
   }
 
   expect in_groups(values, places) == groups
-  expect firsts(values, places) == groups.map(group => group[0])
+  expect first_of_each_group(values, places) == groups.map(group => group[0])
   expect ranks(places) == numbers
 }

@@ -69,7 +69,7 @@ pub fn gathered<T>(take values: List<T>, numbers: [Int]) -> List<List<T>> {
 }
 
 // Returns the first value of each class.
-pub fn firsts<T>(take values: List<T>, numbers: [Int]) -> List<T> {
+pub fn first_of_each_class<T>(take values: List<T>, numbers: [Int]) -> List<T> {
   require values.size == numbers.size
   spec is_ready = is_numbering(numbers)
   claim if is_ready { are_firsts(result, old values, numbers) }

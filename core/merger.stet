@@ -90,17 +90,17 @@ fn levels(heights: [Size]) -> List<List<Size>> {
 }
 
 // Numbers the classes, given the position of the first value in each value's class.
-fn renumbered(firsts: [Int]) -> List<Int> {
-  spec is_ready = every at in 0..firsts.size {
-    0 <= firsts[at] <= at and firsts[firsts[at]] == firsts[at]
+fn renumbered(first_positions: [Int]) -> List<Int> {
+  spec is_ready = every at in 0..first_positions.size {
+    0 <= first_positions[at] <= at and first_positions[first_positions[at]] == first_positions[at]
   }
 
-  claim result.size == firsts.size and is_numbering(result)
-  claim if is_ready { are_alike(result, firsts) }
+  claim result.size == first_positions.size and is_numbering(result)
+  claim if is_ready { are_alike(result, first_positions) }
 
   var numbers = List<Int>(), next = 0
-  numbers.reserve_exact(firsts.size)
-  for position, first in firsts {
+  numbers.reserve_exact(first_positions.size)
+  for position, first in first_positions {
     invariant numbers.size == position
       and is_numbering(numbers)
       and next == class_count(numbers, position)
@@ -112,9 +112,11 @@ fn renumbered(firsts: [Int]) -> List<Int> {
   numbers
 }
 
-// Whether two of the numbers are equal just where the firsts are.
-spec fn are_alike(numbers: [Int], firsts: [Int]) -> Bool {
-  numbers.size <= firsts.size and every a in 0..numbers.size {
-    every b in 0..numbers.size { (numbers[a] == numbers[b]) == (firsts[a] == firsts[b]) }
+// Whether two of the numbers are equal just where the first positions are.
+spec fn are_alike(numbers: [Int], first_positions: [Int]) -> Bool {
+  numbers.size <= first_positions.size and every a in 0..numbers.size {
+    every b in 0..numbers.size {
+      (numbers[a] == numbers[b]) == (first_positions[a] == first_positions[b])
+    }
   }
 }

@@ -18,7 +18,7 @@ const lanes = 16
 // More buckets than 2^11 would no longer stay in the processor's cache.
 const max_digit_bits = 11
 
-// A longer run than this is shared among the processor's cores, in chunks of this size.
+// A run of more than twice this size is shared among the processor's cores, in chunks of this size.
 pub const chunk_size = 1 << 15
 
 pub type Shift = Int where 0 <= it < 64

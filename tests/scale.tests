@@ -33,7 +33,7 @@ fn draws(edit rng: Rng, count: Size, bound: Int) -> List<Int> {
   List.filled_by(count, _ => if rng.below(100) < percent { common } else { rng.below(bound) })
 }
 
-// Expects each call to order and group a batch's positions as it would their `ordinals`.
+// Expects each sorting call to order and group a batch's positions as it would their `ordinals`.
 fn expect_ordered_as<K: Ordered + Equal>(
   shape: Discriminator,
   ordinals: [K],
