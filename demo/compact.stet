@@ -1,4 +1,4 @@
-// The README's example of links: it merges a table's equal nodes, and repoints those that are left.
+// An example of links: it merges a table's equal nodes, and repoints those that are left.
 
 import discrim { Discriminator, Key }
 
