@@ -45,8 +45,12 @@ type Reader {
   shapes: List<Shape> = [],
   scope: SortedMap<Str, Ref>,
   steps: List<Step> = [],
-  counts: List<Int> = [],
+  counts: Counts = Counts {},
 }
+
+// A stack that allocates nothing for one count. A plain list made a small call with a limit about
+// 7% slower.
+type Counts { top: Int? = none, below: List<Int> = [] }
 
 pub fn Plan.of(discriminator: Discriminator) -> Plan {
   var reader = Reader { scope: SortedMap() }
@@ -88,7 +92,7 @@ fn Reader.begin_wrapped(edit self, discriminator: Discriminator) -> Ref {
   }
 
   // The names are bound first, so that they're restored after the core's parts have been read.
-  whole = Ref { index: @shapes.size + @counts.size, is_reversed }
+  whole = Ref { index: @shapes.size + @counts.size(), is_reversed }
   if is_named { @bind_names(discriminator, whole) }
   @add_limits(Ref { index: @add_core(core), is_reversed })
 }
@@ -199,6 +203,14 @@ inline fn inside(discriminator: Discriminator) -> read Discriminator? {
   (:recursive(_, inner) | :descending(inner) | :limit(_, inner)) = discriminator else return none
   inner
 }
+
+fn Counts.push(edit self, count: Int) {
+  if replace(edit @top, count) is some(earlier) { @below.push(earlier) }
+}
+
+fn Counts.pop(edit self) -> Int? { replace(edit @top, @below.pop()) }
+
+fn Counts.size(self) -> Size { @below.size + Int(@top is not none) }
 
 fn Shape.add_part(edit self, ref: Ref) {
   match edit self {
